@@ -1,0 +1,3 @@
+# Stopping While Ahead
+
+A page about why early looks at a trial have to be planned.

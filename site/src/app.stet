@@ -1,0 +1,3 @@
+view Page() {
+  <main><h1>"Stopping While Ahead"</h1></main>
+}
