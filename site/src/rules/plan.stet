@@ -41,3 +41,78 @@ pub fn Plan.regular(gap: Week, threshold: Threshold) -> Plan {
 
   Plan.of(looks) else panic("these looks are in order, and end with the last week")
 }
+
+// The final analysis keeps its week, and any other look stays between its neighbors.
+pub fn Plan.move_look(edit self, index: Int, week: Int, threshold: Int) {
+  require 0 <= index < @looks.size
+  claim @looks.size == old @looks.size
+  claim every other in 0..@looks.size { other == index or @looks[other] == old @looks[other] }
+
+  (earliest, latest) = @room_for(index)
+  @looks[index] = Look {
+    week: week.clamp(earliest, latest),
+    threshold: nearest_threshold(threshold),
+  }
+}
+
+// The earliest and latest weeks to which a look can move.
+pub fn Plan.room_for(self, index: Int) -> (Week, Week) {
+  require 0 <= index < @looks.size
+
+  if index == @looks.size - 1 { return (last_week, last_week) }
+  earliest = if index == 0 { 1 } else { @looks[index - 1].week + 1 }
+  (earliest, @looks[index + 1].week - 1)
+}
+
+// Gives the new look's index, or none if that week already has a look.
+pub fn Plan.add_look(edit self, look: Look) -> Int? {
+  claim (result is none) == any other in old @looks { other.week == look.week }
+  claim if result is some(index) {
+    @looks == old @looks[..index] + [look] + old @looks[index..]
+  } else {
+    identical(self, old self)
+  }
+
+  index = try @looks.find_where(other => other.week >= look.week)
+  if @looks[index].week == look.week { return none }
+  @looks.insert(index, look)
+  index
+}
+
+// The final analysis can't be removed, so asking for that does nothing.
+pub fn Plan.remove_look(edit self, index: Int) {
+  if 0 <= index < @looks.size - 1 { _ = @looks.remove(index) }
+}
+
+// A look for the middle of the longest wait, with the threshold of the look that ends that wait.
+pub fn Plan.suggested_look(self) -> Look {
+  var suggestion = @looks[0], longest = 0, previous = 0
+  for look in @looks {
+    wait = look.week - previous
+    if wait > longest {
+      longest = wait
+      suggestion = Look { ..look, week: look.week - wait / 2 }
+    }
+
+    previous = look.week
+  }
+
+  suggestion
+}
+
+// Moves every threshold by the same amount, as far as its limits allow.
+pub fn Plan.raised_by(self, amount: Int) -> Plan {
+  claim result.looks.size == @looks.size
+  claim every i, look in @looks {
+    result.looks[i] == Look { ..look, threshold: nearest_threshold(look.threshold + amount) }
+  }
+
+  Plan {
+    looks: @looks.map(look => Look {
+      ..look,
+      threshold: nearest_threshold(look.threshold + amount),
+    }),
+  }
+}
+
+fn nearest_threshold(score: Int) -> Threshold { score.clamp(lowest_threshold, highest_threshold) }
