@@ -18,6 +18,8 @@ pub type Batch {
 }
   claim @useless.size == batch_size and @working.size == batch_size
 
+pub type PracticeBatch = Batch where it.number == practice_number
+
 pub fn Batch.new(number: BatchNumber) -> Batch {
   claim result.number == number
 

@@ -1,0 +1,38 @@
+// How a plan did on a batch, in the three terms of the trade that it makes.
+import ./batch { Batch }
+import ./estimate { Estimate, win_rate }
+import ./outcome { Tally, outcome, tally }
+import ./plan { Plan }
+
+pub data Report { useless: Tally, working: Tally }
+
+pub fn Report.of(plan: Plan, batch: Batch) -> Report {
+  Report { useless: tally(plan, batch.useless), working: tally(plan, batch.working) }
+}
+
+// Useless drugs that won.
+pub fn Report.false_alarms(self) -> Estimate { win_rate(@useless) }
+
+// Working drugs that never won.
+pub fn Report.missed_effects(self) -> Estimate {
+  Estimate { count: @working.no_wins, out_of: @working.total() }
+}
+
+// Working drugs that won before the last week.
+pub fn Report.early_answers(self) -> Estimate {
+  Estimate { count: @working.early_wins, out_of: @working.total() }
+}
+
+// Each rate counts the right studies, out of all those of its kind.
+pub proof fn rates_count_what_they_say(plan: Plan, batch: Batch) {
+  spec report = Report.of(plan, batch)
+  claim report.false_alarms().count
+    == batch.useless.size - batch.useless.count(study => outcome(plan, study) == :no_win)
+  claim report.missed_effects().count
+    == batch.working.count(study => outcome(plan, study) == :no_win)
+  claim report.early_answers().count
+    == batch.working.count(study => outcome(plan, study) == :early_win)
+  claim report.false_alarms().out_of == batch.useless.size
+  claim report.missed_effects().out_of == batch.working.size
+  claim report.early_answers().out_of == batch.working.size
+}

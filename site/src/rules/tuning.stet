@@ -1,0 +1,39 @@
+// Fits a plan's thresholds to the practice batch. Its type keeps any other batch out.
+import ./batch { PracticeBatch, batch_size }
+import ./outcome { tally }
+import ./plan { Plan, highest_threshold, lowest_threshold }
+
+// One in 40, or 2.5%, which is what a single look at p < 0.05 allows in the drug's favor.
+pub const allowed_false_alarms = batch_size / 40
+
+// A shift this large takes any threshold to its limit.
+const widest_shift = highest_threshold - lowest_threshold
+
+pub fn is_safe(plan: Plan, practice: PracticeBatch) -> Bool {
+  claim result == (tally(plan, practice.useless).wins() * 1000 <= 25 * practice.useless.size)
+
+  tally(plan, practice.useless).wins() <= allowed_false_alarms
+}
+
+// Gives how far to raise every threshold, or lower it if that's negative, so that the plan is only
+// just safe. It's none if even the highest thresholds aren't.
+pub fn shift_needed(plan: Plan, practice: PracticeBatch) -> Int? {
+  claim (result is none) == not is_safe(plan.raised_by(widest_shift), practice)
+  claim if result is some(shift) { is_safe(plan.raised_by(shift), practice) }
+  claim if result is some(shift) {
+    shift == -widest_shift or not is_safe(plan.raised_by(shift - 1), practice)
+  }
+
+  if not is_safe(plan.raised_by(widest_shift), practice) { return none }
+  var too_low = -widest_shift - 1, enough = widest_shift
+  while enough - too_low > 1 {
+    invariant -widest_shift - 1 <= too_low < enough <= widest_shift
+    invariant is_safe(plan.raised_by(enough), practice)
+    invariant too_low < -widest_shift or not is_safe(plan.raised_by(too_low), practice)
+
+    middle = too_low + (enough - too_low) / 2
+    if is_safe(plan.raised_by(middle), practice) { enough = middle } else { too_low = middle }
+  }
+
+  enough
+}
