@@ -1,3 +1,8 @@
+import ./trial/stage { TrialChapter }
+
 view Page() {
-  <main><h1>"Stopping While Ahead"</h1></main>
+  <main>
+    <h1>"Stopping While Ahead"</h1>
+    <TrialChapter/>
+  </main>
 }

@@ -1,0 +1,65 @@
+// The one study that the reader runs by hand, a week at a time.
+import ./plan { usual_threshold }
+import ./study { Drug, Score, Study, Week, last_week }
+
+pub type Verdict = false_victory | true_discovery | rightly_dropped | missed_effect
+
+// The study and the drug are private, so the page can't show what she hasn't found out yet.
+pub type Trial {
+  study: Study,
+  drug: Drug,
+  pub readonly week: Week = 1,
+  pub readonly is_stopped: Bool = false,
+}
+  claim if @is_stopped { @week < last_week }
+
+pub fn Trial.new(take study: Study, drug: Drug) -> Trial { Trial { study, drug } }
+
+pub fn Trial.is_over(self) -> Bool { @is_stopped or @week == last_week }
+
+pub fn Trial.score(self) -> Score { @study.score(@week) }
+
+pub fn Trial.minutes_gained(self) -> F64 { @study.minutes_gained(@week) }
+
+pub fn Trial.scores_so_far(self) -> [Score] {
+  claim result == @study.scores[..@week]
+
+  @study.scores[..@week]
+}
+
+// The whole study, with the weeks that she cut short.
+pub fn Trial.hindsight(self) -> Study? {
+  claim (result is none) == not @is_over()
+
+  if @is_over() { @study } else { none }
+}
+
+// A week that she has seen can't be unseen, and a trial that's over stays as it ended.
+pub fn Trial.advance_to(edit self, week: Int) {
+  claim @week >= old @week
+  claim if old @is_over() { identical(self, old self) }
+  claim if not old @is_over() and old @week <= week <= last_week { @week == week }
+
+  if not @is_over() { @week = week.clamp(@week, last_week) }
+}
+
+pub fn Trial.stop(edit self) {
+  claim @is_over() and @week == old @week
+
+  if not @is_over() { @is_stopped = true }
+}
+
+// Stopping early declares victory, and a trial that runs its course is judged at p < 0.05.
+pub fn Trial.verdict(self) -> Verdict? {
+  claim (result is none) == not @is_over()
+
+  if not @is_over() { return none }
+  verdict_on(@drug, @is_stopped or @score() >= usual_threshold)
+}
+
+table verdict_on(drug: Drug, is_crowned: Bool) -> Verdict {
+  :useless | true  => :false_victory
+  :useless | false => :rightly_dropped
+  :working | true  => :true_discovery
+  :working | false => :missed_effect
+}

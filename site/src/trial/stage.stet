@@ -1,0 +1,97 @@
+// Chapter one, in which the reader runs a trial and may stop it.
+import ../charts/chart { Bar, Chart, Dot }
+import ../charts/scale { path_through }
+import ../rules/plan { usual_threshold }
+import ../rules/study { last_week, patients_by }
+import ../rules/trial { Trial, Verdict }
+import ../wording { minutes_text, p_text, z_text }
+import ./desk
+import ./story
+
+pub view TrialChapter() {
+  <section id="peek" class="chapter">
+    <header class="prose">
+      <p class="kicker">"1 · Peek"</p>
+      <h2>"You’re in charge of a trial"</h2>
+      <p>
+        "It tests a new sleeping pill. Ten patients join each week for 40 weeks, and half of them get a placebo. "
+        "Nobody has told you not to look at the results as they come in."
+      </p>
+      <p>
+        "The line you’ll see is the " <b>"z-score"</b>
+        ", which is how far ahead the pill is, in standard errors. At 1.96 it’s “significant”, with p < 0.05. "
+        <b>"Stop whenever you’re convinced."</b>
+      </p>
+    </header>
+    <Stage trial={desk.trial}/>
+  </section>
+}
+
+fn stop() {
+  desk.stop()
+  Window.focus("verdict")
+}
+
+view Stage(trial: Trial) {
+  <div class="stage">
+    <div class="evidence">
+      <Readout trial={trial}/>
+      <TrialChart trial={trial}/>
+    </div>
+    <div class="panel">
+      if trial.verdict() is some(verdict) {
+        <Reveal trial={trial} verdict={verdict}/>
+      } else {
+        <p class="kicker">"Around the unit"</p>
+        <p class="gossip">{story.gossip(trial.score())}</p>
+        <div class="actions">
+          <button
+            class="primary stop"
+            class.tempting={trial.score() >= usual_threshold}
+            on.click={stop()}
+          >
+            "Stop and declare victory"
+          </button>
+          <button on.click={desk.advance_to(desk.trial.week + 1)}>"Next week"</button>
+        </div>
+      }
+    </div>
+  </div>
+}
+
+view Readout(trial: Trial) {
+  <dl class="readout">
+    <div><dt>"Week"</dt><dd>"{trial.week}" <small>" of {last_week}"</small></dd></div>
+    <div><dt>"Patients"</dt><dd>"{patients_by(trial.week)}"</dd></div>
+    <div><dt>"Extra sleep"</dt><dd>{minutes_text(trial.minutes_gained())}</dd></div>
+    <div class.significant={trial.score() >= usual_threshold}>
+      <dt>"p-value"</dt><dd>{p_text(trial.score())}</dd>
+    </div>
+  </dl>
+}
+
+view TrialChart(trial: Trial) {
+  <Chart label="Your trial’s evidence, which is z = {z_text(trial.score())} in week {trial.week}">
+    view lines() {
+      if trial.hindsight() is some(study) { <path class="unseen" d={path_through(study.scores)}/> }
+      <path class="seen" d={path_through(trial.scores_so_far())}/>
+    }
+    <Bar score={usual_threshold} label="Significant: z ≥ 1.96"/>
+    <Dot class="now" week={trial.week} score={trial.score()}/>
+  </Chart>
+}
+
+view Reveal(trial: Trial, verdict: Verdict) {
+  <div class="reveal {verdict.name}" id="verdict" tabindex="-1" role="status">
+    <p class="kicker">
+      if trial.is_stopped { "Stopped in week {trial.week}" } else { "Ran all {last_week} weeks" }
+    </p>
+    <h3>{story.headline(verdict)}</h3>
+    <p>{story.truth(verdict)}</p>
+    if trial.is_stopped and trial.hindsight() is some(study) {
+      <p class="hindsight">
+        "You stopped at z = {z_text(trial.score())}. The dotted line is what you’d have seen next, ending at z = {z_text(study.score(last_week))}."
+      </p>
+    }
+  </div>
+}

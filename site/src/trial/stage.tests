@@ -1,0 +1,38 @@
+import test_tabs { BrowserTab, css, open_tab }
+
+with test_tabs
+
+fn readout(tab: BrowserTab) -> List<Text> { tab.texts(css(".readout dd")) }
+
+fn run_weeks(tab: BrowserTab, weeks: Int) {
+  for _ in 0..weeks { tab.click("Next week") }
+}
+
+test "the trial shows the weeks so far, and nothing later" {
+  tab = open_tab("/")
+  expect readout(tab) == ["1 of 40", "10", "−38 min", "0.317"]
+  run_weeks(tab, 2)
+  expect readout(tab) == ["3 of 40", "30", "+23 min", "0.289"]
+  expect tab.attribute(css("path.seen"), "d") == "M0 0L1 100L2 -31L3 -106"
+  expect tab.count(css("path.unseen")) == 0 and tab.count(css("#verdict")) == 0
+}
+
+test "stopping while ahead reveals a false victory, and the weeks that she cut short" {
+  tab = open_tab("/")
+  run_weeks(tab, 13)
+  expect readout(tab) == ["14 of 40", "140", "+23 min", "0.022"]
+  expect tab.has_text(css(".gossip"), "Significant!")
+  tab.click("Stop and declare victory")
+  expect tab.texts(css("#verdict h3")) == ["You crowned a sugar pill."]
+  expect tab.has_text(css(".hindsight"), "You stopped at z = 2.29.")
+  expect tab.has_text(css(".hindsight"), "ending at z = 0.73.")
+  expect (tab.attribute(css("path.unseen"), "d") else "").ends_with("L39 -91L40 -73")
+  expect tab.is_focused(css("#verdict"))
+}
+
+test "waiting to the end drops the useless pill" {
+  tab = open_tab("/")
+  run_weeks(tab, 39)
+  expect readout(tab) == ["40 of 40", "400", "+4 min", "0.465"]
+  expect tab.texts(css("#verdict h3")) == ["You held your nerve. It does nothing."]
+}

@@ -1,0 +1,24 @@
+// What the page says as a trial goes on, and when it's over.
+import ../rules/study { Score }
+import ../rules/trial { Verdict }
+
+pub table gossip(score: Score) -> Str {
+  ..=-100   => "The placebo is ahead. The chemists have stopped coming to lunch."
+  -99..=99  => "Nothing to see yet. The statistician asks why you’re looking."
+  100..=159 => "The pill is edging ahead. Someone has used the word “promising”."
+  160..=195 => "So close to the line. The professor calls it “a trend toward significance”."
+  196..=259 => "Significant! Is it fair to keep half of your patients on a placebo?"
+  else      => "Highly significant. The press office has a draft ready, and only needs your word."
+}
+
+pub table headline(verdict: Verdict) -> Str {
+  :false_victory   => "You crowned a sugar pill."
+  :true_discovery  => "It works, and you found it."
+  :rightly_dropped => "You held your nerve. It does nothing."
+  :missed_effect   => "It works, but the trial missed it."
+}
+
+pub table truth(verdict: Verdict) -> Str {
+  :false_victory or :rightly_dropped => "This pill has no effect at all. Every rise and fall was the luck of who joined that week."
+  :true_discovery or :missed_effect  => "This pill really gives 20 more minutes of sleep a night."
+}

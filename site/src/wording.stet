@@ -1,0 +1,26 @@
+// How numbers are written on the page.
+import ./rules/study { Score, p_value }
+
+pub fn z_text(score: Score) -> Text {
+  sign = if score < 0 { "−" } else { "" }
+  "{sign}{score.abs() / 100}.{(score.abs() % 100).zero_pad(2)}"
+}
+
+// A small p gets a fourth decimal, so that strict thresholds can be told apart.
+pub fn p_text(score: Score) -> Text {
+  p = p_value(score)
+  if p < 0.0001 { return "< 0.0001" }
+  p.to_fixed(if p < 0.01 { 4 } else { 3 })
+}
+
+pub fn minutes_text(minutes: F64) -> Text {
+  whole = minutes.round().to_int() else panic("a study's minutes are finite")
+  sign = if whole < 0 { "−" } else if whole > 0 { "+" } else { "" }
+  "{sign}{whole.abs()} min"
+}
+
+expect [z_text(196), z_text(-5), z_text(0)] == ["1.96", "−0.05", "0.00"]
+expect [p_text(196), p_text(295), p_text(456)] == ["0.050", "0.0032", "< 0.0001"]
+
+expect [minutes_text(19.6), minutes_text(-0.2), minutes_text(-7.0)]
+  == ["+20 min", "0 min", "−7 min"]
