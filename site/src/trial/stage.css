@@ -25,6 +25,7 @@
 .gossip { min-height: 5.4em; margin: 0; font: italic 1.45rem / 1.35 var(--font-heading); }
 .actions { display: grid; gap: 0.6rem; }
 .actions button { min-height: 3rem; }
+.hint { text-align: center; }
 .stop { font-weight: 600; transition: background-color 0.3s, box-shadow 0.3s; }
 .stop.tempting { background: var(--gold); box-shadow: 0 0 0 5px color-mix(in srgb, var(--gold) 25%, transparent); }
 

@@ -6,6 +6,7 @@ import ../rules/study { last_week, patients_by }
 import ../rules/trial { Trial, Verdict }
 import ../wording { minutes_text, p_text, z_text }
 import ./desk
+import ./scrolling { Track }
 import ./story
 
 pub view TrialChapter() {
@@ -23,13 +24,24 @@ pub view TrialChapter() {
         <b>"Stop whenever you’re convinced."</b>
       </p>
     </header>
-    <Stage trial={desk.trial}/>
+    <Track><Stage trial={desk.trial}/></Track>
   </section>
+}
+
+fn next_week() {
+  desk.advance_to(desk.trial.week + 1)
+  after_press()
 }
 
 fn stop() {
   desk.stop()
-  Window.focus("verdict")
+  after_press()
+}
+
+// The buttons go when the trial ends, so the focus moves on to the verdict.
+fn after_press() {
+  if desk.trial.is_over() { Window.focus("verdict") }
+  scrolling.keep_up()
 }
 
 view Stage(trial: Trial) {
@@ -52,8 +64,9 @@ view Stage(trial: Trial) {
           >
             "Stop and declare victory"
           </button>
-          <button on.click={desk.advance_to(desk.trial.week + 1)}>"Next week"</button>
+          <button on.click={next_week()}>"Next week"</button>
         </div>
+        <p class="note hint">"↓ Scroll to let the weeks go by"</p>
       }
     </div>
   </div>

@@ -1,0 +1,3 @@
+.track { position: relative; overflow-anchor: none; }
+.mark { position: absolute; }
+.pinned { position: sticky; top: 0; }
