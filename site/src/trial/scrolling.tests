@@ -46,3 +46,19 @@ test "a stopped trial stays in view and stays stopped" {
   scroll_weeks(tab, 3)
   expect week(tab) == "20 of 40"
 }
+
+test "another trial starts from the top of the track" {
+  tab = open_at_week_two()
+  scroll_weeks(tab, 38)
+  tab.click("Run another trial")
+  wait(100ms)
+  expect week(tab) == "1 of 40"
+  scroll_weeks(tab, 4)
+  expect week(tab) == "5 of 40"
+}
+
+test "a double click on Stop doesn't skip the verdict" {
+  tab = open_at_week_two()
+  tab.double_click("Stop and declare victory")
+  expect tab.is_visible("Stopped in week 2")
+}

@@ -36,6 +36,9 @@
 .true_discovery h3 { color: var(--found); }
 .missed_effect h3 { color: var(--missed); }
 
+.record { display: grid; grid-template-columns: 1fr 1fr; gap: 0 1.25rem; margin: 0; padding: 0; font-size: 0.85rem; }
+.record li { display: flex; justify-content: space-between; padding-block: 0.3rem; border-top: 1px solid var(--rule); }
+
 @media (width < 52rem) and (orientation: portrait) {
   .stage { grid-template-columns: minmax(0, 1fr); --chart-height: clamp(11rem, 100svh - 22rem, 34rem); }
   .gossip { min-height: 4.1em; font-size: 1.1rem; }

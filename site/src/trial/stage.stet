@@ -38,6 +38,14 @@ fn stop() {
   after_press()
 }
 
+// This button appears under the pointer, so a double click on the last one mustn't press it.
+fn start_another(event: PointerEvent) {
+  if event.click_count > 1 { return }
+  desk.start_another()
+  Window.focus("next-week")
+  scrolling.keep_up()
+}
+
 // The buttons go when the trial ends, so the focus moves on to the verdict.
 fn after_press() {
   if desk.trial.is_over() { Window.focus("verdict") }
@@ -53,6 +61,14 @@ view Stage(trial: Trial) {
     <div class="panel">
       if trial.verdict() is some(verdict) {
         <Reveal trial={trial} verdict={verdict}/>
+        if desk.is_first_trial {
+          <p class="note">
+            "We picked this first trial because it’s tempting. From here on they’re drawn at random, and a coin decides whether the pill works."
+          </p>
+        } else {
+          <Record/>
+        }
+        <button on.click={start_another(event)}>"Run another trial"</button>
       } else {
         <p class="kicker">"Around the unit"</p>
         <p class="gossip">{story.gossip(trial.score())}</p>
@@ -64,7 +80,7 @@ view Stage(trial: Trial) {
           >
             "Stop and declare victory"
           </button>
-          <button on.click={next_week()}>"Next week"</button>
+          <button id="next-week" on.click={next_week()}>"Next week"</button>
         </div>
         <p class="note hint">"↓ Scroll to let the weeks go by"</p>
       }
@@ -107,4 +123,12 @@ view Reveal(trial: Trial, verdict: Verdict) {
       </p>
     }
   </div>
+}
+
+view Record() {
+  <ul class="record" aria-label="Your trials so far">
+    for verdict in Verdict.all {
+      <li>"{story.label(verdict)} " <b>"{desk.verdicts.count(other => other == verdict)}"</b></li>
+    }
+  </ul>
 }

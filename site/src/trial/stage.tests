@@ -36,3 +36,24 @@ test "waiting to the end drops the useless pill" {
   expect readout(tab) == ["40 of 40", "400", "+4 min", "0.465"]
   expect tab.texts(css("#verdict h3")) == ["You held your nerve. It does nothing."]
 }
+
+test "later trials start afresh, have both kinds of pill, and are each recorded once" {
+  tab = open_tab("/")
+  tab.click("Stop and declare victory")
+  expect tab.has_text(css(".panel"), "We picked this first trial")
+  var sugar_pills = 1
+  for _ in 1..12 {
+    tab.click("Run another trial")
+    expect readout(tab)[0] == "1 of 40" and tab.count(css("path.unseen")) == 0
+    tab.click("Stop and declare victory")
+    if tab.has_text(css("#verdict"), "no effect at all") { sugar_pills += 1 }
+  }
+
+  expect 1 < sugar_pills < 12 and not tab.has_text(css(".panel"), "We picked this first trial")
+  expect tab.texts(css(".record li")) == [
+    "False victories {sugar_pills}",
+    "True discoveries {12 - sugar_pills}",
+    "Rightly dropped 0",
+    "Missed effects 0",
+  ]
+}

@@ -22,3 +22,10 @@ pub table truth(verdict: Verdict) -> Str {
   :false_victory or :rightly_dropped => "This pill has no effect at all. Every rise and fall was the luck of who joined that week."
   :true_discovery or :missed_effect  => "This pill really gives 20 more minutes of sleep a night."
 }
+
+pub table label(verdict: Verdict) -> Str {
+  :false_victory   => "False victories"
+  :true_discovery  => "True discoveries"
+  :rightly_dropped => "Rightly dropped"
+  :missed_effect   => "Missed effects"
+}
