@@ -1,8 +1,10 @@
+import ./habit/chapter { HabitChapter }
 import ./trial/stage { TrialChapter }
 
 view Page() {
   <main>
     <h1>"Stopping While Ahead"</h1>
     <TrialChapter/>
+    <HabitChapter/>
   </main>
 }

@@ -115,4 +115,6 @@ pub fn Plan.raised_by(self, amount: Int) -> Plan {
   }
 }
 
-fn nearest_threshold(score: Int) -> Threshold { score.clamp(lowest_threshold, highest_threshold) }
+pub fn nearest_threshold(score: Int) -> Threshold {
+  score.clamp(lowest_threshold, highest_threshold)
+}

@@ -1,0 +1,47 @@
+import test_tabs { BrowserTab, css, open_tab }
+
+with test_tabs
+
+fn choose(tab: BrowserTab, pace: Pace) { tab.click(css("input[value={pace.name}]")) }
+
+test "more looks crown more of the same useless pills" {
+  tab = open_tab("/")
+  expect tab.texts(css(".pace b")) == ["2.6%", "4.2%", "6.5%", "9.4%", "15.5%"]
+  expect tab.texts(css(".count p")) == [
+    "774 false victories",
+    "in 5,000 studies, for an estimated rate of 15.5% (95% interval 14.5 to 16.5%)",
+  ]
+  for (pace, count) in [(Pace.once, 130), (Pace.often, 468), (Pace.weekly, 774)] {
+    choose(tab, pace)
+    expect tab.texts(css(".count b")) == ["{count}"]
+    expect tab.count(css(".glance")) == 40 / pace.gap
+  }
+}
+
+test "a study's line ends where it was stopped" {
+  tab = open_tab("/")
+  line = css("#repeat .crowd path:nth-child(16)")
+  expect tab.attribute(line, "d") == "M0 0L1 -190L2 -223"
+  expect tab.count(css("#repeat path.won")) == 19 and tab.count(css("#repeat .win")) == 19
+  choose(tab, :once)
+  expect (tab.attribute(line, "d") else "").starts_with("M0 0L1 -190L2 -223L")
+  expect tab.count(css("#repeat path.won")) == 4
+}
+
+test "the evidence that convinced the reader is tried as a habit" {
+  tab = open_tab("/")
+  expect tab.count(css(".own")) == 0
+  for _ in 1..14 { tab.click("Next week") }
+  tab.click("Stop and declare victory")
+  expect tab.has_text(css(".own"), "stopping at z ≥ 2.29 would crown an estimated 8.1% of")
+  tab.click("Use my threshold")
+  expect tab.texts(css(".count b")) == ["407"] and tab.texts(css("#repeat .bar")) == ["z ≥ 2.29"]
+  tab.click("Use my threshold")
+  expect tab.texts(css(".count b")) == ["774"]
+}
+
+test "stopping while behind is tried with the lowest threshold there is" {
+  tab = open_tab("/")
+  tab.click("Stop and declare victory")
+  expect tab.has_text(css(".own"), "z = −1.00. Looking every week and stopping at z ≥ 1.00 would")
+}
