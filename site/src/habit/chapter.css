@@ -20,12 +20,15 @@ figure { margin: 0; }
 }
 
 .pace:hover, .pace:has(:checked) { background: var(--rule); }
+.pace > * { grid-column: auto; }
 .pace input { margin: 0; }
 .pace b { text-align: right; font-variant-numeric: tabular-nums; }
 .length span { display: block; height: 0.7rem; border-radius: 2px; background: var(--alarm); opacity: 0.45; transition: width 0.3s; }
 .pace:has(:checked) .length span { opacity: 1; }
 
 .glance { position: absolute; inset-block: 0; border-left: 1px solid var(--gold); opacity: 0.25; }
+.followed { stroke: var(--ink); stroke-width: 3; }
+.cut-short { stroke: var(--ink); stroke-width: 2; stroke-dasharray: 1 5; stroke-linecap: round; }
 
 .own {
   display: flex;

@@ -1,14 +1,17 @@
 // Chapter two, in which the habit of peeking meets thousands of pills that do nothing.
 import ../charts/chart { Bar, Chart }
 import ../charts/crowd { CrowdLines, CrowdWins }
-import ../charts/scale { percent_across }
+import ../charts/scale { path_through, percent_across }
 import ../practice
 import ../rules/estimate { Estimate }
+import ../rules/outcome { weeks_run }
 import ../rules/plan { Threshold }
-import ../rules/study { Score }
+import ../rules/study { Score, Study }
+import ../rules/tuning { allowed_false_alarms }
 import ../trial/desk
 import ../wording { z_text }
 import ./habit { Pace }
+import ./wall { Wall }
 
 const studies_drawn = 120
 
@@ -30,6 +33,7 @@ pub view HabitChapter() {
       </div>
       <Sample/>
     </div>
+    <Wall/>
     if desk.convincing_score is some(score) and habit.own_threshold is some(threshold) {
       <OwnHabit score={score} threshold={threshold}/>
     }
@@ -83,6 +87,7 @@ view Sample() {
     <Chart label="The first {studies_drawn} studies of useless pills, each ending where it was stopped">
       view lines() {
         <CrowdLines studies={@studies} drug={:useless} plan={habit.plan}/>
+        if habit.followed is some(index) { <Followed study={practice.batch.useless[index]}/> }
       }
       <Bar score={habit.threshold} label="z ≥ {z_text(habit.threshold)}"/>
       for look in habit.plan.looks key look.week {
@@ -96,13 +101,23 @@ view Sample() {
   </figure>
 }
 
+view Followed(study: Study) {
+  <path class="cut-short" d={path_through(study.scores)}/>
+  <path class="followed" d={path_through(study.scores[..weeks_run(habit.plan, study)])}/>
+}
+
 view OwnHabit(score: Score, threshold: Threshold) {
   live rate = habit.false_victories(:weekly, threshold)
 
   <aside class="own">
     <p>
       <b>"And your own habit? "</b>
-      "You stopped at z = {z_text(score)}. Looking every week and stopping at z ≥ {z_text(threshold)} would crown an estimated {@rate.text()} of useless pills."
+      "You stopped at z = {z_text(score)}. Looking every week and stopping at z ≥ {z_text(threshold)} would crown an estimated {@rate.text()} of useless pills. "
+      if @rate.count > allowed_false_alarms {
+        "That breaks the promise of 2.5%."
+      } else {
+        "That keeps the promise of 2.5%, but only if you’d chosen so high a bar beforehand."
+      }
     </p>
     <label>
       <input

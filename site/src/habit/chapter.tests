@@ -34,6 +34,7 @@ test "the evidence that convinced the reader is tried as a habit" {
   for _ in 1..14 { tab.click("Next week") }
   tab.click("Stop and declare victory")
   expect tab.has_text(css(".own"), "stopping at z ≥ 2.29 would crown an estimated 8.1% of")
+  expect tab.has_text(css(".own"), "That breaks the promise")
   tab.click("Use my threshold")
   expect tab.texts(css(".count b")) == ["407"] and tab.texts(css("#repeat .bar")) == ["z ≥ 2.29"]
   tab.click("Use my threshold")
@@ -44,4 +45,11 @@ test "stopping while behind is tried with the lowest threshold there is" {
   tab = open_tab("/")
   tab.click("Stop and declare victory")
   expect tab.has_text(css(".own"), "z = −1.00. Looking every week and stopping at z ≥ 1.00 would")
+}
+
+test "a reader who waited for strong evidence is told that her bar was high enough" {
+  tab = open_tab("/")
+  for _ in 1..17 { tab.click("Next week") }
+  tab.click("Stop and declare victory")
+  expect tab.has_text(css(".own"), "That keeps the promise")
 }

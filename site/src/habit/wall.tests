@@ -1,0 +1,56 @@
+import test_tabs { BrowserTab, css, open_tab }
+
+with test_tabs
+
+fn red_dots(tab: BrowserTab) -> List<Text> {
+  var dots = List<Text>()
+  for week in 1..=last_week {
+    target = css(".wall path[data-week='{week}']")
+    if tab.count(target) == 0 { continue }
+    for dot in (tab.attribute(target, "d") else "").split('M') {
+      if not dot.is_empty() { dots.push(dot) }
+    }
+  }
+
+  dots
+}
+
+test "each false victory is one dot, which stays red when looks are added" {
+  tab = open_tab("/")
+  weekly = red_dots(tab)
+  expect weekly.size == 774 and Set.of(weekly).size == 774
+  expect weekly.has("0.5 0.5h0") and weekly.has("61.5 24.5h0") and not weekly.has("1.5 0.5h0")
+  tab.click(css("input[value=once]"))
+  once = red_dots(tab)
+  expect once.size == 130 and once.all(dot => weekly.has(dot))
+}
+
+test "a study can be followed from its dot, through a change of habit" {
+  tab = open_tab("/")
+  tab.point_at(css(".wall"), 61.5, 24.5)
+  expect tab.texts(css(".picked")) == [
+    "Study 3,062 was crowned in week 14, at z = 2.29. Left to run, it would have ended at 0.73.",
+  ]
+  expect (tab.attribute(css(".followed"), "d") else "").ends_with("L13 -190L14 -229")
+  tab.pointer_down()
+  tab.pointer_up()
+  tab.point_at(css(".wall"), 2.5, 1.5)
+  expect tab.texts(css(".picked")) == ["Study 128 ran to the end without a win, at z = 0.88."]
+  tab.click(css("input[value=once]"))
+  expect tab.texts(css(".picked")) == ["Study 3,062 ran to the end without a win, at z = 0.73."]
+}
+
+test "the button steps through the false victories" {
+  tab = open_tab("/")
+  tab.press_in("Follow the next false victory", "enter")
+  expect tab.has_text(css(".picked"), "Study 1 was crowned in week 19")
+  tab.press("enter")
+  expect tab.has_text(css(".picked"), "Study 5 was crowned in week 22")
+}
+
+test "the reader's first trial isn't given away until it's over" {
+  tab = open_tab("/")
+  expect tab.count(css(".first-trial")) == 0
+  tab.click("Stop and declare victory")
+  expect tab.attribute(css(".first-trial"), "cx") == "61.5"
+}
