@@ -39,3 +39,10 @@ h1, h2, h3 { font-family: var(--font-heading); font-weight: 600; }
 }
 
 .note { margin: 0; color: var(--muted-foreground); font-size: 0.85rem; line-height: 1.45; }
+
+/* A key is a word with a swatch of its outcome's color. */
+.false-alarm { --tone: var(--alarm); }
+.dropped { --tone: var(--rule-strong); }
+.found { --tone: var(--found); }
+.missed { --tone: var(--missed); }
+.key::before { content: ""; display: inline-block; width: 0.7em; height: 0.7em; margin-right: 0.4em; border-radius: 2px; background: var(--tone); }

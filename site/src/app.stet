@@ -1,3 +1,5 @@
+import widgets/toasts
+import ./design/chapter as design { DesignChapter }
 import ./habit/chapter { HabitChapter }
 import ./trial/stage { TrialChapter }
 
@@ -6,5 +8,7 @@ view Page() {
     <h1>"Stopping While Ahead"</h1>
     <TrialChapter/>
     <HabitChapter/>
+    <DesignChapter/>
   </main>
+  <toasts.ToastList/>
 }

@@ -19,5 +19,13 @@ pub fn path_through(scores: [Score]) -> Text {
   path
 }
 
+// How many weeks and how many hundredths a share of the plot's width or height covers.
+pub fn weeks_in(share: F64) -> Int { (share * F64(last_week)).round().to_int_clamped(-999, 999) }
+
+pub fn hundredths_in(share: F64) -> Int {
+  (share * F64(score_span)).round().to_int_clamped(-9999, 9999)
+}
+
 expect path_through([50, -20]) == "M0 0L1 -50L2 20"
 expect percent_down(top_score + 1) == 0.0 and percent_down(bottom_score) == 100.0
+expect weeks_in(-0.26) == -10 and hundredths_in(0.1) == 83

@@ -1,0 +1,37 @@
+#board { cursor: copy; user-select: none; }
+
+.post { position: absolute; top: 0; width: 3px; background: var(--gold); translate: -50% 0; pointer-events: none; }
+
+/* The handle is larger than its knob, to be easy to catch. */
+.handle { position: absolute; display: grid; place-items: center; width: 2.25rem; height: 2.75rem; translate: -50% -50%; cursor: grab; touch-action: none; outline: none; }
+.handle.held { cursor: grabbing; }
+.handle:is(:hover, :focus, .held) { z-index: 1; }
+
+.handle::before {
+  content: "";
+  width: 1.3rem;
+  aspect-ratio: 1;
+  border: 4px solid var(--gold);
+  border-radius: 50%;
+  box-sizing: border-box;
+  background: var(--sheet);
+  box-shadow: 0 1px 4px rgb(0 0 0 / 0.3);
+  transition: scale 0.12s;
+}
+
+.handle:is(:hover, .held)::before { scale: 1.25; }
+.handle:focus-visible::before { outline: 2px solid var(--ink); outline-offset: 2px; }
+
+.handle span {
+  position: absolute;
+  top: 2.3rem;
+  display: grid;
+  padding: 0.15rem 0.3rem;
+  border-radius: 4px;
+  background: color-mix(in srgb, var(--sheet) 88%, transparent);
+  color: var(--ink);
+  line-height: 1.15;
+  text-align: center;
+  white-space: nowrap;
+  pointer-events: none;
+}

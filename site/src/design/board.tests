@@ -1,0 +1,109 @@
+import test_tabs { BrowserTab, css, open_tab }
+import ../charts/scale { score_span }
+import ../helpers { handles }
+
+with test_tabs
+
+const naive: List<Text> = ["1.96 wk 8", "1.96 wk 16", "1.96 wk 24", "1.96 wk 32", "1.96 wk 40"]
+
+fn spot(tab: BrowserTab, week: Int, score: Int) -> (F64, F64) {
+  box = tab.bounding_box(css("#board"))
+  (box.width * F64(week) / 40.0, box.height * F64(top_score - score) / F64(score_span))
+}
+
+fn point_at(tab: BrowserTab, week: Int, score: Int) {
+  (x, y) = spot(tab, week, score)
+  tab.point_at(css("#board"), x, y)
+}
+
+fn click_at(tab: BrowserTab, week: Int, score: Int) {
+  point_at(tab, week, score)
+  tab.pointer_down()
+  tab.pointer_up()
+}
+
+// A pixel is about two hundredths, so a threshold that's pointed at is only that exact.
+fn is_at(tab: BrowserTab, index: Int, week: Int, score: Int) -> Bool {
+  threshold = (tab.attribute(css("#look-{index}"), "aria-valuenow") else "").to_int() else 0
+  handles(tab)[index].ends_with("wk {week}") and (threshold - score).abs() <= 2
+}
+
+test "a drag moves one look, ends when it's let go, and is one step to undo" {
+  tab = open_tab("/")
+  point_at(tab, 16, 196)
+  tab.pointer_down()
+  point_at(tab, 12, 250)
+  point_at(tab, 20, 300)
+  tab.pointer_up()
+  point_at(tab, 22, 400)
+  expect is_at(tab, 1, 20, 300) and handles(tab).size == 5
+  tab.click("Undo")
+  expect handles(tab) == naive and tab.is_disabled("Undo")
+}
+
+test "a look that's dragged off the chart stops at its neighbor, and Escape puts it back" {
+  tab = open_tab("/")
+  point_at(tab, 16, 196)
+  tab.pointer_down()
+  point_at(tab, 45, 560)
+  expect handles(tab)[1] == "5.00 wk 23"
+  tab.press("escape")
+  point_at(tab, 20, 300)
+  tab.pointer_up()
+  expect handles(tab) == naive and tab.is_disabled("Undo")
+}
+
+test "a second finger doesn't take over a drag, and an interrupted touch changes nothing" {
+  tab = open_tab("/")
+  (first, second, high) = (spot(tab, 8, 196), spot(tab, 32, 196), spot(tab, 4, 400))
+  tab.finger_down(css("#board"), first.0, first.1)
+  tab.finger_down(css("#board"), second.0, second.1, finger: 2)
+  tab.finger_move(css("#board"), high.0, high.1)
+  tab.finger_move(css("#board"), second.0, high.1, finger: 2)
+  tab.finger_up(finger: 2)
+  expect is_at(tab, 0, 4, 400) and handles(tab)[1..] == naive[1..]
+  tab.cancel_touch()
+  expect handles(tab) == naive
+}
+
+test "a click on the chart adds a look, unless that week has one" {
+  tab = open_tab("/")
+  click_at(tab, 12, 350)
+  expect is_at(tab, 1, 12, 350)
+  click_at(tab, 28, -200)
+  expect handles(tab)[4] == "1.96 wk 28"
+  click_at(tab, 28, 450)
+  expect handles(tab).size == 7 and tab.is_visible("Week 28 already has a look.")
+}
+
+test "the keys move and remove looks, but the final look stays in the last week" {
+  tab = open_tab("/")
+  for key in ["right", "right", "left", "up", "up", "down"] { tab.press_in("Look 1", key) }
+  for key in ["left", "up", "delete"] { tab.press_in("Look 5", key) }
+  tab.press_in("Look 2", "delete")
+  expect handles(tab) == ["2.01 wk 9", "1.96 wk 24", "1.96 wk 32", "2.01 wk 40"]
+}
+
+test "looks can be added until there are ten" {
+  tab = open_tab("/")
+  for _ in 0..5 { tab.click("Add a look") }
+  expect handles(tab).size == 10 and tab.is_disabled("Add a look")
+  click_at(tab, 2, 450)
+  expect handles(tab).size == 10 and tab.is_visible("A plan here has room for 10 looks.")
+}
+
+test "a preset replaces the plan, and is marked only while it's unchanged" {
+  tab = open_tab("/")
+  tab.click("O’Brien–Fleming")
+  expect handles(tab) == ["4.56 wk 8", "3.23 wk 16", "2.63 wk 24", "2.28 wk 32", "2.04 wk 40"]
+  expect tab.texts(css(".presets [aria-pressed=true]")) == ["O’Brien–Fleming"]
+  tab.press_in("Look 1", "up")
+  expect tab.count(css(".presets [aria-pressed=true]")) == 0
+}
+
+test "the sample of studies follows the plan" {
+  tab = open_tab("/")
+  expect (tab.count(css("#board .useless .won")), tab.count(css("#board .working .won"))) == (6, 59)
+  tab.click("Pocock")
+  expect (tab.count(css("#board .win.useless")), tab.count(css("#board .win.working"))) == (0, 56)
+}

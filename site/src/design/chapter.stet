@@ -1,0 +1,68 @@
+// Chapter three, in which the reader plans her looks and sees what each choice costs.
+import icons { Icon }
+import ../rules/presets { Preset, preset_of }
+import ./board { Board }
+import ./draft
+
+pub view DesignChapter() {
+  <section id="plan" class="chapter">
+    <header class="prose">
+      <p class="kicker">"3 · Plan"</p>
+      <h2>"Looking is fine, if you pay for it"</h2>
+      <p>
+        "There’s a good reason to look early: if a pill works, patients shouldn’t wait for it. So here are 5,000 more studies, of pills that really give 20 minutes of extra sleep."
+      </p>
+      <p>
+        <b>"Drag the looks along the timeline, and raise their thresholds."</b>
+        " Higher ones stop the false alarms, but make you slower to see a real effect, and likelier to miss it."
+      </p>
+    </header>
+    <div class="workbench">
+      <Presets/>
+      <figure>
+        <Board/>
+        <Legend/>
+      </figure>
+      <Tools/>
+    </div>
+  </section>
+}
+
+view Presets() {
+  live current = preset_of(draft.plan)
+
+  <div class="presets" role="group" aria-label="Plans to start from">
+    <span class="note">"Start from"</span>
+    for preset in Preset.all {
+      <button class="small" aria-pressed={@current == preset} on.click={draft.adopt(preset.plan())}>
+        {preset.label}
+      </button>
+    }
+  </div>
+}
+
+view Legend() {
+  <figcaption class="legend note">
+    <span>"{board.studies_drawn} studies of each kind:"</span>
+    <span class="key false-alarm">"useless, crowned"</span>
+    <span class="key dropped">"useless, dropped"</span>
+    <span class="key found">"working, found"</span>
+    <span class="key missed">"working, missed"</span>
+  </figcaption>
+}
+
+view Tools() {
+  <div class="tools">
+    <div class="row">
+      <button disabled={draft.is_full} on.click={draft.add_look(draft.plan.suggested_look())}>
+        <Icon name={icons.plus}/>"Add a look"
+      </button>
+      <button class="ghost" disabled={not draft.can_undo} on.click={draft.undo_change()}>
+        <Icon name={icons.undo_2}/>"Undo"
+      </button>
+    </div>
+    <p id="board-help" class="note">
+      "Click the chart to add a look there. The arrow keys move a look, and Delete removes it. The final look stays in week 40."
+    </p>
+  </div>
+}

@@ -1,0 +1,77 @@
+// The plan that the reader is working on, and each way that she can change it.
+import extra/undo
+import widgets/toasts
+import ../rules/plan { Look, Plan }
+import ../rules/presets { Preset }
+
+// Any more would leave no room to take hold of one on a phone.
+pub const most_looks = 10
+
+// A look that's being dragged. `x` and `y` are where the pointer went down, in the window.
+pub data Grip { index: Int, pointer: Int, x: F64, y: F64, before: Plan }
+
+pub var plan = Preset.naive.plan()
+pub var grip: Grip? = none
+var history = undo.History<Plan>.new()
+
+pub live can_undo = @history.can_undo()
+pub live is_full = @plan.looks.size >= most_looks
+
+// Every change but a drag comes through here, as one step that can be undone.
+pub fn adopt(take next: Plan) {
+  let_go()
+  if next != @plan { @history.record(replace(edit @plan, next)) }
+}
+
+pub fn undo_change() {
+  let_go()
+  @history.undo(edit @plan)
+}
+
+pub fn move_look(index: Int, week: Int, threshold: Int) {
+  var next = @plan
+  next.move_look(index, week, threshold)
+  adopt(next)
+}
+
+pub fn add_look(look: Look) {
+  if @is_full {
+    toasts.show("A plan here has room for {most_looks} looks.")
+    return
+  }
+
+  var next = @plan
+  if next.add_look(look) is none { toasts.show("Week {look.week} already has a look.") }
+  adopt(next)
+}
+
+pub fn remove_look(index: Int) {
+  var next = @plan
+  next.remove_look(index)
+  adopt(next)
+}
+
+// A second finger is ignored while the first is holding a look.
+pub fn take_hold(index: Int, pointer: Int, x: F64, y: F64) {
+  if @grip is some(held) and held.pointer != pointer { return }
+  let_go()
+  @grip = Grip { index, pointer, x, y, before: @plan }
+}
+
+// Both distances are from where the look was when she took hold of it.
+pub fn drag_by(weeks: Int, hundredths: Int) {
+  held = @grip else return
+  start = held.before.looks[held.index]
+  @plan.move_look(held.index, start.week + weeks, start.threshold + hundredths)
+}
+
+// A whole drag is one step to undo.
+pub fn let_go() {
+  held = @grip.take() else return
+  if held.before != @plan { @history.record(held.before) }
+}
+
+pub fn cancel_drag() {
+  held = @grip.take() else return
+  @plan = held.before
+}
