@@ -32,6 +32,13 @@ pub view Board() {
         />
       }
     }
+    for look in draft.plan.looks key look.week {
+      <span
+        class="post"
+        style.left="{percent_across(look.week)}%"
+        style.height="{percent_down(look.threshold)}%"
+      ></span>
+    }
     for drug in Drug.all {
       <CrowdWins
         studies={practice.batch.studies(drug)[..studies_drawn]}
@@ -44,12 +51,6 @@ pub view Board() {
 }
 
 view Handle(index: Int, look: Look) {
-  <span
-    class="post"
-    style.left="{percent_across(look.week)}%"
-    style.height="{percent_down(look.threshold)}%"
-  ></span>
-
   // An element with both of the pointer's handlers keeps the pointer when it strays off the chart.
   <div
     id="look-{index}"

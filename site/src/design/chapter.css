@@ -10,10 +10,12 @@
   --chart-height: clamp(18rem, 100svh - 20rem, 30rem);
 }
 
+.gauges { grid-area: gauges; }
 figure { grid-area: chart; margin: 0; }
 .tools { grid-area: tools; display: grid; align-content: start; gap: 0.6rem; }
 .presets { grid-area: presets; display: flex; flex-wrap: wrap; align-items: center; gap: 0.4rem; }
 .presets button[aria-pressed="true"] { background: var(--ink); color: var(--sheet); }
+.about { margin: 0; font-size: 0.9rem; }
 .legend { display: flex; flex-wrap: wrap; gap: 0.1rem 1rem; margin-top: 0.3rem; }
 
 @media (width < 58rem) {

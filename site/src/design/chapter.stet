@@ -3,6 +3,8 @@ import icons { Icon }
 import ../rules/presets { Preset, preset_of }
 import ./board { Board }
 import ./draft
+import ./gauges { Gauges }
+import ./outcomes { Outcomes }
 
 pub view DesignChapter() {
   <section id="plan" class="chapter">
@@ -14,7 +16,7 @@ pub view DesignChapter() {
       </p>
       <p>
         <b>"Drag the looks along the timeline, and raise their thresholds."</b>
-        " Higher ones stop the false alarms, but make you slower to see a real effect, and likelier to miss it."
+        " Higher ones stop the false alarms, but make you slower to see a real effect, and likelier to miss it. Can you meet all three goals at once?"
       </p>
     </header>
     <div class="workbench">
@@ -24,7 +26,9 @@ pub view DesignChapter() {
         <Legend/>
       </figure>
       <Tools/>
+      <div class="gauges"><Gauges report={draft.report}/></div>
     </div>
+    <Outcomes report={draft.report}/>
   </section>
 }
 
@@ -54,6 +58,9 @@ view Legend() {
 view Tools() {
   <div class="tools">
     <div class="row">
+      <button class="primary" on.click={draft.tune()}>
+        <Icon name={icons.arrow_up_down}/>"Tune to 2.5%"
+      </button>
       <button disabled={draft.is_full} on.click={draft.add_look(draft.plan.suggested_look())}>
         <Icon name={icons.plus}/>"Add a look"
       </button>
@@ -61,8 +68,20 @@ view Tools() {
         <Icon name={icons.undo_2}/>"Undo"
       </button>
     </div>
+    if preset_of(draft.plan) is some(preset) {
+      <p class="about"><b>"{preset.label}: "</b>{about(preset)}</p>
+    }
     <p id="board-help" class="note">
+      "Tuning moves all the thresholds together until false alarms just meet their goal. "
       "Click the chart to add a look there. The arrow keys move a look, and Delete removes it. The final look stays in week 40."
     </p>
   </div>
+}
+
+table about(preset: Preset) -> Str {
+  :naive          => "each look is treated as if it were the only one."
+  :single         => "the fewest missed effects for a 2.5% risk, but never an early answer."
+  :pocock         => "one raised threshold for every look. It’s quick, and it misses more."
+  :obrien_fleming => "very strict at first, so that the final look is hardly changed."
+  :haybittle_peto => "stop early only for p ≈ 0.001, and leave the final look as it was."
 }

@@ -1,8 +1,12 @@
 // The plan that the reader is working on, and each way that she can change it.
 import extra/undo
 import widgets/toasts
+import ../practice
 import ../rules/plan { Look, Plan }
 import ../rules/presets { Preset }
+import ../rules/report { Report }
+import ../rules/tuning { shift_needed }
+import ../wording { z_text }
 
 // Any more would leave no room to take hold of one on a phone.
 pub const most_looks = 10
@@ -14,6 +18,7 @@ pub var plan = Preset.naive.plan()
 pub var grip: Grip? = none
 var history = undo.History<Plan>.new()
 
+pub live report = Report.of(@plan, practice.batch)
 pub live can_undo = @history.can_undo()
 pub live is_full = @plan.looks.size >= most_looks
 
@@ -49,6 +54,22 @@ pub fn remove_look(index: Int) {
   var next = @plan
   next.remove_look(index)
   adopt(next)
+}
+
+pub fn tune() {
+  shift = shift_needed(@plan, practice.batch)
+    else panic("hardly any useless pill reaches the highest threshold")
+  tuned = @plan.raised_by(shift)
+  if tuned == @plan {
+    toasts.show("These thresholds are already tuned.")
+    return
+  }
+
+  direction = if shift > 0 { "Raised" } else { "Lowered" }
+  is_cut_short = tuned.raised_by(-shift) != @plan
+  caveat = if is_cut_short { ", or as far as they go" } else { "" }
+  toasts.show("{direction} the thresholds by {z_text(shift.abs())}{caveat}.")
+  adopt(tuned)
 }
 
 // A second finger is ignored while the first is holding a look.

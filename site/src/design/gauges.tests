@@ -1,0 +1,47 @@
+import test_tabs { css, open_tab }
+import ../helpers { handles }
+
+with test_tabs
+
+test "raising the thresholds trades false alarms for missed effects and longer trials" {
+  tab = open_tab("/")
+  expect tab.texts(css(".gauge .figure")) == ["7.4%", "6.1%", "19.5 wk"]
+  expect tab.texts(css(".gauge .goal")) == ["✗ Over 2.5%", "✓ Within 12%", "✓ Within 27 weeks"]
+  expect tab.texts(css(".gauge .meaning")) == [
+    "of useless pills are crowned (95% interval 6.7 to 8.2%)",
+    "of working pills are missed (95% interval 5.5 to 6.8%)",
+    "is a working pill’s average trial, as 87.8% of them stop early",
+  ]
+  tab.click("Pocock")
+  expect tab.texts(css(".gauge .figure")) == ["2.6%", "14.2%", "24.4 wk"]
+  expect tab.texts(css(".gauge .goal")) == ["≈ Just over 2.5%", "✗ Over 12%", "✓ Within 27 weeks"]
+  expect tab.is_visible("1 of 3 goals met") and tab.is_visible("Estimates from the practice batch")
+}
+
+test "each study is in one outcome, and going back to a plan gives the same counts" {
+  tab = open_tab("/")
+  counts = tab.texts(css(".outcomes li"))
+  expect counts == [
+    "340 crowned early",
+    "31 crowned at the end",
+    "4,629 dropped",
+    "4,391 found early",
+    "302 found at the end",
+    "307 missed",
+  ]
+  tab.click("No peeking")
+  expect tab.texts(css(".outcomes li b")) == ["0", "130", "4,870", "0", "4,581", "419"]
+  tab.click("Five naive peeks")
+  expect tab.texts(css(".outcomes li")) == counts
+}
+
+test "tuning meets the goal for false alarms, and tuning again changes nothing" {
+  tab = open_tab("/")
+  tab.click("Tune to 2.5%")
+  expect tab.is_visible("Raised the thresholds by 0.48.") and handles(tab)[0] == "2.44 wk 8"
+  expect tab.texts(css(".gauge .goal"))[0] == "✓ Within 2.5%"
+  tab.click("Tune to 2.5%")
+  expect tab.is_visible("These thresholds are already tuned.")
+  tab.click("Undo")
+  expect handles(tab)[0] == "1.96 wk 8"
+}

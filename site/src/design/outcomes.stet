@@ -1,0 +1,26 @@
+// Where every study of the practice batch ended up.
+import ../rules/outcome { Tally }
+import ../rules/report { Report }
+
+pub view Outcomes(report: Report) {
+  <div class="outcomes">
+    <Split kind="useless" tally={report.useless} won="crowned" lost="dropped"/>
+    <Split kind="working" tally={report.working} won="found" lost="missed"/>
+  </div>
+}
+
+view Split(kind: Literal, tally: Tally, won: Str, lost: Str) {
+  <div class="split-{kind}">
+    <h3>"{tally.total().with_commas()} {kind} pills"</h3>
+    <div class="shares">
+      <span class="early" style.flex-grow={tally.early_wins}></span>
+      <span class="final" style.flex-grow={tally.final_wins}></span>
+      <span class="lost" style.flex-grow={tally.no_wins}></span>
+    </div>
+    <ul>
+      <li class="key early"><b>{tally.early_wins.with_commas()}</b> " {won} early"</li>
+      <li class="key final"><b>{tally.final_wins.with_commas()}</b> " {won} at the end"</li>
+      <li class="key lost"><b>{tally.no_wins.with_commas()}</b> " {lost}"</li>
+    </ul>
+  </div>
+}
