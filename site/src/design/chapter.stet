@@ -5,6 +5,7 @@ import ./board { Board }
 import ./draft
 import ./gauges { Gauges }
 import ./outcomes { Outcomes }
+import ./schedule { Schedule }
 
 pub view DesignChapter() {
   <section id="plan" class="chapter">
@@ -29,6 +30,7 @@ pub view DesignChapter() {
       <div class="gauges"><Gauges report={draft.report}/></div>
     </div>
     <Outcomes report={draft.report}/>
+    <Schedule/>
   </section>
 }
 

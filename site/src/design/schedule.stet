@@ -1,0 +1,97 @@
+// The plan as a table, where looks can be typed exactly, with the studies that stop at each.
+import fields
+import icons { Icon }
+import extra/data_table
+import ../practice
+import ../rules/outcome { wins_at }
+import ../rules/plan { Look }
+import ../rules/study { last_week, patients_by }
+import ../wording { p_text }
+import ./draft
+
+type Z = Decimal(2)
+
+data Row {
+  number: Int,
+  week: Int,
+  patients: Int,
+  threshold: Int,
+  p: Text,
+  crowned: Int,
+  found: Int,
+}
+
+Row is fields.Fields
+
+live rows = List.filled_by(draft.plan.looks.size, index => row_for(index, draft.plan.looks[index]))
+
+fn row_for(index: Int, look: Look) -> Row {
+  Row {
+    number: index + 1,
+    week: look.week,
+    patients: patients_by(look.week),
+    threshold: look.threshold,
+    p: p_text(look.threshold),
+    crowned: wins_at(look, draft.plan, practice.batch.useless),
+    found: wins_at(look, draft.plan, practice.batch.working),
+  }
+}
+
+pub view Schedule() {
+  live columns = [
+    data_table.column("number", "Look", sortable: false),
+    data_table.column("week", "Week", sortable: false),
+    data_table.column("patients", "Patients", sortable: false),
+    data_table.column("threshold", "Stop if z ≥", sortable: false),
+    data_table.column("p", "Two-sided p", sortable: false, numeric: true),
+    data_table.column("crowned", "Useless, crowned", sortable: false),
+    data_table.column("found", "Working, found", sortable: false),
+    data_table.actions_column("Remove"),
+  ]
+  live table = data_table.table(@rows, row => "{row.number}", @columns)
+
+  <details class="schedule">
+    <summary>"Your plan look by look, to read or to type"</summary>
+    <data_table.Table table={@table} label="Your looks">
+      view cell(row, field) {
+        match field {
+          "week" if row.week < last_week => <WeekField row={row}/>
+          "threshold" => <ThresholdField row={row}/>
+          "crowned" => "{row.crowned.with_commas()}"
+          "found" => "{row.found.with_commas()}"
+          "actions" => if row.week < last_week { <Remove row={row}/> }
+          else => "{@table.cell_text(row, field)}"
+        }
+      }
+    </data_table.Table>
+    <p class="note">"A look stays between its neighbors, and a threshold between 1 and 5."</p>
+  </details>
+}
+
+view WeekField(row: Row) {
+  <input
+    inputmode="numeric"
+    aria-label="Week of look {row.number}"
+    value={row.week}
+    on.change={draft.move_look(row.number - 1, value, row.threshold)}
+  />
+}
+
+view ThresholdField(row: Row) {
+  <input
+    inputmode="decimal"
+    aria-label="Threshold of look {row.number}"
+    value={Z.units(row.threshold)}
+    on.change={draft.move_look(row.number - 1, row.week, value.units)}
+  />
+}
+
+view Remove(row: Row) {
+  <button
+    class="ghost icon small"
+    aria-label="Remove look {row.number}"
+    on.click={draft.remove_look(row.number - 1)}
+  >
+    <Icon name={icons.x}/>
+  </button>
+}
