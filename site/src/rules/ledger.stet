@@ -1,0 +1,53 @@
+// The plans that have been locked, and how they did on a batch that none was tuned on.
+import ./batch { Batch, practice_number }
+import ./plan { Plan }
+import ./report { Report }
+
+// A plan is blind if it was locked before any result from the ledger's batch had been seen.
+pub data Entry { plan: Plan, report: Report, is_blind: Bool }
+
+pub type Ledger { batch: Batch, pub readonly entries: List<Entry> }
+  // Nothing is judged on the practice batch, and all the plans are judged on the same studies.
+  claim @batch.number > practice_number
+  claim every entry in @entries { entry.report == Report.of(entry.plan, @batch) }
+
+// The first batch isn't drawn until there's a plan to judge.
+pub fn Ledger.new(first: Plan) -> Ledger {
+  claim result.entries.size == 1 and result.entries[0].plan == first and result.entries[0].is_blind
+
+  batch = Batch(practice_number + 1)
+  entry = judge(first, batch, true)
+  Ledger { batch, entries: [entry] }
+}
+
+pub fn Ledger.batch_number(self) -> Int { @batch.number }
+
+pub fn Ledger.entry_for(self, plan: Plan) -> Entry? {
+  @entries.first_where(entry => entry.plan == plan)
+}
+
+// A new plan meets the same studies as the others, whose results may have shaped it.
+pub fn Ledger.add(edit self, plan: Plan) {
+  claim @batch == old @batch
+  claim if old @entries.any(entry => entry.plan == plan) {
+    @entries == old @entries
+  } else {
+    @entries == old @entries + [Entry { plan, report: Report.of(plan, @batch), is_blind: false }]
+  }
+
+  if @entry_for(plan) is none { @entries.push(judge(plan, @batch, false)) }
+}
+
+// Judges every plan again, on a batch that has never been drawn before.
+pub fn Ledger.redraw(edit self) {
+  claim @batch.number > old @batch.number and @entries.size == old @entries.size
+  claim every i, entry in @entries { entry.is_blind and entry.plan == old @entries[i].plan }
+
+  batch = Batch(@batch.number + 1)
+  @entries = @entries.map(entry => judge(entry.plan, batch, true))
+  @batch = batch
+}
+
+fn judge(plan: Plan, batch: Batch, is_blind: Bool) -> Entry {
+  Entry { plan, report: Report.of(plan, batch), is_blind }
+}

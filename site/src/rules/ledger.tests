@@ -1,0 +1,15 @@
+import ./presets { Preset }
+
+fn false_alarms(ledger: Ledger) -> List<(Int, Bool)> {
+  ledger.entries.map(entry => (entry.report.false_alarms().count, entry.is_blind))
+}
+
+// On the practice batch these two plans have 132 and 125 false alarms.
+test "plans are judged once each on one new batch, until another is drawn for all of them" {
+  var ledger = Ledger(Preset.pocock.plan())
+  ledger.add(Preset.obrien_fleming.plan())
+  ledger.add(Preset.pocock.plan())
+  expect ledger.batch_number() == 1 and false_alarms(ledger) == [(138, true), (136, false)]
+  ledger.redraw()
+  expect ledger.batch_number() == 2 and false_alarms(ledger) == [(123, true), (106, true)]
+}
