@@ -1,6 +1,7 @@
 import widgets/toasts
 import ./design/chapter as design { DesignChapter }
 import ./habit/chapter { HabitChapter }
+import ./judging/chapter as judging { JudgingChapter }
 import ./trial/stage { TrialChapter }
 
 view Page() {
@@ -9,6 +10,7 @@ view Page() {
     <TrialChapter/>
     <HabitChapter/>
     <DesignChapter/>
+    <JudgingChapter/>
   </main>
   <toasts.ToastList/>
 }

@@ -1,4 +1,5 @@
 // How numbers are written on the page.
+import ./rules/plan { Plan }
 import ./rules/study { Score, p_value }
 
 pub fn z_text(score: Score) -> Text {
@@ -18,6 +19,24 @@ pub fn minutes_text(minutes: F64) -> Text {
   sign = if whole < 0 { "−" } else if whole > 0 { "+" } else { "" }
   "{sign}{whole.abs()} min"
 }
+
+// The plan as a sentence that could go in a protocol.
+pub fn plan_text(plan: Plan) -> Text {
+  clauses = plan.looks.map(look => "{z_text(look.threshold)} in week {look.week}")
+  final = clauses[clauses.size - 1]
+  if clauses.size == 1 {
+    return "Look once, and declare victory if z reaches {final}."
+  }
+
+  earlier = clauses[..clauses.size - 1].join(", ")
+  "Stop and declare victory the first time that z reaches {earlier} or {final}."
+}
+
+expect plan_text(Plan.regular(40, 196))
+  == "Look once, and declare victory if z reaches 1.96 in week 40."
+
+expect plan_text(Plan.regular(15, 230))
+  .ends_with("2.30 in week 10, 2.30 in week 25 or 2.30 in week 40.")
 
 expect [z_text(196), z_text(-5), z_text(0)] == ["1.96", "−0.05", "0.00"]
 expect [p_text(196), p_text(295), p_text(456)] == ["0.050", "0.0032", "< 0.0001"]

@@ -1,0 +1,16 @@
+// The plans that the reader has sent to be judged.
+import ../design/draft
+import ../rules/ledger { Entry, Ledger }
+
+pub var ledger: Ledger? = none
+
+// How the plan on the board did, if it has been judged.
+pub live current: Entry? = @ledger?.entry_for(draft.plan)
+
+pub fn judge_draft() {
+  if edit @ledger is some(open) { open.add(draft.plan) } else { @ledger = Ledger(draft.plan) }
+}
+
+pub fn redraw() {
+  if edit @ledger is some(open) { open.redraw() }
+}

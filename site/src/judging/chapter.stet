@@ -1,0 +1,60 @@
+// Chapter four, in which a plan is locked and tried on studies that it has never met.
+import icons { Icon }
+import ../design/draft
+import ../wording { plan_text }
+import ./bench
+import ./ruling { Ruling }
+
+pub view JudgingChapter() {
+  <section id="judge" class="chapter">
+    <header class="prose">
+      <p class="kicker">"4 · Judge"</p>
+      <h2>"Don’t mark your own homework"</h2>
+      <p>
+        "You adjusted your plan until the practice batch looked good, which is stopping while ahead all over again. The plan now fits that batch’s luck. For a fair test, lock it, and open a "
+        <b>"sealed batch"</b>
+        " of 10,000 studies that it has never met."
+      </p>
+    </header>
+    <div class="envelope">
+      <div class="plan">
+        <p class="kicker">"Your plan"</p>
+        <p>{plan_text(draft.plan)}</p>
+      </div>
+      <div id="ruling" tabindex="-1" role="status">
+        if bench.current is some(entry) {
+          <Ruling practice={draft.report} sealed={entry.report}/>
+        } else {
+          <button class="primary lock" on.click={judge()}>
+            <Icon name={icons.lock}/>"Lock this plan and judge it"
+          </button>
+        }
+      </div>
+      if bench.ledger is some(ledger) {
+        <Freshness
+          batch_number={ledger.batch_number()}
+          is_blind={ledger.entries.all(entry => entry.is_blind)}
+        />
+      }
+    </div>
+  </section>
+}
+
+fn judge() {
+  bench.judge_draft()
+  Window.focus("ruling")
+}
+
+view Freshness(batch_number: Int, is_blind: Bool) {
+  <div class="freshness" class.stale={not is_blind}>
+    <p>
+      if is_blind {
+        "Sealed batch {batch_number} was opened after every plan here was locked."
+      } else {
+        <b>"You’ve peeked. "</b>
+        "You had seen sealed batch {batch_number} before locking a plan, so it may have shaped that plan. A new batch judges them all afresh."
+      }
+    </p>
+    <button on.click={bench.redraw()}>"Open a new sealed batch"</button>
+  </div>
+}

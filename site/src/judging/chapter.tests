@@ -1,0 +1,42 @@
+import test_tabs { BrowserTab, css, open_tab }
+
+with test_tabs
+
+const lock = "Lock this plan and judge it"
+
+fn figures(tab: BrowserTab) -> List<Text> { tab.texts(css(".ruling .figure")) }
+
+test "a tuned plan is judged on other studies, and the rates are called estimates" {
+  tab = open_tab("/")
+  tab.click("Tune to 2.5%")
+  expect figures(tab).is_empty()
+  tab.click(lock)
+  expect tab.texts(css(".ruling .rate")) == [
+    "False alarms, estimated 2.4% 120 of 5,000, with a 95% interval of 2.0 to 2.9%. In practice it was 2.5%.",
+    "Missed effects, estimated 14.7% 734 of 5,000, with a 95% interval of 13.7 to 15.7%. In practice it was 14.8%.",
+    "Early answers, estimated 74.8% 3,740 of 5,000, with a 95% interval of 73.6 to 76.0%. In practice it was 74.9%.",
+  ]
+  expect tab.is_visible("This plan’s false alarms are consistent with 2.5%.")
+}
+
+test "a changed plan has no ruling until it's locked, and the old one keeps its own" {
+  tab = open_tab("/")
+  tab.click(lock)
+  expect tab.is_visible("This plan breaks the promise of 2.5% false alarms.")
+  tab.press_in("Look 1", "up")
+  expect figures(tab).is_empty() and tab.has_text(css(".plan"), "2.01 in week 8, 1.96 in week 16")
+  tab.click("Undo")
+  expect figures(tab) == ["7.4%", "6.4%", "88.3%"]
+}
+
+test "a second plan on the same batch is called a peek, until a new batch is opened" {
+  tab = open_tab("/")
+  tab.click(lock)
+  expect tab.has_text(css(".freshness"), "Sealed batch 1 was opened after every plan")
+  tab.click("Pocock")
+  tab.click(lock)
+  expect figures(tab)[0] == "2.8%" and tab.has_text(css(".freshness"), "You’ve peeked.")
+  tab.click("Open a new sealed batch")
+  expect figures(tab)[0] == "2.5%" and tab.has_text(css(".freshness"), "Sealed batch 2 was opened")
+  expect tab.texts(css(".gauge .figure"))[0] == "2.6%"
+}

@@ -1,0 +1,57 @@
+// How the plan on the board did on the sealed batch, beside how it did in practice.
+import ../rules/estimate { Estimate }
+import ../rules/goals { Goal }
+import ../rules/report { Report }
+
+pub view Ruling(practice: Report, sealed: Report) {
+  <div class="ruling">
+    <h3>{finding(sealed.false_alarms())}</h3>
+    <div class="rates">
+      <Comparison
+        title="False alarms"
+        tone="false-alarm"
+        practice={practice.false_alarms()}
+        sealed={sealed.false_alarms()}
+      />
+      <Comparison
+        title="Missed effects"
+        tone="missed"
+        practice={practice.missed_effects()}
+        sealed={sealed.missed_effects()}
+      />
+      <Comparison
+        title="Early answers"
+        tone="found"
+        practice={practice.early_answers()}
+        sealed={sealed.early_answers()}
+      />
+    </div>
+  </div>
+}
+
+// The finding goes by the whole interval, since the estimate alone may be either side by luck.
+fn finding(false_alarms: Estimate) -> Str {
+  (low, high) = false_alarms.interval()
+  promise = Goal.few_false_alarms.limit
+  if low > promise { return "This plan breaks the promise of 2.5% false alarms." }
+  if high < promise {
+    return "This plan keeps false alarms under 2.5%, with room to spare."
+  }
+
+  "This plan’s false alarms are consistent with 2.5%."
+}
+
+view Comparison(title: Str, tone: Literal, practice: Estimate, sealed: Estimate) {
+  <div class="rate {tone}">
+    <h4>"{title}, estimated"</h4>
+    <p class="figure">{sealed.text()}</p>
+    <p class="note">
+      "{sealed.count.with_commas()} of {sealed.out_of.with_commas()}, with a 95% interval of {sealed.interval_text()}. In practice it was {practice.text()}."
+    </p>
+  </div>
+}
+
+expect finding(Estimate { count: 147, out_of: 5000 }).contains("breaks")
+expect finding(Estimate { count: 146, out_of: 5000 }).contains("consistent")
+expect finding(Estimate { count: 104, out_of: 5000 }).contains("consistent")
+expect finding(Estimate { count: 103, out_of: 5000 }).contains("room to spare")
