@@ -4,6 +4,7 @@ import ../design/draft
 import ../wording { plan_text }
 import ./bench
 import ./ruling { Ruling }
+import ./scoreboard { Scoreboard }
 
 pub view JudgingChapter() {
   <section id="judge" class="chapter">
@@ -37,6 +38,7 @@ pub view JudgingChapter() {
         />
       }
     </div>
+    if bench.ledger is some(ledger) { <Scoreboard entries={ledger.entries}/> }
   </section>
 }
 

@@ -1,0 +1,94 @@
+// Every plan that has been judged, side by side on the same sealed batch.
+import fields
+import extra/data_table
+import ../charts/scale { percent_across, percent_down }
+import ../design/draft
+import ../rules/estimate { Estimate }
+import ../rules/ledger { Entry }
+import ../rules/plan { Plan }
+import ../rules/presets { preset_of }
+import ../wording { plan_text }
+
+// The table sorts by these numbers, and its cells are drawn from the entry itself.
+data Row { index: Int, false_alarms: Int, missed: Int, early: Int, weeks: Int }
+
+Row is fields.Fields
+
+fn row_for(index: Int, entry: Entry) -> Row {
+  Row {
+    index,
+    false_alarms: entry.report.false_alarms().count,
+    missed: entry.report.missed_effects().count,
+    early: entry.report.early_answers().count,
+    weeks: entry.report.working.weeks,
+  }
+}
+
+pub view Scoreboard(entries: List<Entry>) {
+  live rows = List.filled_by(entries.size, index => row_for(index, entries[index]))
+  live columns = [
+    data_table.column("index", "Plan", cell_class: "card-top"),
+    data_table.column("false_alarms", "False alarms"),
+    data_table.column("missed", "Missed effects"),
+    data_table.column("early", "Early answers"),
+    data_table.column("weeks", "Average trial"),
+    data_table.column("edit", "Change it", has_data: false),
+  ]
+  live table = data_table.table(@rows, row => "{row.index}", @columns, is_paged: false)
+
+  <div class="scoreboard">
+    <h3>"Your plans, on the same sealed batch"</h3>
+    <p class="note">
+      "All of these are estimates, with 95% intervals. The average trial is for a pill that works."
+    </p>
+    <data_table.Table table={@table} label="Judged plans">
+      view cell(row, field) {
+        if entries.get(row.index) is some(entry) {
+          <Cell entry={entry} number={row.index + 1} field={field}/>
+        }
+      }
+    </data_table.Table>
+  </div>
+}
+
+view Cell(entry: Entry, number: Int, field: Str) {
+  match field {
+    "index" => <Name entry={entry} number={number}/>
+    "false_alarms" => <Rate rate={entry.report.false_alarms()}/>
+    "missed" => <Rate rate={entry.report.missed_effects()}/>
+    "early" => <Rate rate={entry.report.early_answers()}/>
+    "weeks" => "{entry.report.working.average_weeks().to_fixed(1)} wk"
+    else => <button class="small" aria-label="Edit plan {number}" on.click={edit_plan(entry.plan)}>
+      "Edit"
+    </button>
+  }
+}
+
+fn edit_plan(plan: Plan) {
+  draft.adopt(plan)
+  Window.focus("look-0")
+}
+
+view Name(entry: Entry, number: Int) {
+  name = preset_of(entry.plan)?.label else entry.plan.looks.size.with_noun("look", "looks")
+
+  <div class="name">
+    <Sketch plan={entry.plan}/>
+    <b>"{number}. {name}"</b>
+    if not entry.is_blind { <span class="badge warning">"After a peek"</span> }
+  </div>
+}
+
+view Sketch(plan: Plan) {
+  <svg class="sketch" viewBox="0 0 104 56" role="img" aria-label={plan_text(plan)}>
+    for look in plan.looks key look.week {
+      (x, y) = (percent_across(look.week), percent_down(look.threshold))
+      <line x1={x} x2={x} y1="0" y2={y}/>
+      <circle cx={x} cy={y} r="4"/>
+    }
+  </svg>
+}
+
+view Rate(rate: Estimate) {
+  <span><b>{rate.text()}</b> <span class="note">" ({rate.interval_text()})"</span></span>
+}

@@ -1,0 +1,34 @@
+import test_tabs { BrowserTab, css, open_tab }
+import ../helpers { handles }
+
+with test_tabs
+
+fn judge(tab: BrowserTab, preset: Str) {
+  tab.click(preset)
+  tab.click("Lock this plan and judge it")
+}
+
+fn rows(tab: BrowserTab) -> List<Text> { tab.texts(css(".scoreboard tbody tr:has(.name)")) }
+
+test "judged plans are listed on one batch, and a new batch judges them all again" {
+  tab = open_tab("/")
+  judge(tab, "Pocock")
+  judge(tab, "O’Brien–Fleming")
+  expect rows(tab) == [
+    "1. Pocock 2.8% (2.3 to 3.3%) 14.1% (13.1 to 15.1%) 75.5% (74.3 to 76.7%) 24.3 wk Edit",
+    "2. O’Brien–Fleming After a peek 2.7% (2.3 to 3.2%) 9.7% (8.9 to 10.5%) 76.5% (75.3 to 77.7%) 28.9 wk Edit",
+  ]
+  tab.click("Open a new sealed batch")
+  expect rows(tab)[0].starts_with("1. Pocock 2.5% ")
+  expect rows(tab)[1].starts_with("2. O’Brien–Fleming 2.1% ")
+}
+
+test "a judged plan can be put back on the board, even from a sorted table" {
+  tab = open_tab("/")
+  judge(tab, "Pocock")
+  judge(tab, "No peeking")
+  tab.click(css(".scoreboard th button", text: "Missed effects"))
+  expect tab.texts(css(".name b")) == ["2. No peeking", "1. Pocock"]
+  tab.click("Edit plan 1")
+  expect handles(tab)[0] == "2.41 wk 8" and tab.is_focused("Look 1")
+}
