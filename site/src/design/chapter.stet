@@ -6,6 +6,7 @@ import ./draft
 import ./gauges { Gauges }
 import ./outcomes { Outcomes }
 import ./schedule { Schedule }
+import ./sharing { ShareButton }
 
 pub view DesignChapter() {
   <section id="plan" class="chapter">
@@ -69,6 +70,7 @@ view Tools() {
       <button class="ghost" disabled={not draft.can_undo} on.click={draft.undo_change()}>
         <Icon name={icons.undo_2}/>"Undo"
       </button>
+      <ShareButton/>
     </div>
     if preset_of(draft.plan) is some(preset) {
       <p class="about"><b>"{preset.label}: "</b>{about(preset)}</p>
