@@ -13,6 +13,11 @@
   --rule-strong: light-dark(#b3ab99, #566175);
   --quiet: light-dark(#d5cebe, #39434f);
 
+  /* Stet's tables and buttons take their colors from these. */
+  --background: var(--paper);
+  --secondary: var(--rule);
+  --border: var(--rule);
+
   /* Each of these means one thing, all the way down the page. */
   --gold: light-dark(#8f6100, #e9b94e); /* A threshold. */
   --alarm: light-dark(#c5371c, #ff8062); /* A useless pill that won. */

@@ -28,7 +28,7 @@ test "the page fits a small phone, with everything open" {
   tab = open_tab("/")
   tab.resize(340, 640)
   tab.click("Stop and declare victory")
-  tab.click(css(".schedule summary"))
+  tab.click("List or type the looks")
   tab.click("Lock this plan and judge it")
   expect not tab.overflows_horizontally(css("html"))
 }

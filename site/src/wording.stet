@@ -1,4 +1,5 @@
 // How numbers are written on the page.
+import ./rules/outcome { Tally }
 import ./rules/plan { Plan }
 import ./rules/study { Score, p_value }
 
@@ -19,6 +20,8 @@ pub fn minutes_text(minutes: F64) -> Text {
   sign = if whole < 0 { "−" } else if whole > 0 { "+" } else { "" }
   "{sign}{whole.abs()} min"
 }
+
+pub fn length_text(counted: Tally) -> Text { "{counted.average_weeks().to_fixed(1)} wk" }
 
 // The plan as a sentence that could go in a protocol.
 pub fn plan_text(plan: Plan) -> Text {

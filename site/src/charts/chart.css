@@ -35,4 +35,4 @@ svg :global(path) { fill: none; stroke-linejoin: round; vector-effect: non-scali
   pointer-events: none;
 }
 
-.bar span { position: absolute; bottom: 0.25rem; right: 0.6rem; color: var(--gold); font-weight: 600; }
+.bar span { position: absolute; top: 0; right: 0; padding: 0.3rem 0.6rem; background: color-mix(in srgb, var(--gold) 9%, var(--paper)); color: var(--gold); font-weight: 600; }

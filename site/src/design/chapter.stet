@@ -14,7 +14,9 @@ pub view DesignChapter() {
       <p class="kicker">"3 · Plan"</p>
       <h2>"Looking is fine, if you pay for it"</h2>
       <p>
-        "There’s a good reason to look early: if a pill works, patients shouldn’t wait for it. So here are 5,000 more studies, of pills that really give 20 minutes of extra sleep."
+        "There’s a good reason to look early: if a pill works, patients shouldn’t wait for it. So here are 5,000 more studies, of pills that really give 20 minutes of extra sleep. With the useless ones, they make up your "
+        <b>"practice batch"</b>
+        "."
       </p>
       <p>
         <b>"Drag the looks along the timeline, and raise their thresholds."</b>

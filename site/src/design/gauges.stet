@@ -1,6 +1,7 @@
 // The three sides of the trade, each against its goal.
 import ../rules/goals { Goal }
 import ../rules/report { Report }
+import ../wording { length_text }
 
 const near_miss = 0.3
 
@@ -22,12 +23,8 @@ pub view Gauges(report: Report) {
     <Gauge goal={:few_misses} report={report} figure={report.missed_effects().text()}>
       "of working pills are missed (95% interval {report.missed_effects().interval_text()})"
     </Gauge>
-    <Gauge
-      goal={:short_trials}
-      report={report}
-      figure="{report.working.average_weeks().to_fixed(1)} wk"
-    >
-      "is a working pill’s average trial, as {report.early_answers().text()} of them stop early"
+    <Gauge goal={:short_trials} report={report} figure={length_text(report.working)}>
+      "on average if the pill works, and {report.early_answers().text()} of those trials give an early answer"
     </Gauge>
     <p class="progress" class.done={@goals_met == 3} role="status">
       if @goals_met == 3 {

@@ -10,7 +10,7 @@ test "raising the thresholds trades false alarms for missed effects and longer t
   expect tab.texts(css(".gauge .meaning")) == [
     "of useless pills are crowned (95% interval 6.7 to 8.2%)",
     "of working pills are missed (95% interval 5.5 to 6.8%)",
-    "is a working pill’s average trial, as 87.8% of them stop early",
+    "on average if the pill works, and 87.8% of those trials give an early answer",
   ]
   tab.click("Pocock")
   expect tab.texts(css(".gauge .figure")) == ["2.6%", "14.2%", "24.4 wk"]

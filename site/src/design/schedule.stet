@@ -37,7 +37,20 @@ fn row_for(index: Int, look: Look) -> Row {
   }
 }
 
+// The table is drawn only while it's open, since counting its rows would slow a drag.
 pub view Schedule() {
+  var is_open = false
+
+  <div class="schedule">
+    <button aria-expanded={@is_open} on.click={@is_open = not @is_open}>
+      <Icon name={if @is_open { icons.chevron_up } else { icons.chevron_down }}/>
+      "List or type the looks"
+    </button>
+    if @is_open { <Looks/> }
+  </div>
+}
+
+view Looks() {
   live columns = [
     data_table.column("number", "Look", sortable: false),
     data_table.column("week", "Week", sortable: false),
@@ -50,22 +63,19 @@ pub view Schedule() {
   ]
   live table = data_table.table(@rows, row => "{row.number}", @columns)
 
-  <details class="schedule">
-    <summary>"Your plan look by look, to read or to type"</summary>
-    <data_table.Table table={@table} label="Your looks">
-      view cell(row, field) {
-        match field {
-          "week" if row.week < last_week => <WeekField row={row}/>
-          "threshold" => <ThresholdField row={row}/>
-          "crowned" => "{row.crowned.with_commas()}"
-          "found" => "{row.found.with_commas()}"
-          "actions" => if row.week < last_week { <Remove row={row}/> }
-          else => "{@table.cell_text(row, field)}"
-        }
+  <data_table.Table table={@table} label="Your looks">
+    view cell(row, field) {
+      match field {
+        "week" if row.week < last_week => <WeekField row={row}/>
+        "threshold" => <ThresholdField row={row}/>
+        "crowned" => "{row.crowned.with_commas()}"
+        "found" => "{row.found.with_commas()}"
+        "actions" => if row.week < last_week { <Remove row={row}/> }
+        else => "{@table.cell_text(row, field)}"
       }
-    </data_table.Table>
-    <p class="note">"A look stays between its neighbors, and a threshold between 1 and 5."</p>
-  </details>
+    }
+  </data_table.Table>
+  <p class="note">"A look stays between its neighbours, and a threshold between 1 and 5."</p>
 }
 
 view WeekField(row: Row) {

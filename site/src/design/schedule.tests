@@ -5,7 +5,7 @@ with test_tabs
 
 fn open_schedule() -> BrowserTab {
   tab = open_tab("/")
-  tab.click(css(".schedule summary"))
+  tab.click("List or type the looks")
   tab
 }
 

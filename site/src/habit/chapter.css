@@ -26,7 +26,7 @@ figure { margin: 0; }
 .length span { display: block; height: 0.7rem; border-radius: 2px; background: var(--alarm); opacity: 0.45; transition: width 0.3s; }
 .pace:has(:checked) .length span { opacity: 1; }
 
-.glance { position: absolute; inset-block: 0; border-left: 1px solid var(--gold); opacity: 0.25; }
+.glance { position: absolute; inset-block: 0; border-left: 1px solid color-mix(in srgb, var(--gold) 25%, transparent); }
 .followed { stroke: var(--ink); stroke-width: 3; }
 .cut-short { stroke: var(--ink); stroke-width: 2; stroke-dasharray: 1 5; stroke-linecap: round; }
 

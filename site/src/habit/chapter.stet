@@ -89,10 +89,10 @@ view Sample() {
         <CrowdLines studies={@studies} drug={:useless} plan={habit.plan}/>
         if habit.followed is some(index) { <Followed study={practice.batch.useless[index]}/> }
       }
-      <Bar score={habit.threshold} label="z ≥ {z_text(habit.threshold)}"/>
       for look in habit.plan.looks key look.week {
         <span class="glance" style.left="{percent_across(look.week)}%"></span>
       }
+      <Bar score={habit.threshold} label="z ≥ {z_text(habit.threshold)}"/>
       <CrowdWins studies={@studies} drug={:useless} plan={habit.plan}/>
     </Chart>
     <figcaption class="note">

@@ -14,4 +14,5 @@
 
 .freshness { display: flex; flex-wrap: wrap; align-items: center; gap: 0.6rem 1.5rem; color: var(--muted-foreground); font-size: 0.9rem; }
 .freshness p { flex: 1 1 20rem; margin: 0; }
+.freshness.stale button { background: var(--sheet); }
 .freshness.stale { padding: 0.8rem 1rem; border-radius: var(--radius); background: color-mix(in srgb, var(--gold) 12%, transparent); color: var(--ink); }

@@ -12,7 +12,7 @@ pub view JudgingChapter() {
       <p class="kicker">"4 · Judge"</p>
       <h2>"Don’t mark your own homework"</h2>
       <p>
-        "You adjusted your plan until the practice batch looked good, which is stopping while ahead all over again. The plan now fits that batch’s luck. For a fair test, lock it, and open a "
+        "Adjusting a plan until the practice batch looks good is stopping while ahead all over again, since the plan comes to fit that batch’s luck. For a fair test, lock it, and open a "
         <b>"sealed batch"</b>
         " of 10,000 studies that it has never met."
       </p>

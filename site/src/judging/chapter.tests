@@ -12,9 +12,10 @@ test "a tuned plan is judged on other studies, and the rates are called estimate
   expect figures(tab).is_empty()
   tab.click(lock)
   expect tab.texts(css(".ruling .rate")) == [
-    "False alarms, estimated 2.4% 120 of 5,000, with a 95% interval of 2.0 to 2.9%. In practice it was 2.5%.",
-    "Missed effects, estimated 14.7% 734 of 5,000, with a 95% interval of 13.7 to 15.7%. In practice it was 14.8%.",
-    "Early answers, estimated 74.8% 3,740 of 5,000, with a 95% interval of 73.6 to 76.0%. In practice it was 74.9%.",
+    "False alarms, estimated 2.4% 120 of 5,000, with a 95% interval of 2.0 to 2.9%. On the practice batch it was 2.5%.",
+    "Missed effects, estimated 14.7% 734 of 5,000, with a 95% interval of 13.7 to 15.7%. On the practice batch it was 14.8%.",
+    "Early answers, estimated 74.8% 3,740 of 5,000, with a 95% interval of 73.6 to 76.0%. On the practice batch it was 74.9%.",
+    "Time to answer, estimated 24.6 wk On average, if the pill works. On the practice batch it was 24.8 wk.",
   ]
   expect tab.is_visible("This plan’s false alarms are consistent with 2.5%.")
 }
@@ -26,7 +27,7 @@ test "a changed plan has no ruling until it's locked, and the old one keeps its 
   tab.press_in("Look 1", "up")
   expect figures(tab).is_empty() and tab.has_text(css(".plan"), "2.01 in week 8, 1.96 in week 16")
   tab.click("Undo")
-  expect figures(tab) == ["7.4%", "6.4%", "88.3%"]
+  expect figures(tab) == ["7.4%", "6.4%", "88.3%", "19.4 wk"]
 }
 
 test "a second plan on the same batch is called a peek, until a new batch is opened" {

@@ -1,7 +1,9 @@
 // How the plan on the board did on the sealed batch, beside how it did in practice.
 import ../rules/estimate { Estimate }
 import ../rules/goals { Goal }
+import ../rules/outcome { Tally }
 import ../rules/report { Report }
+import ../wording { length_text }
 
 pub view Ruling(practice: Report, sealed: Report) {
   <div class="ruling">
@@ -25,6 +27,7 @@ pub view Ruling(practice: Report, sealed: Report) {
         practice={practice.early_answers()}
         sealed={sealed.early_answers()}
       />
+      <Length practice={practice.working} sealed={sealed.working}/>
     </div>
   </div>
 }
@@ -46,7 +49,17 @@ view Comparison(title: Str, tone: Literal, practice: Estimate, sealed: Estimate)
     <h4>"{title}, estimated"</h4>
     <p class="figure">{sealed.text()}</p>
     <p class="note">
-      "{sealed.count.with_commas()} of {sealed.out_of.with_commas()}, with a 95% interval of {sealed.interval_text()}. In practice it was {practice.text()}."
+      "{sealed.count.with_commas()} of {sealed.out_of.with_commas()}, with a 95% interval of {sealed.interval_text()}. On the practice batch it was {practice.text()}."
+    </p>
+  </div>
+}
+
+view Length(practice: Tally, sealed: Tally) {
+  <div class="rate found">
+    <h4>"Time to answer, estimated"</h4>
+    <p class="figure">{length_text(sealed)}</p>
+    <p class="note">
+      "On average, if the pill works. On the practice batch it was {length_text(practice)}."
     </p>
   </div>
 }

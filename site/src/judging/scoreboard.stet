@@ -7,16 +7,17 @@ import ../rules/estimate { Estimate }
 import ../rules/ledger { Entry }
 import ../rules/plan { Plan }
 import ../rules/presets { preset_of }
-import ../wording { plan_text }
+import ../wording { length_text, plan_text }
 
 // The table sorts by these numbers, and its cells are drawn from the entry itself.
-data Row { index: Int, false_alarms: Int, missed: Int, early: Int, weeks: Int }
+data Row { index: Int, name: Text, false_alarms: Int, missed: Int, early: Int, weeks: Int }
 
 Row is fields.Fields
 
 fn row_for(index: Int, entry: Entry) -> Row {
   Row {
     index,
+    name: "{index + 1}. {name_of(entry.plan)}",
     false_alarms: entry.report.false_alarms().count,
     missed: entry.report.missed_effects().count,
     early: entry.report.early_answers().count,
@@ -24,41 +25,50 @@ fn row_for(index: Int, entry: Entry) -> Row {
   }
 }
 
+fn name_of(plan: Plan) -> Text {
+  preset_of(plan)?.label else plan.looks.size.with_noun("look", "looks")
+}
+
 pub view Scoreboard(entries: List<Entry>) {
   live rows = List.filled_by(entries.size, index => row_for(index, entries[index]))
   live columns = [
-    data_table.column("index", "Plan", cell_class: "card-top"),
+    data_table.column("name", "Plan", sortable: false, cell_class: "card-top"),
     data_table.column("false_alarms", "False alarms"),
     data_table.column("missed", "Missed effects"),
     data_table.column("early", "Early answers"),
-    data_table.column("weeks", "Average trial"),
-    data_table.column("edit", "Change it", has_data: false),
+    data_table.column("weeks", "Time to answer"),
+    data_table.actions_column("Edit", width: 80),
   ]
-  live table = data_table.table(@rows, row => "{row.index}", @columns, is_paged: false)
+  live table = data_table.table(@rows, row => "{row.index}", @columns)
 
   <div class="scoreboard">
     <h3>"Your plans, on the same sealed batch"</h3>
     <p class="note">
-      "All of these are estimates, with 95% intervals. The average trial is for a pill that works."
+      "All of these are estimates, with 95% intervals. The time is the average for a pill that works."
     </p>
     <data_table.Table table={@table} label="Judged plans">
       view cell(row, field) {
         if entries.get(row.index) is some(entry) {
-          <Cell entry={entry} number={row.index + 1} field={field}/>
+          <Cell entry={entry} row={row} field={field}/>
         }
       }
     </data_table.Table>
+    if @table.page_count > 1 { <data_table.Footer table={@table}/> }
   </div>
 }
 
-view Cell(entry: Entry, number: Int, field: Str) {
+view Cell(entry: Entry, row: Row, field: Str) {
   match field {
-    "index" => <Name entry={entry} number={number}/>
+    "name" => <Name entry={entry} name={row.name}/>
     "false_alarms" => <Rate rate={entry.report.false_alarms()}/>
     "missed" => <Rate rate={entry.report.missed_effects()}/>
     "early" => <Rate rate={entry.report.early_answers()}/>
-    "weeks" => "{entry.report.working.average_weeks().to_fixed(1)} wk"
-    else => <button class="small" aria-label="Edit plan {number}" on.click={edit_plan(entry.plan)}>
+    "weeks" => "{length_text(entry.report.working)}"
+    else => <button
+      class="small"
+      aria-label="Edit plan {row.index + 1}"
+      on.click={edit_plan(entry.plan)}
+    >
       "Edit"
     </button>
   }
@@ -69,12 +79,10 @@ fn edit_plan(plan: Plan) {
   Window.focus("look-0")
 }
 
-view Name(entry: Entry, number: Int) {
-  name = preset_of(entry.plan)?.label else entry.plan.looks.size.with_noun("look", "looks")
-
+view Name(entry: Entry, name: Str) {
   <div class="name">
     <Sketch plan={entry.plan}/>
-    <b>"{number}. {name}"</b>
+    <b>{name}</b>
     if not entry.is_blind { <span class="badge warning">"After a peek"</span> }
   </div>
 }

@@ -18,6 +18,7 @@ test "judged plans are listed on one batch, and a new batch judges them all agai
     "1. Pocock 2.8% (2.3 to 3.3%) 14.1% (13.1 to 15.1%) 75.5% (74.3 to 76.7%) 24.3 wk Edit",
     "2. O’Brien–Fleming After a peek 2.7% (2.3 to 3.2%) 9.7% (8.9 to 10.5%) 76.5% (75.3 to 77.7%) 28.9 wk Edit",
   ]
+  expect not tab.overflows_horizontally(css(".scoreboard td"))
   tab.click("Open a new sealed batch")
   expect rows(tab)[0].starts_with("1. Pocock 2.5% ")
   expect rows(tab)[1].starts_with("2. O’Brien–Fleming 2.1% ")

@@ -5,7 +5,7 @@ import ./report { Report }
 pub table Goal     | title: Str       | limit: F64 | limit_text: Str {
   few_false_alarms | "False alarms"   | 2.5        | "2.5%"
   few_misses       | "Missed effects" | 12.0       | "12%"
-  short_trials     | "Early answers"  | 27.0       | "27 weeks"
+  short_trials     | "Time to answer" | 27.0       | "27 weeks"
 }
 
 pub fn Goal.measure(self, report: Report) -> F64 {
