@@ -51,7 +51,7 @@ view Freshness(batch_number: Int, is_blind: Bool) {
   <div class="freshness" class.stale={not is_blind}>
     <p>
       if is_blind {
-        "Sealed batch {batch_number} was opened after every plan here was locked."
+        "Sealed batch {batch_number} was opened after every plan here was locked. (Opening batches until one pleases you would be stopping while ahead, too.)"
       } else {
         <b>"You’ve peeked. "</b>
         "You had seen sealed batch {batch_number} before locking a plan, so it may have shaped that plan. A new batch judges them all afresh."

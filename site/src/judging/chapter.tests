@@ -41,3 +41,24 @@ test "a second plan on the same batch is called a peek, until a new batch is ope
   expect figures(tab)[0] == "2.5%" and tab.has_text(css(".freshness"), "Sealed batch 2 was opened")
   expect tab.texts(css(".gauge .figure"))[0] == "2.6%"
 }
+
+test "a batch that was opened before a reload, or in another tab, isn't offered as sealed" {
+  tab = open_tab("/")
+  tab.click(lock)
+  tab.reload()
+  tab.click(lock)
+  expect tab.has_text(css(".freshness"), "Sealed batch 2 ") and figures(tab)[0] == "7.1%"
+  other = open_tab("/")
+  other.click(lock)
+  expect other.has_text(css(".freshness"), "Sealed batch 3 ")
+  tab.click("Open a new sealed batch")
+  expect tab.has_text(css(".freshness"), "Sealed batch 4 ")
+}
+
+test "judging works when nothing can be saved" {
+  tab = open_tab("/")
+  tab.set_storage_full(true)
+  tab.click(lock)
+  tab.click("Open a new sealed batch")
+  expect tab.has_text(css(".freshness"), "Sealed batch 2 ")
+}

@@ -5,7 +5,7 @@ import ./study { Drug, Study }
 
 pub const batch_size = 5000
 
-pub type BatchNumber = u32
+pub type BatchNumber = Size
 
 // The batch that the reader explores and tunes her thresholds on.
 pub const practice_number: BatchNumber = 0
@@ -38,7 +38,7 @@ fn simulate(number: BatchNumber, drug: Drug) -> List<Study> {
   List.filled_by(batch_size, _ => Study.simulate(drug, edit rng))
 }
 
-fn seed(number: BatchNumber, drug: Drug) -> Int { 2 * Int(number) + Int(drug) }
+fn seed(number: BatchNumber, drug: Drug) -> Int { 2 * number + Int(drug) }
 
 // No two batches, and no two halves of one, are drawn from the same seed.
 pub proof fn seeds_are_never_shared(a: BatchNumber, b: BatchNumber, a_drug: Drug, b_drug: Drug) {

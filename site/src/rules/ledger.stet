@@ -1,5 +1,5 @@
 // The plans that have been locked, and how they did on a batch that none was tuned on.
-import ./batch { Batch, practice_number }
+import ./batch { Batch, BatchNumber, practice_number }
 import ./plan { Plan }
 import ./report { Report }
 
@@ -11,16 +11,18 @@ pub type Ledger { batch: Batch, pub readonly entries: List<Entry> }
   claim @batch.number > practice_number
   claim every entry in @entries { entry.report == Report.of(entry.plan, @batch) }
 
-// The first batch isn't drawn until there's a plan to judge.
-pub fn Ledger.new(first: Plan) -> Ledger {
+// The first batch isn't drawn until there's a plan to judge. `last_seen` is the highest-numbered
+// batch that the reader has opened, on this visit or any other.
+pub fn Ledger.new(first: Plan, last_seen: BatchNumber) -> Ledger {
+  claim result.batch.number > last_seen
   claim result.entries.size == 1 and result.entries[0].plan == first and result.entries[0].is_blind
 
-  batch = Batch(practice_number + 1)
+  batch = Batch(last_seen + 1)
   entry = judge(first, batch, true)
   Ledger { batch, entries: [entry] }
 }
 
-pub fn Ledger.batch_number(self) -> Int { @batch.number }
+pub fn Ledger.batch_number(self) -> BatchNumber { @batch.number }
 
 pub fn Ledger.entry_for(self, plan: Plan) -> Entry? {
   @entries.first_where(entry => entry.plan == plan)
@@ -38,12 +40,13 @@ pub fn Ledger.add(edit self, plan: Plan) {
   if @entry_for(plan) is none { @entries.push(judge(plan, @batch, false)) }
 }
 
-// Judges every plan again, on a batch that has never been drawn before.
-pub fn Ledger.redraw(edit self) {
-  claim @batch.number > old @batch.number and @entries.size == old @entries.size
+// Judges every plan again, on a batch that the reader hasn't seen.
+pub fn Ledger.redraw(edit self, last_seen: BatchNumber) {
+  claim @batch.number > old @batch.number and @batch.number > last_seen
+  claim @entries.size == old @entries.size
   claim every i, entry in @entries { entry.is_blind and entry.plan == old @entries[i].plan }
 
-  batch = Batch(@batch.number + 1)
+  batch = Batch(max(@batch.number, last_seen) + 1)
   @entries = @entries.map(entry => judge(entry.plan, batch, true))
   @batch = batch
 }
