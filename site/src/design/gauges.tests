@@ -1,5 +1,5 @@
 import test_tabs { css, open_tab }
-import ../helpers { handles }
+import ../helpers { handles, widths }
 
 with test_tabs
 
@@ -44,4 +44,13 @@ test "tuning meets the goal for false alarms, and tuning again changes nothing" 
   expect tab.is_visible("These thresholds are already tuned.")
   tab.click("Undo")
   expect handles(tab)[0] == "1.96 wk 8"
+}
+
+test "the meters and the bars of outcomes are drawn to scale" {
+  tab = open_tab("/")
+  expect widths(tab, ".meter .filled", ".meter") == [74, 20, 49]
+  expect widths(tab, ".split-useless .shares span", ".shares") == [7, 1, 93]
+  expect widths(tab, ".split-working .shares span", ".shares") == [88, 6, 6]
+  meter = tab.bounding_box(css(".false-alarm .meter"))
+  expect tab.bounding_box(css(".false-alarm .limit")).x.is_near(meter.x + meter.width / 4.0, 1.0)
 }

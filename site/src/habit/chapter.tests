@@ -53,3 +53,12 @@ test "a reader who waited for strong evidence is told that her bar was high enou
   tab.click("Stop and declare victory")
   expect tab.has_text(css(".own"), "That keeps the promise")
 }
+
+test "the bars are in proportion to the rates" {
+  tab = open_tab("/")
+  full = tab.bounding_boxes(css(".length"))[0].width
+  bars = tab.bounding_boxes(css(".length span"))
+  for i, percent in [2.6, 4.24, 6.52, 9.36, 15.48] {
+    expect bars[i].width.is_near(full * percent / 16.0, 0.1)
+  }
+}

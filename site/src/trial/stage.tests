@@ -57,3 +57,14 @@ test "later trials start afresh, have both kinds of pill, and are each recorded 
     "Missed effects 0",
   ]
 }
+
+// The axis runs from z = 5.30 down to z = −3.00.
+test "the marker and the threshold sit where the axes say" {
+  tab = open_tab("/")
+  run_weeks(tab, 9)
+  (plot, dot) = (tab.bounding_box(css(".stage .plot")), tab.bounding_box(css(".stage .now")))
+  expect (dot.x + dot.width / 2.0).is_near(plot.x + plot.width / 4.0, 1.5)
+  expect (dot.y + dot.height / 2.0).is_near(plot.y + plot.height * (5.3 - 1.73) / 8.3, 1.5)
+  expect tab.bounding_box(css(".stage .bar")).height.is_near(plot.height * (5.3 - 1.96) / 8.3, 1.5)
+  expect tab.bounding_box(css(".stage .zero")).y.is_near(plot.y + plot.height * 5.3 / 8.3, 1.5)
+}
