@@ -107,3 +107,9 @@ test "the sample of studies follows the plan" {
   tab.click("Pocock")
   expect (tab.count(css("#board .win.useless")), tab.count(css("#board .win.working"))) == (0, 56)
 }
+
+test "a click on a look changes nothing, and leaves nothing to undo" {
+  tab = open_tab("/")
+  tab.click("Look 2")
+  expect handles(tab) == naive and tab.is_disabled("Undo")
+}

@@ -62,3 +62,21 @@ test "the bars are in proportion to the rates" {
     expect bars[i].width.is_near(full * percent / 16.0, 0.1)
   }
 }
+
+test "her habit is taken from the latest trial that she stopped" {
+  tab = open_tab("/")
+  tab.click("Stop and declare victory")
+  tab.click("Run another trial")
+  expect tab.has_text(css(".own"), "You stopped at z = −1.00.")
+  tab.click("Stop and declare victory")
+  latest = tab.texts(css(".hindsight"))[0].cut_text(" The dotted").0
+  expect latest != "You stopped at z = −1.00." and tab.has_text(css(".own"), latest)
+}
+
+// The fourth victory is study 16's, in week 2 at z = 2.23. The axis runs from 5.30 down to −3.00.
+test "a victory's dot is where its study stopped" {
+  tab = open_tab("/")
+  (plot, dot) = (tab.bounding_box(css("#repeat .plot")), tab.bounding_boxes(css("#repeat .win"))[3])
+  expect (dot.x + dot.width / 2.0).is_near(plot.x + plot.width * 2.0 / 40.0, 1.5)
+  expect (dot.y + dot.height / 2.0).is_near(plot.y + plot.height * (5.3 - 2.23) / 8.3, 1.5)
+}

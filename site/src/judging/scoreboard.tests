@@ -33,3 +33,11 @@ test "a judged plan can be put back on the board, even from a sorted table" {
   tab.click("Edit plan 1")
   expect handles(tab)[0] == "2.41 wk 8" and tab.is_focused("Look 1")
 }
+
+test "a plan's sketch has its looks" {
+  tab = open_tab("/")
+  judge(tab, "O’Brien–Fleming")
+  first = css(".sketch circle:nth-of-type(1)")
+  expect tab.count(css(".sketch circle")) == 5 and tab.attribute(first, "cx")?.to_float() == 20.0
+  expect (tab.attribute(first, "cy")?.to_float() else 0.0).is_near(100.0 * (5.3 - 4.56) / 8.3, 0.01)
+}

@@ -62,3 +62,11 @@ test "a double click on Stop doesn't skip the verdict" {
   tab.double_click("Stop and declare victory")
   expect tab.is_visible("Stopped in week 2")
 }
+
+test "a double click on Run another trial doesn't stop the new one" {
+  tab = open_at_week_two()
+  tab.resize(each(1280, 800), 380)
+  tab.click("Stop and declare victory")
+  tab.double_click("Run another trial")
+  expect tab.is_visible("Stop and declare victory")
+}

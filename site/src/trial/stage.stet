@@ -33,12 +33,14 @@ fn next_week() {
   after_press()
 }
 
-fn stop() {
+// Stop and "Run another trial" take each other's place, so neither hears a double click's second
+// half.
+fn stop(event: PointerEvent) {
+  if event.click_count > 1 { return }
   desk.stop()
   after_press()
 }
 
-// This button appears under the pointer, so a double click on the last one mustn't press it.
 fn start_another(event: PointerEvent) {
   if event.click_count > 1 { return }
   desk.start_another()
@@ -76,7 +78,7 @@ view Stage(trial: Trial) {
           <button
             class="primary stop"
             class.tempting={trial.score() >= usual_threshold}
-            on.click={stop()}
+            on.click={stop(event)}
           >
             "Stop and declare victory"
           </button>

@@ -68,3 +68,22 @@ test "the marker and the threshold sit where the axes say" {
   expect tab.bounding_box(css(".stage .bar")).height.is_near(plot.height * (5.3 - 1.96) / 8.3, 1.5)
   expect tab.bounding_box(css(".stage .zero")).y.is_near(plot.y + plot.height * 5.3 / 8.3, 1.5)
 }
+
+test "a pill that's said to work is given a working pill's study" {
+  tab = open_tab("/")
+  var useless = List<Int>(), working = List<Int>()
+  for _ in 0..20 {
+    tab.click("Stop and declare victory")
+    path = tab.attribute(css("path.unseen"), "d") else ""
+    final_score = -(path.cut_last(' ').1?.to_int() else panic("a path ends with a number"))
+    if tab.has_text(css("#verdict"), "no effect") {
+      useless.push(final_score)
+    } else {
+      working.push(final_score)
+    }
+
+    tab.click("Run another trial")
+  }
+
+  expect useless.sum() / useless.size < 150 and working.sum() / working.size > 200
+}
