@@ -65,8 +65,13 @@ test "a double click on Stop doesn't skip the verdict" {
 
 test "a double click on Run another trial doesn't stop the new one" {
   tab = open_at_week_two()
-  tab.resize(each(1280, 800), 380)
+  stop = tab.bounding_box("Stop and declare victory")
   tab.click("Stop and declare victory")
+  wait(100ms)
+
+  // This brings the button to where Stop will come back.
+  tab.scroll_by(css(".stage"), 0.0, tab.bounding_box("Run another trial").y - stop.y)
+  wait(100ms)
   tab.double_click("Run another trial")
   expect tab.is_visible("Stop and declare victory")
 }
