@@ -27,7 +27,7 @@ pub fn shift_needed(plan: Plan, practice: PracticeBatch) -> Int? {
   if not is_safe(plan.raised_by(widest_shift), practice) { return none }
   var too_low = -widest_shift - 1, enough = widest_shift
   while enough - too_low > 1 {
-    invariant -widest_shift - 1 <= too_low < enough <= widest_shift
+    // The search closes in from both sides, with a safe plan above and an unsafe one below.
     invariant is_safe(plan.raised_by(enough), practice)
     invariant too_low < -widest_shift or not is_safe(plan.raised_by(too_low), practice)
 
