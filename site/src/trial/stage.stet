@@ -33,16 +33,12 @@ fn next_week() {
   after_press()
 }
 
-// Stop and "Run another trial" take each other's place, so neither hears a double click's second
-// half.
-fn stop(event: PointerEvent) {
-  if event.click_count > 1 { return }
+fn stop() {
   desk.stop()
   after_press()
 }
 
-fn start_another(event: PointerEvent) {
-  if event.click_count > 1 { return }
+fn start_another() {
   desk.start_another()
   Window.focus("next-week")
   scrolling.keep_up()
@@ -70,7 +66,7 @@ view Stage(trial: Trial) {
         } else {
           <Record/>
         }
-        <button on.click={start_another(event)}>"Run another trial"</button>
+        <button on.click={start_another()}>"Run another trial"</button>
       } else {
         <p class="kicker">"Around the unit"</p>
         <p class="gossip">{story.gossip(trial.score())}</p>
@@ -78,7 +74,7 @@ view Stage(trial: Trial) {
           <button
             class="primary stop"
             class.tempting={trial.score() >= usual_threshold}
-            on.click={stop(event)}
+            on.click={stop()}
           >
             "Stop and declare victory"
           </button>
