@@ -42,7 +42,7 @@ The counts at each look, and the wall of dots, are only tested. The reader's own
 
 **The resulting rates are labeled as estimates.** This is only tested, like everything else that the page draws or says.
 
-The simulation, the intervals and the rounding are only tested too. Exact counts in the tests come from a separate Python version of the simulation, which isn't kept here. The rates are also compared with Armitage's table and the published boundaries, and the intervals with Newcombe's examples. Page tests read back the figures and drawings, and try scrolling, interrupted drags, bad entries, damaged links and reloads.
+The simulation, the intervals and the rounding are only tested too. test/reference.py is a separate version of the simulation, which works out the tests' exact figures and checks that the tests quote them. The rates are also compared with Armitage's table and the published boundaries, and the intervals with Newcombe's examples. Page tests read back the figures and drawings, and try scrolling, interrupted drags, bad entries, damaged links and reloads.
 
 ## The code
 

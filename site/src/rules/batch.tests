@@ -12,6 +12,19 @@ test "a batch is the same each time that it's made" {
   expect batch.useless[0].score(40) == 117 and batch.working[4999].score(40) == 154
 }
 
+fn checksum(batch: Batch) -> Int {
+  var total = 0
+  for study in batch.useless + batch.working {
+    for score in study.scores { total = (31 * total + score).floor_mod(1_000_000_007) }
+  }
+
+  total
+}
+
+test "every score of the first three batches is the one that the reference gives" {
+  expect [0, 1, 2].map(number => checksum(Batch(number))) == [751772464, 210485942, 965819807]
+}
+
 test "two batches have no study in common" {
   (practice, other) = (Batch(practice_number), Batch(1))
   all = practice.useless + practice.working + other.useless + other.working

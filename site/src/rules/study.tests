@@ -1,6 +1,6 @@
 import random
 
-// The exact figures in this project's tests come from a separate Python version of the simulation.
+// The exact figures in this project's tests are worked out by test/reference.py.
 test "a seed always gives the same study" {
   var rng = random.new(0)
   expect Study.simulate(:useless, edit rng).scores[..4] == [-2, -30, 69, 9]

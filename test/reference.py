@@ -1,0 +1,261 @@
+#!/usr/bin/env python3
+"""A second version of the simulation, which works out the exact figures that the tests expect.
+
+It shares no code with the page. It prints each figure, and fails if the test file that it names
+doesn't quote it. Run it from the project's top, or by `stet test --scripts`.
+"""
+import math
+import sys
+from functools import lru_cache
+from pathlib import Path
+
+WEEKS, STUDIES = 40, 5000
+USELESS, WORKING = 0, 1
+MASK = 2**64 - 1
+
+
+def uniforms(seed):
+    """Blackman and Vigna's xoshiro256**, seeded by SplitMix64, as numbers from 0 up to 1."""
+    state = []
+    for _ in range(4):
+        seed = (seed + 0x9E3779B97F4A7C15) & MASK
+        mixed = (seed ^ seed >> 30) * 0xBF58476D1CE4E5B9 & MASK
+        mixed = (mixed ^ mixed >> 27) * 0x94D049BB133111EB & MASK
+        state.append(mixed ^ mixed >> 31)
+    a, b, c, d = state
+    while True:
+        word = b * 5 & MASK
+        yield (((word << 7 | word >> 57) * 9 & MASK) >> 11) / 2**53
+        shifted = b << 17 & MASK
+        c ^= a
+        d ^= b
+        b ^= c
+        a ^= d
+        c ^= shifted
+        d = (d << 45 | d >> 19) & MASK
+
+
+def standard_error(week):
+    """Of the difference between two arms, which each gain five patients a week, in minutes."""
+    return math.sqrt(2 * 60**2 / (5 * week))
+
+
+@lru_cache(maxsize=None)
+def studies(batch, drug):
+    """Each study maps a week to its z-score, in hundredths and rounded down."""
+    draws = uniforms(2 * batch + drug)
+    signal = (20 if drug == WORKING else 0) / standard_error(1)
+    made = []
+    for _ in range(STUDIES):
+        total, scores = 0, {}
+        for week in range(1, WEEKS + 1):
+            radius = math.sqrt(-2 * math.log(1 - next(draws)))
+            total += signal + radius * math.cos(math.tau * next(draws))
+            scores[week] = math.floor(100 * total / math.sqrt(week))
+        made.append(scores)
+    return made
+
+
+# A plan maps the week of each look to its threshold.
+def every(gap, threshold=196):
+    return {week: threshold for week in range(WEEKS, 0, -gap)}
+
+
+def five_looks(*thresholds):
+    return dict(zip([8, 16, 24, 32, 40], thresholds))
+
+
+def stops(plan, drug, batch=0):
+    """The week in which each study wins, or None."""
+    return [
+        min((week for week in plan if study[week] >= plan[week]), default=None)
+        for study in studies(batch, drug)
+    ]
+
+
+def wins(plan, drug, batch=0, first=STUDIES):
+    return first - stops(plan, drug, batch)[:first].count(None)
+
+
+def outcomes(plan, drug, batch=0):
+    """Early wins, final wins, and studies with no win."""
+    weeks = stops(plan, drug, batch)
+    return sum(week in range(1, WEEKS) for week in weeks), weeks.count(WEEKS), weeks.count(None)
+
+
+def wins_by_look(plan, drug):
+    weeks = stops(plan, drug)
+    return [weeks.count(week) for week in sorted(plan)]
+
+
+def time_to_answer(plan, batch=0):
+    return sum(week or WEEKS for week in stops(plan, WORKING, batch)) / STUDIES
+
+
+def rates(plan, batch=0):
+    """The counts of false alarms, missed effects and early answers."""
+    early, _, missed = outcomes(plan, WORKING, batch)
+    return wins(plan, USELESS, batch), missed, early
+
+
+def shift_needed(plan):
+    """Steps down from a plan that's far too strict, where the page searches by halves."""
+    margins = [max(study[week] - plan[week] for week in plan) for study in studies(0, USELESS)]
+    shift = 400
+    while sum(margin >= shift - 1 for margin in margins) <= STUDIES / 40:
+        shift -= 1
+    return shift
+
+
+def checksum(batch):
+    total = 0
+    for study in studies(batch, USELESS) + studies(batch, WORKING):
+        for score in study.values():
+            total = (31 * total + score) % 1_000_000_007
+    return total
+
+
+def percent(count):
+    return f"{(count + 2) // 5 / 10:.1f}%"
+
+
+def interval(count):
+    """Wilson's, as the two roots of his quadratic."""
+    rate, spread = count / STUDIES, 1.96**2 / STUDIES
+    a, b, c = 1 + spread, -2 * rate - spread, rate**2
+    low, high = ((-b + sign * math.sqrt(b * b - 4 * a * c)) / (2 * a) for sign in (-1, 1))
+    return f"{100 * low:.1f} to {100 * high:.1f}%"
+
+
+def length(plan, batch=0):
+    return f"{time_to_answer(plan, batch):.1f} wk"
+
+
+def z(score):
+    return f"{score / 100:.2f}".replace("-", "−")
+
+
+def path(study, weeks):
+    return "".join(f"L{week} {-study[week]}" for week in weeks)
+
+
+def texts(items):
+    return "[" + ", ".join(f'"{item}"' for item in items) + "]"
+
+
+NAIVE, SINGLE, POCOCK, WEEKLY = every(8), every(40), every(8, 241), every(1)
+OBRIEN_FLEMING = five_looks(456, 323, 263, 228, 204)
+HAYBITTLE_PETO = five_looks(329, 329, 329, 329, 196)
+PRESETS = [NAIVE, SINGLE, POCOCK, OBRIEN_FLEMING, HAYBITTLE_PETO]
+TYPED = {14: 280, 20: 260, 26: 245, 32: 230, 40: 215}
+TEMPTING = 3061
+
+
+def rule_figures():
+    useless, working = studies(0, USELESS), studies(0, WORKING)
+    yield "rules/study", str([useless[0][week] for week in range(1, 5)])
+    yield "rules/batch", f"== {useless[0][40]} and batch.working[4999].score(40) == {working[-1][40]}"
+    yield "rules/batch", str([checksum(batch) for batch in range(3)])
+    yield "rules/outcome", str(wins_by_look(NAIVE, USELESS))
+    yield "rules/outcome", f"wins() == {wins(NAIVE, USELESS)}"
+    yield "rules/presets", str([wins(plan, USELESS) for plan in PRESETS])
+    for name, count in zip(["false_alarms", "missed_effects", "early_answers"], rates(POCOCK)):
+        yield "rules/report", f"{name}() == Estimate {{ count: {count},"
+    yield "rules/report", f"== {time_to_answer(POCOCK)}"
+    for threshold in [196, 500, 244]:
+        yield "rules/tuning", f"{threshold}), practice) == {shift_needed(every(8, threshold))}"
+    met = [(rates(plan)[0] <= 125, rates(plan)[1] <= 600, time_to_answer(plan) <= 27) for plan in PRESETS]
+    yield "rules/goals", ", ".join(str(list(row)).lower() for row in met)
+    for batch, is_blind in [(1, "false"), (2, "true")]:
+        first, second = wins(POCOCK, USELESS, batch), wins(OBRIEN_FLEMING, USELESS, batch)
+        yield "rules/ledger", f"[({first}, true), ({second}, {is_blind})]"
+
+
+def trial_figures():
+    study = studies(0, USELESS)[TEMPTING]
+    for week in [1, 3, 14, 40]:
+        minutes = f"{round(study[week] / 100 * standard_error(week)):+} min".replace("-", "−")
+        p_value = math.erfc(abs(study[week]) / 100 / math.sqrt(2))
+        yield "trial/stage", texts([f"{week} of 40", 10 * week, minutes, f"{p_value:.3f}"])
+    yield "trial/stage", f"M0 0{path(study, [1, 2, 3])}"
+    yield "trial/stage", path(study, [39, 40])
+    yield "trial/stage", f"You stopped at z = {z(study[14])}."
+    yield "trial/stage", f"ending at z = {z(study[40])}."
+    yield "trial/stage", f"(5.3 - {z(study[10])})"
+
+
+def habit_figures():
+    useless, weeks = studies(0, USELESS), stops(WEEKLY, USELESS)
+    counts = [wins(every(gap), USELESS) for gap in [40, 20, 10, 5, 1]]
+    once, often, weekly = counts[0], counts[3], counts[4]
+    yield "app", f"{wins(WEEKLY, USELESS, first=100)} were declared a success."
+    yield "habit/chapter", texts(map(percent, counts))
+    yield "habit/chapter", str([count / 50 for count in counts])
+    yield "habit/chapter", f"rate of {percent(weekly)} (95% interval {interval(weekly)})"
+    yield "habit/chapter", f"(Pace.once, {once}), (Pace.often, {often}), (Pace.weekly, {weekly})"
+    yield "habit/chapter", f'"M0 0{path(useless[15], range(1, weeks[15] + 1))}"'
+    for plan in [WEEKLY, SINGLE]:
+        yield "habit/chapter", f'path.won")) == {wins(plan, USELESS, first=120)}'
+    habit = useless[TEMPTING][14]
+    own = wins(every(1, habit), USELESS)
+    yield "habit/chapter", f"z ≥ {z(habit)} would crown an estimated {percent(own)}"
+    yield "habit/chapter", texts([own])
+    yield "habit/wall", f"weekly.size == {weekly}"
+    yield "habit/wall", f"once.size == {once}"
+    for index in [0, 4, TEMPTING]:
+        yield "habit/wall", f"Study {index + 1:,} was crowned in week {weeks[index]}"
+    yield "habit/wall", f"Study 128 ran to the end without a win, at z = {z(useless[127][40])}."
+
+
+def design_figures():
+    for plan in [NAIVE, POCOCK, TYPED]:
+        alarms, missed, _ = rates(plan)
+        file = "design/schedule" if plan == TYPED else "design/gauges"
+        yield file, texts([percent(alarms), percent(missed), length(plan)])
+    alarms, missed, early = rates(NAIVE)
+    yield "design/gauges", f"crowned (95% interval {interval(alarms)})"
+    yield "design/gauges", f"missed (95% interval {interval(missed)})"
+    yield "design/gauges", f"{percent(early)} of those trials"
+    labels = ["crowned early", "crowned at the end", "dropped", "found early", "found at the end", "missed"]
+    for count, label in zip(outcomes(NAIVE, USELESS) + outcomes(NAIVE, WORKING), labels):
+        yield "design/gauges", f'"{count:,} {label}"'
+    yield "design/gauges", texts(f"{n:,}" for n in outcomes(SINGLE, USELESS) + outcomes(SINGLE, WORKING))
+    yield "design/gauges", f"Raised the thresholds by {z(shift_needed(NAIVE))}."
+    for drug in [USELESS, WORKING]:
+        yield "design/schedule", texts(f"{count:,}" for count in wins_by_look(OBRIEN_FLEMING, drug))
+    for plan in [NAIVE, POCOCK]:
+        yield "design/board", str((wins(plan, USELESS, first=60), wins(plan, WORKING, first=60)))
+
+
+def judging_figures():
+    tuned = every(8, 196 + shift_needed(NAIVE))
+    for sealed, practice in zip(rates(tuned, 1), rates(tuned)):
+        yield "judging/chapter", (
+            f"{percent(sealed)} {sealed:,} of 5,000, with a 95% interval of {interval(sealed)}. "
+            f"On the practice batch it was {percent(practice)}."
+        )
+    yield "judging/chapter", (
+        f"{length(tuned, 1)} On average, if the pill works. On the practice batch it was {length(tuned)}."
+    )
+    yield "judging/chapter", texts([*map(percent, rates(NAIVE, 1)), length(NAIVE, 1)])
+    for plan, batch in [(POCOCK, 1), (POCOCK, 2), (NAIVE, 2)]:
+        yield "judging/chapter", f'figures(tab)[0] == "{percent(wins(plan, USELESS, batch))}"'
+    for name, plan in [("Pocock", POCOCK), ("O’Brien–Fleming", OBRIEN_FLEMING)]:
+        cells = [f"{percent(count)} ({interval(count)})" for count in rates(plan, 1)]
+        yield "judging/scoreboard", " ".join(cells + [length(plan, 1)])
+        yield "judging/scoreboard", f"{name} {percent(wins(plan, USELESS, 2))} "
+
+
+def main():
+    missing = 0
+    for figures in [rule_figures, trial_figures, habit_figures, design_figures, judging_figures]:
+        for module, figure in figures():
+            source = Path(f"site/src/{module}.tests").read_text(encoding="utf-8")
+            is_quoted = figure in " ".join(source.split())
+            missing += not is_quoted
+            print(f"{'ok' if is_quoted else 'MISSING':8}{module}.tests: {figure}")
+    return 1 if missing else 0
+
+
+if __name__ == "__main__":
+    sys.exit(main())
