@@ -21,7 +21,7 @@ It's written in Stet, whose pages are experimental, and has been tried only in C
 - The reader's first trial is picked to be tempting, and the page says so when it ends. Later ones are random.
 - A plan has up to ten looks, with thresholds from z = 1 to 5. Its last look is always in week 40.
 - Plans are all judged on one sealed batch, so that they can be compared. A plan that's locked after that batch's results were seen is marked "After a peek", until the reader opens a new batch for all of them.
-- Only the number of the last sealed batch is saved, so that a reload doesn't seal it again. Another browser starts again from batch 1.
+- Only the number of the last sealed batch is saved, so that a reload doesn't seal it again. If it can't be saved, or what's saved is damaged, the next number is drawn at random from a billion. Another browser starts again from batch 1, and so does one whose storage is cleared.
 
 ## The rules that it keeps
 

@@ -51,10 +51,10 @@ view Freshness(batch_number: Int, is_blind: Bool) {
   <div class="freshness" class.stale={not is_blind}>
     <p>
       if is_blind {
-        "Sealed batch {batch_number} was opened after every plan here was locked. (Opening batches until one pleases you would be stopping while ahead, too.)"
+        "Sealed batch {batch_number.with_commas()} was opened after every plan here was locked. (Opening batches until one pleases you would be stopping while ahead, too.)"
       } else {
         <b>"You’ve peeked. "</b>
-        "You had seen sealed batch {batch_number} before locking a plan, so it may have shaped that plan. A new batch judges them all afresh."
+        "You had seen sealed batch {batch_number.with_commas()} before locking a plan, so it may have shaped that plan. A new batch judges them all afresh."
       }
     </p>
     <button on.click={bench.redraw()}>"Open a new sealed batch"</button>

@@ -6,6 +6,11 @@ const lock = "Lock this plan and judge it"
 
 fn figures(tab: BrowserTab) -> List<Text> { tab.texts(css(".ruling .figure")) }
 
+fn batch_number(tab: BrowserTab) -> Int {
+  words = tab.texts(css(".freshness p"))[0].words().list()
+  words[2].replace(",", "").to_int() else panic("it should begin with the sealed batch's number")
+}
+
 test "a tuned plan is judged on other studies, and the rates are called estimates" {
   tab = open_tab("/")
   tab.click("Tune to 2.5%")
@@ -55,10 +60,36 @@ test "a batch that was opened before a reload, or in another tab, isn't offered 
   expect tab.has_text(css(".freshness"), "Sealed batch 4 ")
 }
 
-test "judging works when nothing can be saved" {
+test "judging works when nothing can be saved, and no batch comes up again after a reload" {
   tab = open_tab("/")
   tab.set_storage_full(true)
   tab.click(lock)
+  first = batch_number(tab)
   tab.click("Open a new sealed batch")
-  expect tab.has_text(css(".freshness"), "Sealed batch 2 ")
+  second = batch_number(tab)
+  tab.reload()
+  tab.click(lock)
+  third = batch_number(tab)
+  expect second > first and figures(tab).size == 4
+  tab.set_storage_full(false)
+  tab.reload()
+  tab.click(lock)
+  expect batch_number(tab) == 1 and Set.of([first, second, third, 1]).size == 4
+}
+
+test "a tab that slept through another's batches doesn't open them again" {
+  tab = open_tab("/")
+  tab.click(lock)
+  tab.store(:local, "last-sealed-batch", "5", is_heard: false)
+  tab.click("Open a new sealed batch")
+  expect batch_number(tab) == 6 and tab.stored(:local, "last-sealed-batch") == "6"
+}
+
+test "a damaged record doesn't bring back the first batch" {
+  tab = open_tab("/")
+  tab.click(lock)
+  tab.store(:local, "last-sealed-batch", each("x", "72057594037927936"))
+  tab.reload()
+  tab.click(lock)
+  expect batch_number(tab) > 1
 }

@@ -10,6 +10,8 @@ pub type BatchNumber = Size
 // The batch that the reader explores and tunes her thresholds on.
 pub const practice_number: BatchNumber = 0
 
+pub type SealedNumber = BatchNumber where it > practice_number
+
 // There are `batch_size` studies of each kind of drug.
 pub type Batch {
   pub readonly number: BatchNumber,

@@ -1,5 +1,5 @@
 // The plans that have been locked, and how they did on a batch that none was tuned on.
-import ./batch { Batch, BatchNumber, practice_number }
+import ./batch { Batch, BatchNumber, SealedNumber, practice_number }
 import ./plan { Plan }
 import ./report { Report }
 
@@ -11,13 +11,12 @@ pub type Ledger { batch: Batch, pub readonly entries: List<Entry> }
   claim @batch.number > practice_number
   claim every entry in @entries { entry.report == Report.of(entry.plan, @batch) }
 
-// The first batch isn't drawn until there's a plan to judge. `last_seen` is the highest-numbered
-// batch that the reader has opened, on this visit or any other.
-pub fn Ledger.new(first: Plan, last_seen: BatchNumber) -> Ledger {
-  claim result.batch.number > last_seen
+// The first batch isn't drawn until there's a plan to judge.
+pub fn Ledger.new(first: Plan, number: SealedNumber) -> Ledger {
+  claim result.batch.number == number
   claim result.entries.size == 1 and result.entries[0].plan == first and result.entries[0].is_blind
 
-  batch = Batch(last_seen + 1)
+  batch = Batch(number)
   entry = judge(first, batch, true)
   Ledger { batch, entries: [entry] }
 }
@@ -25,6 +24,9 @@ pub fn Ledger.new(first: Plan, last_seen: BatchNumber) -> Ledger {
 pub fn Ledger.batch_number(self) -> BatchNumber { @batch.number }
 
 pub fn Ledger.entry_for(self, plan: Plan) -> Entry? {
+  claim (result is none) == every entry in @entries { entry.plan != plan }
+  claim if result is some(entry) { @entries.has(entry) and entry.plan == plan }
+
   @entries.first_where(entry => entry.plan == plan)
 }
 
@@ -41,12 +43,13 @@ pub fn Ledger.add(edit self, plan: Plan) {
 }
 
 // Judges every plan again, on a batch that the reader hasn't seen.
-pub fn Ledger.redraw(edit self, last_seen: BatchNumber) {
-  claim @batch.number > old @batch.number and @batch.number > last_seen
+pub fn Ledger.redraw(edit self, number: SealedNumber) {
+  proved require number > @batch.number
+  claim @batch.number == number
   claim @entries.size == old @entries.size
   claim every i, entry in @entries { entry.is_blind and entry.plan == old @entries[i].plan }
 
-  batch = Batch(max(@batch.number, last_seen) + 1)
+  batch = Batch(number)
   @entries = @entries.map(entry => judge(entry.plan, batch, true))
   @batch = batch
 }

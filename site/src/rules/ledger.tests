@@ -6,10 +6,10 @@ fn false_alarms(ledger: Ledger) -> List<(Int, Bool)> {
 
 // On the practice batch these two plans have 132 and 125 false alarms.
 test "plans are judged once each on one new batch, until another is drawn for all of them" {
-  var ledger = Ledger(Preset.pocock.plan(), practice_number)
+  var ledger = Ledger(Preset.pocock.plan(), 1)
   ledger.add(Preset.obrien_fleming.plan())
   ledger.add(Preset.pocock.plan())
   expect ledger.batch_number() == 1 and false_alarms(ledger) == [(138, true), (136, false)]
-  ledger.redraw(practice_number)
+  ledger.redraw(2)
   expect ledger.batch_number() == 2 and false_alarms(ledger) == [(123, true), (106, true)]
 }
