@@ -21,6 +21,15 @@ pub fn first_crossing(plan: Plan, study: Study) -> Look? {
 }
 
 pub fn weeks_run(plan: Plan, study: Study) -> Week {
+  // It runs until a look finds it over the threshold, or to the end, and no further.
+  claim result == last_week or any look in plan.looks {
+    look.week == result and study.score(result) >= look.threshold
+  }
+
+  claim every look in plan.looks {
+    if study.score(look.week) >= look.threshold { result <= look.week }
+  }
+
   first_crossing(plan, study)?.week else last_week
 }
 

@@ -21,6 +21,10 @@ pub type Plan { pub readonly looks: List<Look> }
 
 // Gives none unless the looks are in order and end with the last week.
 pub fn Plan.of(looks: [Look]) -> Plan? {
+  claim (result is not none)
+    == (looks.size >= 1
+      and looks[looks.size - 1].week == last_week
+      and every i in 1..looks.size { looks[i - 1].week < looks[i].week })
   claim if result is some(plan) { plan.looks == looks }
 
   final = try looks.last()
@@ -34,6 +38,15 @@ pub fn Plan.of(looks: [Look]) -> Plan? {
 
 // Looks every `gap` weeks, counting back from the last, with the same threshold each time.
 pub fn Plan.regular(gap: Week, threshold: Threshold) -> Plan {
+  claim never panics
+  claim every look in result.looks {
+    (last_week - look.week) % gap == 0 and look.threshold == threshold
+  }
+
+  claim every week: Week {
+    if (last_week - week) % gap == 0 { result.looks.has(Look { week, threshold }) }
+  }
+
   var looks = List<Look>()
   for week in 1..=last_week {
     if (last_week - week) % gap == 0 { looks.push(Look { week, threshold }) }
@@ -47,11 +60,24 @@ pub fn Plan.move_look(edit self, index: Int, week: Int, threshold: Int) {
   require 0 <= index < @looks.size
   claim @looks.size == old @looks.size
   claim every other in 0..@looks.size { other == index or @looks[other] == old @looks[other] }
+  claim @looks[index].threshold == nearest_threshold(threshold)
+
+  // Of the weeks that it could have, it gets the nearest to the one that was asked for.
+  claim every other: Week {
+    if (old self).fits(index, other) { (@looks[index].week - week).abs() <= (other - week).abs() }
+  }
 
   (earliest, latest) = @room_for(index)
   @looks[index] = Look {
     week: week.clamp(earliest, latest),
     threshold: nearest_threshold(threshold),
+  }
+}
+
+// Whether the looks would still be in order, and end in the last week, with this one moved there.
+spec fn Plan.fits(self, index: Int, week: Week) -> Bool {
+  (index < @looks.size - 1 or week == last_week) and every other, look in @looks {
+    (other >= index or look.week < week) and (other <= index or look.week > week)
   }
 }
 
@@ -81,6 +107,12 @@ pub fn Plan.add_look(edit self, look: Look) -> Int? {
 
 // The final analysis can't be removed, so asking for that does nothing.
 pub fn Plan.remove_look(edit self, index: Int) {
+  claim if 0 <= index < old @looks.size and old @looks[index].week != last_week {
+    @looks == old @looks[..index] + old @looks[index + 1..]
+  } else {
+    identical(self, old self)
+  }
+
   if 0 <= index < @looks.size - 1 { _ = @looks.remove(index) }
 }
 
@@ -116,5 +148,7 @@ pub fn Plan.raised_by(self, amount: Int) -> Plan {
 }
 
 pub fn nearest_threshold(score: Int) -> Threshold {
+  claim every other: Threshold { (result - score).abs() <= (other - score).abs() }
+
   score.clamp(lowest_threshold, highest_threshold)
 }

@@ -13,7 +13,11 @@ pub type Trial {
 }
   claim if @is_stopped { @week < last_week }
 
-pub fn Trial.new(take study: Study, drug: Drug) -> Trial { Trial { study, drug } }
+pub fn Trial.new(take study: Study, drug: Drug) -> Trial {
+  claim result.study == study and result.drug == drug and result.week == 1 and not result.is_over()
+
+  Trial { study, drug }
+}
 
 pub fn Trial.is_over(self) -> Bool { @is_stopped or @week == last_week }
 
@@ -30,6 +34,7 @@ pub fn Trial.scores_so_far(self) -> [Score] {
 // The whole study, with the weeks that she cut short.
 pub fn Trial.hindsight(self) -> Study? {
   claim (result is none) == not @is_over()
+  claim if result is some(study) { study == @study }
 
   if @is_over() { @study } else { none }
 }
@@ -37,6 +42,8 @@ pub fn Trial.hindsight(self) -> Study? {
 // A week that she has seen can't be unseen, and a trial that's over stays as it ended.
 pub fn Trial.advance_to(edit self, week: Int) {
   claim @week >= old @week
+  claim identical(self, Trial { ..old self, week: @week })
+  claim @week <= max(week, old @week)
   claim if old @is_over() { identical(self, old self) }
   claim if not old @is_over() and old @week <= week <= last_week { @week == week }
 
@@ -45,6 +52,7 @@ pub fn Trial.advance_to(edit self, week: Int) {
 
 pub fn Trial.stop(edit self) {
   claim @is_over() and @week == old @week
+  claim identical(self, Trial { ..old self, is_stopped: @week < last_week })
 
   if not @is_over() { @is_stopped = true }
 }
@@ -52,6 +60,15 @@ pub fn Trial.stop(edit self) {
 // Stopping early declares victory, and a trial that runs its course is judged at p < 0.05.
 pub fn Trial.verdict(self) -> Verdict? {
   claim (result is none) == not @is_over()
+  claim if result is some(verdict) {
+    (verdict is :false_victory | :true_discovery)
+      == (@week < last_week or @study.scores[last_week - 1] >= 196)
+  }
+
+  // Whatever she did, she's told the truth about the pill.
+  claim if result is some(verdict) {
+    (verdict is :true_discovery | :missed_effect) == (@drug == :working)
+  }
 
   if not @is_over() { return none }
   verdict_on(@drug, @is_stopped or @score() >= usual_threshold)
