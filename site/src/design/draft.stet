@@ -2,28 +2,25 @@
 import extra/undo
 import widgets/toasts
 import ../practice
-import ../rules/plan { Look, Plan }
+import ../rules/plan { Look, ShortPlan, most_looks }
 import ../rules/presets { Preset }
 import ../rules/report { Report }
 import ../rules/tuning { shift_needed }
 import ../wording { z_text }
 
-// Any more would leave no room to take hold of one on a phone.
-pub const most_looks = 10
-
 // A look that's being dragged. `x` and `y` are where the pointer went down, in the window.
-pub data Grip { index: Int, pointer: Int, x: F64, y: F64, before: Plan }
+pub data Grip { index: Int, pointer: Int, x: F64, y: F64, before: ShortPlan }
 
-pub var plan = Preset.naive.plan()
+pub var plan: ShortPlan = Preset.naive.plan()
 pub var grip: Grip? = none
-var history = undo.History<Plan>.new()
+var history = undo.History<ShortPlan>.new()
 
 pub live report = Report.of(@plan, practice.batch)
 pub live can_undo = @history.can_undo()
 pub live is_full = @plan.looks.size >= most_looks
 
 // Every change but a drag comes through here, as one step that can be undone.
-pub fn adopt(take next: Plan) {
+pub fn adopt(take next: ShortPlan) {
   let_go()
   if next != @plan { @history.record(replace(edit @plan, next)) }
 }

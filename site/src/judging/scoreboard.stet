@@ -5,7 +5,7 @@ import ../charts/scale { percent_across, percent_down }
 import ../design/draft
 import ../rules/estimate { Estimate }
 import ../rules/ledger { Entry }
-import ../rules/plan { Plan }
+import ../rules/plan { Plan, ShortPlan }
 import ../rules/presets { preset_of }
 import ../wording { length_text, plan_text }
 
@@ -74,7 +74,7 @@ view Cell(entry: Entry, row: Row, field: Str) {
   }
 }
 
-fn edit_plan(plan: Plan) {
+fn edit_plan(plan: ShortPlan) {
   draft.adopt(plan)
   Window.focus("look-0")
 }

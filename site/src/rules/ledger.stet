@@ -1,10 +1,10 @@
 // The plans that have been locked, and how they did on a batch that none was tuned on.
 import ./batch { Batch, BatchNumber, SealedNumber, practice_number }
-import ./plan { Plan }
+import ./plan { Plan, ShortPlan }
 import ./report { Report }
 
 // A plan is blind if it was locked before any result from the ledger's batch had been seen.
-pub data Entry { plan: Plan, report: Report, is_blind: Bool }
+pub data Entry { plan: ShortPlan, report: Report, is_blind: Bool }
 
 pub type Ledger { batch: Batch, pub readonly entries: List<Entry> }
   // Nothing is judged on the practice batch, and all the plans are judged on the same studies.
@@ -12,7 +12,7 @@ pub type Ledger { batch: Batch, pub readonly entries: List<Entry> }
   claim every entry in @entries { entry.report == Report.of(entry.plan, @batch) }
 
 // The first batch isn't drawn until there's a plan to judge.
-pub fn Ledger.new(first: Plan, number: SealedNumber) -> Ledger {
+pub fn Ledger.new(first: ShortPlan, number: SealedNumber) -> Ledger {
   claim result.batch.number == number
   claim result.entries.size == 1 and result.entries[0].plan == first and result.entries[0].is_blind
 
@@ -31,7 +31,7 @@ pub fn Ledger.entry_for(self, plan: Plan) -> Entry? {
 }
 
 // A new plan meets the same studies as the others, whose results may have shaped it.
-pub fn Ledger.add(edit self, plan: Plan) {
+pub fn Ledger.add(edit self, plan: ShortPlan) {
   claim @batch == old @batch
   claim if old @entries.any(entry => entry.plan == plan) {
     @entries == old @entries
@@ -54,6 +54,6 @@ pub fn Ledger.redraw(edit self, number: SealedNumber) {
   @batch = batch
 }
 
-fn judge(plan: Plan, batch: Batch, is_blind: Bool) -> Entry {
+fn judge(plan: ShortPlan, batch: Batch, is_blind: Bool) -> Entry {
   Entry { plan, report: Report.of(plan, batch), is_blind }
 }

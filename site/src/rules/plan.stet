@@ -19,6 +19,12 @@ pub type Plan { pub readonly looks: List<Look> }
     every earlier in 0..later { @looks[earlier].week < @looks[later].week }
   }
 
+// Any more would leave no room to take hold of one on a phone.
+pub const most_looks = 10
+
+// A plan that the reader can edit, share and have judged. Chapter two's habits may have more looks.
+pub type ShortPlan = Plan where it.looks.size <= most_looks
+
 // Gives none unless the looks are in order and end with the last week.
 pub fn Plan.of(looks: [Look]) -> Plan? {
   claim (result is not none)

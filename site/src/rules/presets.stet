@@ -1,6 +1,6 @@
 // Well-known plans to start from. The published ones are for five equally spaced looks and a
 // one-sided error rate of 2.5%, as in Jennison and Turnbull's Group Sequential Methods (2000).
-import ./plan { Look, Plan, Threshold }
+import ./plan { Look, Plan, ShortPlan, Threshold }
 import ./study { last_week }
 
 pub table Preset | label: Str         | thresholds: List<Threshold> {
@@ -11,7 +11,7 @@ pub table Preset | label: Str         | thresholds: List<Threshold> {
   haybittle_peto | "Haybittle–Peto"   | [329, 329, 329, 329, 196]
 }
 
-pub fn Preset.plan(self) -> Plan {
+pub fn Preset.plan(self) -> ShortPlan {
   var looks = List<Look>()
   for i, threshold in @thresholds {
     looks.push(Look { week: last_week * (i + 1) / @thresholds.size, threshold })
