@@ -15,7 +15,7 @@ pub var plan: ShortPlan = Preset.naive.plan()
 pub var grip: Grip? = none
 var history = undo.History<ShortPlan>.new()
 
-pub live report = Report.of(@plan, practice.batch)
+pub live report = Report.in_practice(@plan, practice.batch)
 pub live can_undo = @history.can_undo()
 pub live is_full = @plan.looks.size >= most_looks
 

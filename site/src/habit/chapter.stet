@@ -5,12 +5,13 @@ import ../charts/scale { path_through, percent_across }
 import ../practice
 import ../rules/estimate { Estimate }
 import ../rules/outcome { weeks_run }
+import ../rules/pace { Pace }
 import ../rules/plan { Threshold }
 import ../rules/study { Score, Study }
 import ../rules/tuning { allowed_false_alarms }
 import ../trial/desk
 import ../wording { z_text }
-import ./habit { Pace }
+import ./habit
 import ./wall { Wall }
 
 const studies_drawn = 120

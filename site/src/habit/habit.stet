@@ -1,20 +1,12 @@
 // The habit of peeking that's being tried on the useless pills.
 import ../practice
 import ../rules/batch { batch_size }
-import ../rules/estimate { Estimate, win_rate }
-import ../rules/outcome { first_crossing, tally }
-import ../rules/plan { Plan, Threshold, nearest_threshold, usual_threshold }
+import ../rules/estimate { Estimate }
+import ../rules/outcome { first_crossing }
+import ../rules/pace { Pace }
+import ../rules/plan { Threshold, nearest_threshold, usual_threshold }
 import ../rules/study { Week }
 import ../trial/desk
-
-// Each row keeps all the looks of the row above, so it keeps all of its victories too.
-pub table Pace | label: Str         | gap: Week {
-  once         | "Once, at the end" | 40
-  twice        | "Every 20 weeks"   | 20
-  quarterly    | "Every 10 weeks"   | 10
-  often        | "Every 5 weeks"    | 5
-  weekly       | "Every week"       | 1
-}
 
 pub var pace = Pace.weekly
 pub var uses_own_threshold = false
@@ -27,14 +19,14 @@ pub live threshold: Threshold = if @uses_own_threshold {
   usual_threshold
 }
 
-pub live plan = Plan.regular(@pace.gap, @threshold)
+pub live plan = @pace.plan(@threshold)
 
 pub fn choose_pace(chosen: Pace) { @pace = chosen }
 
 pub fn use_own_threshold(is_used: Bool) { @uses_own_threshold = is_used }
 
 pub fn false_victories(how_often: Pace, bar: Threshold) -> Estimate {
-  win_rate(tally(Plan.regular(how_often.gap, bar), practice.batch.useless))
+  how_often.false_victories(bar, practice.batch)
 }
 
 // These are indexes in the batch. The study under the pointer is followed on the chart for as long

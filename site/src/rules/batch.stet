@@ -19,6 +19,8 @@ pub type Batch {
   pub readonly working: List<Study>,
 }
   claim @useless.size == batch_size and @working.size == batch_size
+  // However a batch was come by, it holds the studies that its number gives.
+  claim @useless == simulate(@number, :useless) and @working == simulate(@number, :working)
 
 pub type PracticeBatch = Batch where it.number == practice_number
 
@@ -29,6 +31,8 @@ pub fn Batch.new(number: BatchNumber) -> Batch {
 }
 
 pub fn Batch.studies(self, drug: Drug) -> [Study] {
+  claim result == simulate(@number, drug)
+
   match drug {
     :useless => @useless
     :working => @working
@@ -36,6 +40,9 @@ pub fn Batch.studies(self, drug: Drug) -> [Study] {
 }
 
 fn simulate(number: BatchNumber, drug: Drug) -> List<Study> {
+  claim random.new.calls.size == 1
+  claim before random.new(given) { given == seed(number, drug) }
+
   var rng = random.new(seed(number, drug))
   List.filled_by(batch_size, _ => Study.simulate(drug, edit rng))
 }
@@ -45,4 +52,9 @@ fn seed(number: BatchNumber, drug: Drug) -> Int { 2 * number + Int(drug) }
 // No two batches, and no two halves of one, are drawn from the same seed.
 pub proof fn seeds_are_never_shared(a: BatchNumber, b: BatchNumber, a_drug: Drug, b_drug: Drug) {
   claim (seed(a, a_drug) == seed(b, b_drug)) == (a == b and a_drug == b_drug)
+}
+
+// So whatever takes a PracticeBatch meets the same studies, whichever rule it's trying.
+pub proof fn there_is_one_practice_batch(a: PracticeBatch, b: PracticeBatch) {
+  claim a.useless == b.useless and a.working == b.working
 }

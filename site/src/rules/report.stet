@@ -1,5 +1,5 @@
 // How a plan did on a batch, in the three terms of the trade that it makes.
-import ./batch { Batch }
+import ./batch { Batch, PracticeBatch }
 import ./estimate { Estimate, win_rate }
 import ./outcome { Tally, outcome, tally }
 import ./plan { Plan }
@@ -8,6 +8,14 @@ pub data Report { useless: Tally, working: Tally }
 
 pub fn Report.of(plan: Plan, batch: Batch) -> Report {
   Report { useless: tally(plan, batch.useless), working: tally(plan, batch.working) }
+}
+
+// What chapter three shows. Its type keeps out any studies but the practice batch's.
+pub fn Report.in_practice(plan: Plan, practice: PracticeBatch) -> Report {
+  claim result.useless == tally(plan, practice.useless)
+  claim result.working == tally(plan, practice.working)
+
+  Report.of(plan, practice)
 }
 
 // Useless drugs that won.
