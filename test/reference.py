@@ -156,8 +156,8 @@ def rule_figures():
     yield "rules/study", str([useless[0][week] for week in range(1, 5)])
     yield "rules/batch", f"== {useless[0][40]} and batch.working[4999].score(40) == {working[-1][40]}"
     yield "rules/batch", str([checksum(batch) for batch in range(3)])
-    yield "rules/outcome", str(wins_by_look(NAIVE, USELESS))
-    yield "rules/outcome", f"wins() == {wins(NAIVE, USELESS)}"
+    yield "rules/stops", str(wins_by_look(NAIVE, USELESS))
+    yield "rules/stops", f"wins() == {wins(NAIVE, USELESS)}"
     yield "rules/presets", str([wins(plan, USELESS) for plan in PRESETS])
     for name, count in zip(["false_alarms", "missed_effects", "early_answers"], rates(POCOCK)):
         yield "rules/report", f"{name}() == Estimate {{ count: {count},"
@@ -202,6 +202,8 @@ def habit_figures():
     yield "habit/chapter", texts([own])
     yield "habit/wall", f"weekly.size == {weekly}"
     yield "habit/wall", f"once.size == {once}"
+    yield "habit/wall", str(wins_by_look(every(10), USELESS))
+    yield "habit/wall", texts([counts[2]])
     for index in [0, 4, TEMPTING]:
         yield "habit/wall", f"Study {index + 1:,} was crowned in week {weeks[index]}"
     yield "habit/wall", f"Study 128 ran to the end without a win, at z = {z(useless[127][40])}."

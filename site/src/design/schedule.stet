@@ -3,8 +3,7 @@ import fields
 import icons { Icon }
 import extra/data_table
 import ../practice
-import ../rules/outcome { wins_at }
-import ../rules/plan { Look }
+import ../rules/stops { Stops, stops_by_look }
 import ../rules/study { last_week, patients_by }
 import ../wording { p_text }
 import ./draft
@@ -23,17 +22,19 @@ data Row {
 
 Row is fields.Fields
 
-live rows = List.filled_by(draft.plan.looks.size, index => row_for(index, draft.plan.looks[index]))
+live all_stops = stops_by_look(draft.plan, practice.batch)
+live rows = List.filled_by(@all_stops.size, index => row_for(index, @all_stops[index]))
 
-fn row_for(index: Int, look: Look) -> Row {
+fn row_for(index: Int, stops: Stops) -> Row {
+  look = stops.look
   Row {
     number: index + 1,
     week: look.week,
     patients: patients_by(look.week),
     threshold: look.threshold,
     p: p_text(look.threshold),
-    crowned: wins_at(look, draft.plan, practice.batch.useless),
-    found: wins_at(look, draft.plan, practice.batch.working),
+    crowned: stops.crowned,
+    found: stops.found,
   }
 }
 

@@ -2,10 +2,9 @@
 import ../practice
 import ../rules/batch { batch_size }
 import ../rules/estimate { Estimate }
-import ../rules/outcome { first_crossing }
 import ../rules/pace { Pace }
 import ../rules/plan { Threshold, nearest_threshold, usual_threshold }
-import ../rules/study { Week }
+import ../rules/stops
 import ../trial/desk
 
 pub var pace = Pace.weekly
@@ -35,9 +34,8 @@ var picked: Int? = none
 var pointed_at: Int? = none
 pub live followed = if @pointed_at is not none { @pointed_at } else { @picked }
 
-// For each study in turn, the week in which it was crowned.
-pub live crowning_weeks: List<Week?> =
-  practice.batch.useless.map(study => first_crossing(@plan, study)?.week)
+pub live crowning_weeks = stops.crowning_weeks(@plan, practice.batch)
+pub live crowned_by_look = stops.crowned_by_look(@plan, practice.batch)
 
 pub fn pick(index: Int) { @picked = index }
 

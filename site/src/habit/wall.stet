@@ -1,7 +1,7 @@
 // Every study of a useless pill as a dot. Each keeps its place, whatever the stopping rule.
 import ../practice
 import ../rules/batch { batch_size }
-import ../rules/study { Week, last_week }
+import ../rules/study { last_week }
 import ../trial/desk
 import ../wording { z_text }
 import ./habit
@@ -46,11 +46,11 @@ view Dots() {
     </pattern>
     <rect width={columns} height={rows} fill="url(#every-study)"/>
     // Each week's victories light up together, so a new habit plays out in order.
-    for look in habit.plan.looks key look.week {
+    for crowned in habit.crowned_by_look key crowned.week {
       <path
-        data-week="{look.week}"
-        d={dots_crowned_in(look.week)}
-        style.animation-delay="{look.week * 20}ms"
+        data-week="{crowned.week}"
+        d={dots_at(crowned.indexes)}
+        style.animation-delay="{crowned.week * 20}ms"
       />
     }
     if habit.followed is some(index) { <Ring index={index} class="pointer"/> }
@@ -75,12 +75,9 @@ fn caption() -> Text {
 }
 
 // A line of no length is drawn as just its round cap.
-fn dots_crowned_in(week: Week) -> Text {
+fn dots_at(indexes: [Int]) -> Text {
   var path = ""
-  for index, crowned in habit.crowning_weeks {
-    if crowned == week { path.add("M{index % columns}.5 {index / columns}.5h0") }
-  }
-
+  for index in indexes { path.add("M{index % columns}.5 {index / columns}.5h0") }
   path
 }
 

@@ -25,6 +25,15 @@ test "each false victory is one dot, which stays red when looks are added" {
   expect once.size == 130 and once.all(dot => weekly.has(dot))
 }
 
+test "each look lights up its own victories, which add up to the count" {
+  tab = open_tab("/")
+  tab.click(css("input[value=quarterly]"))
+  paths =
+    [10, 20, 30, 40].map(week => tab.attribute(css(".wall [data-week='{week}']"), "d") else "")
+  expect paths.map(path => path.bytes.count(byte => byte == 'M')) == [139, 85, 58, 44]
+  expect tab.count(css(".wall path")) == 4 and tab.texts(css(".count b")) == ["326"]
+}
+
 test "a study can be followed from its dot, through a change of habit" {
   tab = open_tab("/")
   tab.point_at(css(".wall"), 61.5, 24.5)

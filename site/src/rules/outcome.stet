@@ -74,11 +74,6 @@ pub fn tally(plan: Plan, studies: [Study]) -> Tally {
   counted
 }
 
-// How many of the studies stop with a win at this look.
-pub fn wins_at(look: Look, plan: Plan, studies: [Study]) -> Int {
-  studies.count(study => first_crossing(plan, study) == look)
-}
-
 // No study is stopped, or kept going, by results that haven't come in yet.
 pub proof fn the_future_changes_nothing(plan: Plan, study: Study, other: Study) {
   require every week in 1..=weeks_run(plan, study) { other.score(week) == study.score(week) }

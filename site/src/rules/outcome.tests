@@ -25,12 +25,6 @@ test "a study that crosses at every look is counted once" {
     == Tally { early_wins: 1, final_wins: 1, no_wins: 1, weeks: 100 }
 }
 
-test "the wins at each look add up to all the wins" {
-  (plan, studies) = (Plan.regular(8, 196), Batch(practice_number).useless)
-  expect plan.looks.map(look => wins_at(look, plan, studies)) == [124, 105, 69, 42, 31]
-  expect tally(plan, studies).wins() == 371
-}
-
 // Armitage, McPherson and Rowe (1969) give two-sided rates, of which half are wins.
 test "false alarms grow with the looks as the published table says" {
   studies = Batch(practice_number).useless

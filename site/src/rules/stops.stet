@@ -1,0 +1,122 @@
+// The practice batch's wins, look by look, for the table of looks and the wall of dots.
+import ./batch { PracticeBatch }
+import ./outcome { first_crossing, outcome, tally, weeks_run }
+import ./plan { Look, Plan }
+import ./study { Study, Week }
+
+// How many useless pills, and how many working ones, stop with a win at a look.
+pub data Stops { look: Look, crowned: Int, found: Int }
+
+pub fn stops_by_look(plan: Plan, practice: PracticeBatch) -> List<Stops> {
+  claim result.size == plan.looks.size
+  claim every i, look in plan.looks {
+    result[i].look == look
+      and result[i].crowned == wins_at(look, plan, practice.useless)
+      and result[i].found == wins_at(look, plan, practice.working)
+  }
+
+  // The table adds up to the same wins as the totals above it.
+  claim result.sum(stops => stops.crowned) == tally(plan, practice.useless).wins()
+  claim result.sum(stops => stops.found) == tally(plan, practice.working).wins()
+  claim result[result.size - 1].crowned == tally(plan, practice.useless).final_wins
+  claim result[result.size - 1].found == tally(plan, practice.working).final_wins
+
+  proof looks_add_up(plan, practice.useless)
+  proof looks_add_up(plan, practice.working)
+  plan.looks.map(look => Stops {
+    look,
+    crowned: practice.useless.count(study => first_crossing(plan, study) == look),
+    found: practice.working.count(study => first_crossing(plan, study) == look),
+  })
+}
+
+// The useless pills that a look crowns, by their places in the batch.
+pub data Crowned { week: Week, indexes: List<Int> }
+
+// Each of these indexes is one red dot on the wall.
+pub fn crowned_by_look(plan: Plan, practice: PracticeBatch) -> List<Crowned> {
+  claim result.size == plan.looks.size
+  claim every i, look in plan.looks {
+    result[i].week == look.week
+      and result[i].indexes == range_list(0, practice.useless.size)
+        .filter(index => first_crossing(plan, practice.useless[index]) == look)
+  }
+
+  // There are as many dots as false victories, and no study has two.
+  claim result.sum(crowned => crowned.indexes.size) == tally(plan, practice.useless).wins()
+  claim every a in result {
+    every b in result {
+      every index in a.indexes {
+        if b.indexes.has(index) { a.week == b.week }
+      }
+    }
+  }
+
+  proof looks_add_up(plan, practice.useless)
+  stops = practice.useless.map(study => first_crossing(plan, study))
+  plan.looks.map(look => Crowned { week: look.week, indexes: places_of(look, stops) })
+}
+
+// For each useless pill in turn, the week in which it's crowned.
+pub fn crowning_weeks(plan: Plan, practice: PracticeBatch) -> List<Week?> {
+  claim result.size == practice.useless.size
+  claim every i, study in practice.useless {
+    result[i] == if outcome(plan, study) == :no_win { none } else { some(weeks_run(plan, study)) }
+  }
+
+  practice.useless.map(study => first_crossing(plan, study)?.week)
+}
+
+fn places_of(look: Look, stops: [Look?]) -> List<Int> {
+  claim result == range_list(0, stops.size).filter(index => stops[index] == look)
+  claim result.size == stops.count(stop => stop == look)
+
+  var places = List<Int>()
+  for index, stop in stops {
+    if stop == look { places.push(index) }
+  }
+
+  places
+}
+
+spec fn wins_at(look: Look, plan: Plan, studies: [Study]) -> Int {
+  studies.count(study => first_crossing(plan, study) == look)
+}
+
+// No win is left out of the looks' counts, or counted at two of them.
+proof fn looks_add_up(plan: Plan, studies: [Study]) {
+  claim plan.looks.sum(look => wins_at(look, plan, studies))
+    == studies.count(study => outcome(plan, study) == :early_win)
+      + studies.count(study => outcome(plan, study) == :final_win)
+  claim wins_at(plan.looks[plan.looks.size - 1], plan, studies)
+    == studies.count(study => outcome(plan, study) == :final_win)
+
+  if studies.size > 0 {
+    looks_add_up(plan, studies[..studies.size - 1])
+    last_study_adds_its_win(plan, studies)
+  }
+}
+
+proof fn last_study_adds_its_win(plan: Plan, studies: [Study]) {
+  require studies.size > 0
+
+  spec earlier = studies[..studies.size - 1]
+  spec stop = first_crossing(plan, studies[studies.size - 1])
+  claim plan.looks.sum(look => wins_at(look, plan, studies))
+    == plan.looks.sum(look => wins_at(look, plan, earlier)) + Int(stop is not none)
+
+  prove every look in plan.looks {
+    wins_at(look, plan, studies) == wins_at(look, plan, earlier) + Int(stop == look)
+  }
+
+  if stop is some(winning) and plan.looks.find(winning) is some(at) {
+    sum_differs_at(
+      plan.looks,
+      at,
+      look => wins_at(look, plan, studies),
+      look => wins_at(look, plan, earlier),
+    )
+  } else {
+    sum_same(plan.looks, look => wins_at(look, plan, studies), look => wins_at(look, plan, earlier))
+  }
+}
