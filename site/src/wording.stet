@@ -1,6 +1,6 @@
 // How numbers are written on the page.
-import ./rules/outcome { Tally }
 import ./rules/plan { Plan }
+import ./rules/report { Report }
 import ./rules/study { Score, p_value }
 
 pub fn z_text(score: Score) -> Text {
@@ -21,7 +21,7 @@ pub fn minutes_text(minutes: F64) -> Text {
   "{sign}{whole.abs()} min"
 }
 
-pub fn length_text(counted: Tally) -> Text { "{counted.average_weeks().to_fixed(1)} wk" }
+pub fn length_text(report: Report) -> Text { "{report.time_to_answer().to_fixed(1)} wk" }
 
 // The plan as a sentence that could go in a protocol.
 pub fn plan_text(plan: Plan) -> Text {

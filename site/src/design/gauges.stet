@@ -23,7 +23,7 @@ pub view Gauges(report: Report) {
     <Gauge goal={:few_misses} report={report} figure={report.missed_effects().text()}>
       "of working pills are missed (95% interval {report.missed_effects().interval_text()})"
     </Gauge>
-    <Gauge goal={:short_trials} report={report} figure={length_text(report.working)}>
+    <Gauge goal={:short_trials} report={report} figure={length_text(report)}>
       "on average if the pill works, and {report.early_answers().text()} of those trials give an early answer"
     </Gauge>
     <p class="progress" class.done={@goals_met == 3} role="status">
@@ -48,7 +48,7 @@ view Gauge(goal: Goal, report: Report, figure: Str, children: view()) {
         class="filled"
         style.width="{min(100.0, 100.0 * goal.measure(report) / full_scale)}%"
       ></span>
-      <span class="limit" style.left="{100.0 * goal.limit / full_scale}%"></span>
+      <span class="limit" style.left="{100.0 * goal.limit() / full_scale}%"></span>
     </div>
     <p class="goal" class.met={goal.is_met(report)}>"{standing(goal, report)} {goal.limit_text}"</p>
   </div>
@@ -57,5 +57,5 @@ view Gauge(goal: Goal, report: Report, figure: Str, children: view()) {
 // A near miss may round to the limit itself, or be only the luck of this batch.
 fn standing(goal: Goal, report: Report) -> Str {
   if goal.is_met(report) { return "✓ Within" }
-  if goal.measure(report) <= goal.limit + near_miss { "≈ Just over" } else { "✗ Over" }
+  if goal.measure(report) <= goal.limit() + near_miss { "≈ Just over" } else { "✗ Over" }
 }

@@ -1,7 +1,6 @@
 // How the plan on the board did on the sealed batch, beside how it did in practice.
 import ../rules/estimate { Estimate }
 import ../rules/goals { Goal }
-import ../rules/outcome { Tally }
 import ../rules/report { Report }
 import ../wording { length_text }
 
@@ -27,7 +26,7 @@ pub view Ruling(practice: Report, sealed: Report) {
         practice={practice.early_answers()}
         sealed={sealed.early_answers()}
       />
-      <Length practice={practice.working} sealed={sealed.working}/>
+      <Length practice={practice} sealed={sealed}/>
     </div>
   </div>
 }
@@ -35,7 +34,7 @@ pub view Ruling(practice: Report, sealed: Report) {
 // The finding goes by the whole interval, since the estimate alone may be either side by luck.
 fn finding(false_alarms: Estimate) -> Str {
   (low, high) = false_alarms.interval()
-  promise = Goal.few_false_alarms.limit
+  promise = Goal.few_false_alarms.limit()
   if low > promise { return "This plan breaks the promise of 2.5% false alarms." }
   if high < promise {
     return "This plan keeps false alarms under 2.5%, with room to spare."
@@ -54,7 +53,7 @@ view Comparison(title: Str, tone: Literal, practice: Estimate, sealed: Estimate)
   </div>
 }
 
-view Length(practice: Tally, sealed: Tally) {
+view Length(practice: Report, sealed: Report) {
   <div class="rate found">
     <h4>"Time to answer, estimated"</h4>
     <p class="figure">{length_text(sealed)}</p>

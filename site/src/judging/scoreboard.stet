@@ -10,7 +10,7 @@ import ../rules/presets { preset_of }
 import ../wording { length_text, plan_text }
 
 // The table sorts by these numbers, and its cells are drawn from the entry itself.
-data Row { index: Int, name: Text, false_alarms: Int, missed: Int, early: Int, weeks: Int }
+data Row { index: Int, name: Text, false_alarms: Int, missed: Int, early: Int, weeks: F64 }
 
 Row is fields.Fields
 
@@ -21,7 +21,7 @@ fn row_for(index: Int, entry: Entry) -> Row {
     false_alarms: entry.report.false_alarms().count,
     missed: entry.report.missed_effects().count,
     early: entry.report.early_answers().count,
-    weeks: entry.report.working.weeks,
+    weeks: entry.report.time_to_answer(),
   }
 }
 
@@ -63,7 +63,7 @@ view Cell(entry: Entry, row: Row, field: Str) {
     "false_alarms" => <Rate rate={entry.report.false_alarms()}/>
     "missed" => <Rate rate={entry.report.missed_effects()}/>
     "early" => <Rate rate={entry.report.early_answers()}/>
-    "weeks" => "{length_text(entry.report.working)}"
+    "weeks" => "{length_text(entry.report)}"
     else => <button
       class="small"
       aria-label="Edit plan {row.index + 1}"

@@ -1,19 +1,50 @@
 // What the reader is challenged to do with one plan. No preset manages all three.
+import ./batch { Batch, PracticeBatch }
+import ./outcome { outcome, weeks_run }
+import ./plan { Plan }
 import ./report { Report }
+import ./tuning { is_safe }
 
-// A limit is a percentage of studies, except for the trial's length, where it's in weeks.
-pub table Goal     | title: Str       | limit: F64 | limit_text: Str {
-  few_false_alarms | "False alarms"   | 2.5        | "2.5%"
-  few_misses       | "Missed effects" | 12.0       | "12%"
-  short_trials     | "Time to answer" | 27.0       | "27 weeks"
+// A limit is in tenths of a percent, except for the trial's length, where it's in tenths of a week.
+pub table Goal     | title: Str       | limit_tenths: Int | limit_text: Str {
+  few_false_alarms | "False alarms"   | 25                | "2.5%"
+  few_misses       | "Missed effects" | 120               | "12%"
+  short_trials     | "Time to answer" | 270               | "27 weeks"
 }
+
+pub fn Goal.limit(self) -> F64 { F64(@limit_tenths) / 10.0 }
 
 pub fn Goal.measure(self, report: Report) -> F64 {
   match self {
     :few_false_alarms => report.false_alarms().percent()
     :few_misses => report.missed_effects().percent()
-    :short_trials => report.working.average_weeks()
+    :short_trials => report.time_to_answer()
   }
 }
 
-pub fn Goal.is_met(self, report: Report) -> Bool { @measure(report) <= @limit }
+// Compares whole numbers, so that rounding can't decide a result that's right at the limit.
+pub fn Goal.is_met(self, report: Report) -> Bool {
+  (tenths, studies) = match self {
+    :few_false_alarms => (1000 * report.useless.wins(), report.useless.total())
+    :few_misses => (1000 * report.working.no_wins, report.working.total())
+    :short_trials => (10 * report.working.weeks, report.working.total())
+  }
+
+  tenths <= @limit_tenths * studies
+}
+
+// Each goal is judged on its own half of the batch, exactly, and reaching the limit is enough.
+pub proof fn goals_mean_what_they_say(plan: Plan, batch: Batch) {
+  spec report = Report.of(plan, batch)
+  spec crowned = batch.useless.size - batch.useless.count(study => outcome(plan, study) == :no_win)
+  spec missed = batch.working.count(study => outcome(plan, study) == :no_win)
+  spec weeks = batch.working.sum(study => weeks_run(plan, study))
+  claim Goal.few_false_alarms.is_met(report) == (1000 * crowned <= 25 * batch.useless.size)
+  claim Goal.few_misses.is_met(report) == (100 * missed <= 12 * batch.working.size)
+  claim Goal.short_trials.is_met(report) == (weeks <= 27 * batch.working.size)
+}
+
+// So a plan that has just been tuned is never shown as over its goal.
+pub proof fn tuning_aims_at_the_goal(plan: Plan, practice: PracticeBatch) {
+  claim is_safe(plan, practice) == Goal.few_false_alarms.is_met(Report.of(plan, practice))
+}

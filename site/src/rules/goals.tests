@@ -1,5 +1,6 @@
 import ./batch { Batch, practice_number }
 import ./plan { Look, Plan }
+import ./outcome { Tally }
 import ./presets { Preset }
 
 fn goals_met(plan: Plan, batch: Batch) -> List<Bool> {
@@ -22,4 +23,23 @@ test "the goals can all be met" {
   looks = [(14, 280), (20, 260), (26, 245), (32, 230), (40, 215)]
   plan = Plan.of(looks.map(((week, threshold)) => Look { week, threshold })) else panic("in order")
   expect goals_met(plan, Batch(practice_number)) == [true, true, true]
+}
+
+fn report_with(false_alarms: Int, misses: Int, weeks: Int) -> Report {
+  Report {
+    useless: Tally {
+      early_wins: 1,
+      final_wins: false_alarms - 1,
+      no_wins: 5000 - false_alarms,
+      weeks: 200_000,
+    },
+    working: Tally { early_wins: 4000, final_wins: 1000 - misses, no_wins: misses, weeks },
+  }
+}
+
+test "a goal is met right up to its limit, and its meter agrees" {
+  goal = each(Goal.all)
+  (at_limit, over) = (report_with(125, 600, 135_000), report_with(126, 601, 135_001))
+  expect goal.is_met(at_limit) and goal.measure(at_limit) == goal.limit()
+  expect not goal.is_met(over) and goal.measure(over) > goal.limit()
 }

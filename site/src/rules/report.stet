@@ -1,7 +1,7 @@
 // How a plan did on a batch, in the three terms of the trade that it makes.
 import ./batch { Batch, PracticeBatch }
 import ./estimate { Estimate, win_rate }
-import ./outcome { Tally, outcome, tally }
+import ./outcome { Tally, outcome, tally, weeks_run }
 import ./plan { Plan }
 
 pub data Report { useless: Tally, working: Tally }
@@ -31,6 +31,9 @@ pub fn Report.early_answers(self) -> Estimate {
   Estimate { count: @working.early_wins, out_of: @working.total() }
 }
 
+// The average length of a working drug's study, in weeks.
+pub fn Report.time_to_answer(self) -> F64 { @working.average_weeks() }
+
 // Each rate counts the right studies, out of all those of its kind.
 pub proof fn rates_count_what_they_say(plan: Plan, batch: Batch) {
   spec report = Report.of(plan, batch)
@@ -43,4 +46,11 @@ pub proof fn rates_count_what_they_say(plan: Plan, batch: Batch) {
   claim report.false_alarms().out_of == batch.useless.size
   claim report.missed_effects().out_of == batch.working.size
   claim report.early_answers().out_of == batch.working.size
+}
+
+// The time is that of the working drugs, whether they were found or missed.
+pub proof fn time_is_the_working_average(plan: Plan, batch: Batch) {
+  spec report = Report.of(plan, batch)
+  claim report.working.weeks == batch.working.sum(study => weeks_run(plan, study))
+  claim report.time_to_answer() == F64(report.working.weeks) / F64(batch.working.size)
 }

@@ -6,5 +6,5 @@ test "a report takes each rate from the right half of the batch" {
   expect report.false_alarms() == Estimate { count: 132, out_of: 5000 }
   expect report.missed_effects() == Estimate { count: 711, out_of: 5000 }
   expect report.early_answers() == Estimate { count: 3795, out_of: 5000 }
-  expect report.working.average_weeks() == 24.4096
+  expect report.time_to_answer() == 24.4096
 }
