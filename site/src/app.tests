@@ -33,6 +33,30 @@ test "the page fits a small phone, with everything open" {
   expect not tab.overflows_horizontally(css("html"))
 }
 
+// A rate that's added anywhere else on the page fails this, until it's labeled and listed here.
+test "every rate is labeled as an estimate" {
+  tab = open_tab("/")
+  for control in [
+    "Stop and declare victory",
+    "List or type the looks",
+    "Lock this plan and judge it",
+  ] {
+    tab.click(control)
+  }
+
+  var unlabeled = tab.texts(css("body"))[0]
+  for part in [".count", ".paces", ".own", ".trade", ".ruling .rate", ".scoreboard"] {
+    expect tab.count(css(part)) > 0
+    for text in tab.texts(css(part)) {
+      expect text.lower_ascii().contains("estimate") and unlabeled.contains(text)
+      unlabeled = unlabeled.replace(text, "")
+    }
+  }
+
+  // All that's left is the promise of 2.5%, and the intervals' 95%.
+  expect not unlabeled.replace(" 2.5%", "").replace(" 95%", "").has('%')
+}
+
 test "random clicking and typing breaks nothing" {
   set_time_limit(120s)
   open_tab("/").run_random_steps(60)

@@ -34,6 +34,13 @@ test "a judged plan can be put back on the board, even from a sorted table" {
   expect handles(tab)[0] == "2.41 wk 8" and tab.is_focused("Look 1")
 }
 
+test "the table sorts by the time to an answer" {
+  tab = open_tab("/")
+  for preset in ["No peeking", "Pocock", "O’Brien–Fleming"] { judge(tab, preset) }
+  tab.click(css(".scoreboard th button", text: "Time to answer"))
+  expect tab.texts(css(".name b")) == ["2. Pocock", "3. O’Brien–Fleming", "1. No peeking"]
+}
+
 test "a plan's sketch has its looks" {
   tab = open_tab("/")
   judge(tab, "O’Brien–Fleming")
