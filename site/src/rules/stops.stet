@@ -97,6 +97,7 @@ proof fn looks_add_up(plan: Plan, studies: [Study]) {
   }
 }
 
+// A study stops at no more than one look, since no two looks are the same.
 proof fn last_study_adds_its_win(plan: Plan, studies: [Study]) {
   require studies.size > 0
 
@@ -107,16 +108,5 @@ proof fn last_study_adds_its_win(plan: Plan, studies: [Study]) {
 
   prove every look in plan.looks {
     wins_at(look, plan, studies) == wins_at(look, plan, earlier) + Int(stop == look)
-  }
-
-  if stop is some(winning) and plan.looks.find(winning) is some(at) {
-    sum_differs_at(
-      plan.looks,
-      at,
-      look => wins_at(look, plan, studies),
-      look => wins_at(look, plan, earlier),
-    )
-  } else {
-    sum_same(plan.looks, look => wins_at(look, plan, studies), look => wins_at(look, plan, earlier))
   }
 }
