@@ -12,6 +12,7 @@ It's written in Stet, whose pages are experimental, and has been tried only in C
     stet run --watch    # serves it at http://127.0.0.1:8080, with Node 22.15 or later
     stet prove          # proves the claims
     stet test           # runs the tests, most of the page's in Chromium
+    test/reference.py   # works out the tests' exact figures again, with Python 3
     stet release        # writes the site to site/dist
 
 ## Choices that the brief left open
@@ -21,31 +22,64 @@ It's written in Stet, whose pages are experimental, and has been tried only in C
 - The reader's first trial is picked to be tempting, and the page says so when it ends. Later ones are random.
 - A plan has up to ten looks, with thresholds from z = 1 to 5. Its last look is always in week 40.
 - Plans are all judged on one sealed batch, so that they can be compared. A plan that's locked after that batch's results were seen is marked "After a peek", until the reader opens a new batch for all of them.
-- Only the number of the last sealed batch is saved, so that a reload doesn't seal it again. If it can't be saved, or what's saved is damaged, the next number is drawn at random from a billion. Another browser starts again from batch 1, and so does one whose storage is cleared.
+- Only the number of the last sealed batch is saved, so that a reload doesn't seal it again. If it can't be saved, or what's saved is damaged or out of date, the next number is drawn at random from a billion. Another browser starts again from batch 1, and so does one whose storage is cleared.
 
 ## The rules that it keeps
 
-The claims are in site/src/rules, which has no vars or views.
+The claims are in site/src/rules, which has no vars or views, and at the top of site/src/app.stet. **The proofs stop at the views.** That the page passes a rule the plan on the screen, and draws the answer in the right place, is only tested.
 
-**Each simulated study stops at its first boundary crossing, and is counted in exactly one outcome.** It's proved, for every plan and study, that:
-- a plan's looks are in order, and end in the last week;
+### Each simulated study stops at its first boundary crossing, and is counted in exactly one outcome
+
+It's proved, for every plan and study, that:
 - a study wins at the earliest look whose threshold it reaches, and has no win if there's none;
 - its results after that look change nothing;
-- a tally counts each study once, as an early win, a final win or no win, and the three rates count the right ones of those;
-- adding looks or lowering thresholds never takes a win away or delays it.
+- a tally counts each study once, as an early win, a final win or no win;
+- the table of looks counts the studies that stop at each, and those counts add up to the tally's wins;
+- the wall is given each false victory once, under the look that crowned it, and no other study;
+- the three rates, the time to an answer and the three goals each use the right studies, from the right half of the batch. A goal is met exactly up to its limit;
+- adding looks or lowering thresholds never takes a win away or delays it, and a faster pace in chapter 2 keeps a slower one's victories.
 
-The counts at each look, and the wall of dots, are only tested. The reader's own trial stops when she says, and it's proved that it can't then go on, or ever go back.
+Where a dot is drawn, how far a meter fills and the words "Just over" are only tested.
 
-**Changing the stopping rule reuses the same studies.** A batch is made from its number alone, and a plan only reads it. It's proved that judging another plan leaves the sealed batch as it was, and that every judged plan's results come from that batch. That chapters 2 and 3 keep their studies is only tested.
+The reader's own trial stops when she says. It's proved that it can't then go on, or ever go back, and that its verdict tells the truth about the pill. It's a victory just when she stopped early or the last z reached 1.96. That she's dealt a study of the kind that she's then told is only tested.
 
-**Thresholds tuned on one batch are judged on a separate batch.** Tuning accepts only the practice batch, by its type. It's proved that the sealed batch never has the practice batch's number, that a new one has a higher number than the last, and that different numbers have different seeds. That different seeds give different studies is only tested. It's also proved that the shift which tuning finds keeps false alarms on the practice batch to 2.5%, and that 0.01 less wouldn't, unless the thresholds can go no lower.
+### Changing the stopping rule reuses the same studies
 
-**The resulting rates are labeled as estimates.** This is only tested, like everything else that the page draws or says.
+It's proved that a batch's studies follow from its number alone, so there's only one practice batch. The rates, the wall and the table of looks in chapters 2 and 3 come from rules that accept no other batch, by their types. The compiler also lets nothing make a batch but practice.stet and the ledger of judged plans (see package.stet). Which studies the charts draw as lines is only tested.
 
-The simulation, the intervals and the rounding are only tested too. test/reference.py is a separate version of the simulation, which works out the tests' exact figures and checks that the tests quote them. The rates are also compared with Armitage's table and the published boundaries, and the intervals with Newcombe's examples. Page tests read back the figures and drawings, and try scrolling, interrupted drags, bad entries, damaged links and reloads.
+In chapter 4, it's proved that judging another plan leaves the sealed batch as it was, that every judged plan's results come from that batch, and that looking up a plan gives its own results.
+
+### Thresholds tuned on one batch are judged on a separate batch
+
+Tuning accepts only the practice batch, by its type. It's proved that:
+- the sealed batch never has the practice batch's number, and different numbers are simulated from different seeds. That different seeds give different studies is only tested;
+- a plan that's added to an open batch is never recorded as locked beforehand;
+- "Open a new sealed batch" always goes to a higher number;
+- the page opens only numbers that it has reserved, and nothing else writes to its storage. This relies on Stet's experimental model of a page;
+- a reserved number either follows the saved one and has been saved in its place, or else is drawn at random from a billion;
+- the shift which tuning finds meets the goal for false alarms on the practice batch, and 0.01 less wouldn't, unless the thresholds can go no lower. That the button applies that shift is only tested.
+
+That no batch is opened twice, across reloads, tabs, and full or damaged storage, is tested with generated steps. **It has limits,** and in these cases the page can call a batch sealed that the reader has seen:
+- The record is missing, as in another browser, in a private window or after its storage is cleared. Counting starts again from 1.
+- The browser is killed and loses its last minute of saves, or two tabs open a batch within a few milliseconds.
+- A random number meets an opened one. The chance is about one in a billion for each pair of batches.
+
+### The resulting rates are labeled as estimates
+
+This is only tested. With every chapter open, a test finds each percentage in the page's text, and fails if one isn't in a part that says "estimate", apart from the fixed 2.5% and 95%.
+
+### A plan is always well formed
+
+It's proved that a plan's looks are in order and end in the last week, and that every such list of looks is accepted. A moved look gets the nearest week and threshold that fit, and adding, moving or removing a look leaves the others alone. The final look can't be removed.
+
+The limit of ten looks is on `ShortPlan`, the type of the plan on the board, in its history, in a link and in the ledger. It's checked at run time wherever the compiler can't prove it, as when a look is added or removed. Links, presets, dragging and undo are only tested.
+
+### The numbers themselves
+
+The simulation, the intervals and the rounding are only tested. test/reference.py is a separate version of the simulation, which works out the counts and rates that the tests expect, and fails if a test file doesn't quote them. A checksum compares every score of the first three batches with it. The rates are also compared with Armitage's table and the published boundaries, and the intervals with Newcombe's examples. Page tests read back the figures and drawings, and try scrolling, interrupted drags, bad entries, damaged links and reloads.
 
 ## The code
 
-In site/src, `rules` has the statistics, `charts` has what the charts share, and `trial`, `habit`, `design` and `judging` are the four chapters.
+In site/src, `rules` has the statistics and the numbering of sealed batches, `charts` has what the charts share, and `trial`, `habit`, `design` and `judging` are the four chapters.
 
 The page uses Stet's look, data table, toasts, icons and undo. It leaves out widgets/range_slider, which has two thumbs on one axis, where a look moves on two. It also leaves out widgets/tooltips and widgets/tabs, so that every explanation and chapter stays in sight, even on a touch screen.
