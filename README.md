@@ -39,7 +39,7 @@ It's proved, for every plan and study, that:
 - the three rates, the time to an answer and the three goals each use the right studies, from the right half of the batch. A goal is met exactly up to its limit;
 - adding looks or lowering thresholds never takes a win away or delays it, and a faster pace in chapter 2 keeps a slower one's victories.
 
-Where a dot is drawn, how far a meter fills and the words "Just over" are only tested.
+These claims take a week's score from `Study.score`, which is only tested. Where a dot is drawn, how far a meter fills and the words "Just over" are only tested too.
 
 The reader's own trial stops when she says. It's proved that it can't then go on, or ever go back, and that its verdict tells the truth about the pill. It's a victory just when she stopped early or the last z reached 1.96. That she's dealt a study of the kind that she's then told is only tested.
 
