@@ -93,3 +93,15 @@ test "a damaged record doesn't bring back the first batch" {
   tab.click(lock)
   expect batch_number(tab) > 1
 }
+
+test "a plan that's shared after a peek isn't judged on the batch that shaped it" {
+  tab = open_tab("/")
+  tab.click(lock)
+  seen = batch_number(tab)
+  tab.click("Pocock")
+  tab.click("Copy link")
+  query = (tab.copied() else "").cut('?').1 else panic("a link has its plan in the query")
+  friend = open_tab("/?{query}", browser: "a friend's")
+  friend.click(lock)
+  expect batch_number(friend) != seen
+}
