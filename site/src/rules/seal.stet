@@ -14,21 +14,11 @@ type SavedNumber = Int where practice_number <= it <= 1_000_000_000_000_000
 pub fn reserve(current: Size) -> SealedNumber {
   claim result > current
 
-  // Either the number follows the saved one and has taken its place, or else it's left to chance.
-  claim (any Storage.set_if_unchanged(area, name, saved, text) returned is_stored {
-    is_stored
-      and area == :local
-      and name == key
-      and text == "{result}"
-      and read(saved) is some(last)
-      and result == last + 1
-  })
-    or any Random.below(choices) returned skipped {
-      choices >= 1_000_000_000
-        and any Storage.get(_, _) returned saved {
-          result == max(current, read(saved) else 0) + 1 + skipped
-        }
-    }
+  // Each of a billion draws gives a different number, so whichever batch a plan was fitted to, in
+  // whichever browser, the chance of meeting it again is one in a billion.
+  claim any Random.below(choices) returned drawn {
+    choices >= 1_000_000_000 and result - drawn == current + 1
+  }
 
   saved = Storage.get(:local, key)
   last_opened = read(saved)
