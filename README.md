@@ -22,7 +22,7 @@ It's written in Stet, whose pages are experimental, and has been tried only in C
 - The reader's first trial is picked to be tempting, and the page says so when it ends. Later ones are random.
 - A plan has up to ten looks, with thresholds from z = 1 to 5. Its last look is always in week 40.
 - Plans are all judged on one sealed batch, so that they can be compared. A plan that's locked after that batch's results were seen is marked "After a peek", until the reader opens a new batch for all of them.
-- Only the number of the last sealed batch is saved, so that a reload doesn't seal it again. If it can't be saved, or what's saved is damaged or out of date, the next number is drawn at random from a billion. Another browser starts again from batch 1, and so does one whose storage is cleared.
+- Each sealed batch is drawn at random, since a link can bring a plan that was fitted to a batch in another browser. So all readers share the practice batch, but their sealed results differ a little.
 
 ## The rules that it keeps
 
@@ -55,14 +55,10 @@ Tuning accepts only the practice batch, by its type. It's proved that:
 - the sealed batch never has the practice batch's number, and different numbers are simulated from different seeds. That different seeds give different studies is only tested;
 - a plan that's added to an open batch is never recorded as locked beforehand;
 - "Open a new sealed batch" always goes to a higher number;
-- the page opens only numbers that it has reserved, and nothing else writes to its storage. This relies on Stet's experimental model of a page;
-- a reserved number either follows the saved one and has been saved in its place, or else is drawn at random from a billion;
+- the page opens only numbers that it has drawn at random from a billion. This relies on Stet's experimental model of a page;
 - the shift which tuning finds meets the goal for false alarms on the practice batch, and 0.01 less wouldn't, unless the thresholds can go no lower. That the button applies that shift is only tested.
 
-That no batch is opened twice, across reloads, tabs, and full or damaged storage, is tested with generated steps. **It has limits,** and in these cases the page can call a batch sealed that the reader has seen:
-- The record is missing, as in another browser, in a private window or after its storage is cleared. Counting starts again from 1.
-- The browser is killed and loses its last minute of saves, or two tabs open a batch within a few milliseconds.
-- A random number meets an opened one. The chance is about one in a billion for each pair of batches.
+So no batch comes up twice in one visit. Across reloads, tabs and browsers, the chance is at most one in a billion for each pair of batches.
 
 ### The resulting rates are labeled as estimates
 
@@ -76,7 +72,7 @@ The limit of ten looks is on `ShortPlan`, the type of the plan on the board, in 
 
 ### The numbers themselves
 
-The simulation, the intervals and the rounding are only tested. test/reference.py is a separate version of the simulation, which works out the counts and rates that the tests expect, and fails if a test file doesn't quote them. A checksum compares every score of the first three batches with it. The rates are also compared with Armitage's table and the published boundaries, and the intervals with Newcombe's examples. Page tests read back the figures and drawings, and try scrolling, interrupted drags, bad entries, damaged links and reloads.
+The simulation, the intervals and the rounding are only tested. test/reference.py is a separate version of the simulation, which works out the counts and rates that the tests expect, and fails if a test file doesn't quote them. A checksum compares every score of batches 0, 1 and 2 with it. The rates are also compared with Armitage's table and the published boundaries, and the intervals with Newcombe's examples. Page tests read back the figures and drawings, and try scrolling, interrupted drags, bad entries, damaged links and reloads.
 
 ## The code
 

@@ -150,6 +150,9 @@ PRESETS = [NAIVE, SINGLE, POCOCK, OBRIEN_FLEMING, HAYBITTLE_PETO]
 TYPED = {14: 280, 20: 260, 26: 245, 32: 230, 40: 215}
 TEMPTING = 3061
 
+# A page test gets the same random numbers on every run, so these are the sealed batches that it opens.
+FIRST_SEALED, SECOND_SEALED = 330_359_801, 1_118_999_270
+
 
 def rule_figures():
     useless, working = studies(0, USELESS), studies(0, WORKING)
@@ -231,21 +234,23 @@ def design_figures():
 
 def judging_figures():
     tuned = every(8, 196 + shift_needed(NAIVE))
-    for sealed, practice in zip(rates(tuned, 1), rates(tuned)):
+    for sealed, practice in zip(rates(tuned, FIRST_SEALED), rates(tuned)):
         yield "judging/chapter", (
             f"{percent(sealed)} {sealed:,} of 5,000, with a 95% interval of {interval(sealed)}. "
             f"On the practice batch it was {percent(practice)}."
         )
     yield "judging/chapter", (
-        f"{length(tuned, 1)} On average, if the pill works. On the practice batch it was {length(tuned)}."
+        f"{length(tuned, FIRST_SEALED)} On average, if the pill works. "
+        f"On the practice batch it was {length(tuned)}."
     )
-    yield "judging/chapter", texts([*map(percent, rates(NAIVE, 1)), length(NAIVE, 1)])
-    for plan, batch in [(POCOCK, 1), (POCOCK, 2), (NAIVE, 2)]:
-        yield "judging/chapter", f'figures(tab)[0] == "{percent(wins(plan, USELESS, batch))}"'
+    yield "judging/chapter", texts([*map(percent, rates(NAIVE, FIRST_SEALED)), length(NAIVE, FIRST_SEALED)])
+    for batch in [FIRST_SEALED, SECOND_SEALED]:
+        yield "judging/chapter", f"Sealed batch {batch:,} was opened"
+        yield "judging/chapter", f'figures(tab)[0] == "{percent(wins(POCOCK, USELESS, batch))}"'
     for name, plan in [("Pocock", POCOCK), ("O’Brien–Fleming", OBRIEN_FLEMING)]:
-        cells = [f"{percent(count)} ({interval(count)})" for count in rates(plan, 1)]
-        yield "judging/scoreboard", " ".join(cells + [length(plan, 1)])
-        yield "judging/scoreboard", f"{name} {percent(wins(plan, USELESS, 2))} "
+        cells = [f"{percent(count)} ({interval(count)})" for count in rates(plan, FIRST_SEALED)]
+        yield "judging/scoreboard", " ".join(cells + [length(plan, FIRST_SEALED)])
+        yield "judging/scoreboard", f"{name} {percent(wins(plan, USELESS, SECOND_SEALED))} "
 
 
 def main():

@@ -12,11 +12,9 @@ import ./trial/stage { TrialChapter }
 // The built page works from any folder of a site.
 const config = site.Config { base: "./" }
 
-// No handler opens a sealed batch by any number but one that it has reserved, and nothing
-// else writes over the record of those numbers.
-claim before Ledger.new(_, number) { seal.reserve returned number }
-claim before Ledger.redraw(_, number) { seal.reserve returned number }
-claim never uses Storage.set except [seal.reserve]
+// No handler opens a sealed batch by any number but one that it has drawn.
+claim before Ledger.new(_, number) { seal.draw returned number }
+claim before Ledger.redraw(_, number) { seal.draw returned number }
 
 view Page() {
   <Opening/>

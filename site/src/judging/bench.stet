@@ -13,10 +13,10 @@ pub fn judge_draft() {
   if edit @ledger is some(open) {
     open.add(draft.plan)
   } else {
-    @ledger = Ledger(draft.plan, seal.reserve(practice_number))
+    @ledger = Ledger(draft.plan, seal.draw(practice_number))
   }
 }
 
 pub fn redraw() {
-  if edit @ledger is some(open) { open.redraw(seal.reserve(open.batch_number())) }
+  if edit @ledger is some(open) { open.redraw(seal.draw(open.batch_number())) }
 }

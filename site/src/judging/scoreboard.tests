@@ -15,13 +15,13 @@ test "judged plans are listed on one batch, and a new batch judges them all agai
   judge(tab, "Pocock")
   judge(tab, "O’Brien–Fleming")
   expect rows(tab) == [
-    "1. Pocock 2.8% (2.3 to 3.3%) 14.1% (13.1 to 15.1%) 75.5% (74.3 to 76.7%) 24.3 wk Edit",
-    "2. O’Brien–Fleming After a peek 2.7% (2.3 to 3.2%) 9.7% (8.9 to 10.5%) 76.5% (75.3 to 77.7%) 28.9 wk Edit",
+    "1. Pocock 2.5% (2.1 to 3.0%) 13.8% (12.9 to 14.8%) 76.8% (75.6 to 77.9%) 23.9 wk Edit",
+    "2. O’Brien–Fleming After a peek 2.7% (2.3 to 3.2%) 8.7% (8.0 to 9.5%) 77.3% (76.1 to 78.5%) 28.7 wk Edit",
   ]
   expect not tab.overflows_horizontally(css(".scoreboard td"))
   tab.click("Open a new sealed batch")
-  expect rows(tab)[0].starts_with("1. Pocock 2.5% ")
-  expect rows(tab)[1].starts_with("2. O’Brien–Fleming 2.1% ")
+  expect rows(tab)[0].starts_with("1. Pocock 2.4% ")
+  expect rows(tab)[1].starts_with("2. O’Brien–Fleming 2.3% ")
 }
 
 test "a judged plan can be put back on the board, even from a sorted table" {
