@@ -75,3 +75,14 @@ test "a double click on Run another trial doesn't stop the new one" {
   tab.double_click("Run another trial")
   expect tab.is_visible("Stop and declare victory")
 }
+
+test "reloading in a later chapter doesn't run the first trial" {
+  tab = open_at_week_two()
+  tab.click("Stop and declare victory")
+  wait(100ms)
+  tab.scroll_by(css(".stage"), 0.0, tab.bounding_box(css("#judge")).y)
+  wait(100ms)
+  tab.reload()
+  wait(1s)
+  expect week(tab) == "1 of 40"
+}
