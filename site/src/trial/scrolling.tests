@@ -86,3 +86,44 @@ test "reloading in a later chapter doesn't run the first trial" {
   wait(1s)
   expect week(tab) == "1 of 40"
 }
+
+// Each of these moves the page a long way, with no scrolling by the reader.
+type Jump = reload | forward | tab_key
+
+test "a jump never runs the trial, wherever it lands" {
+  set_time_limit(120s)
+  (jump, height, landing) = each(
+    (Jump.reload, 800, 20),
+    (Jump.reload, 800, 45),
+    (Jump.reload, 1800, 5),
+    (Jump.forward, 800, 20),
+    (Jump.forward, 800, 45),
+    (Jump.tab_key, 800, 45),
+    (Jump.tab_key, 1800, 45),
+  )
+  tab = open_tab("/")
+  tab.resize(1080, height)
+
+  // She skips the trial, and comes back up to this week's place on the track.
+  tab.click("Repeat it")
+  wait(100ms)
+  tab.scroll_by(css("#repeat h2"), 0.0, tab.bounding_box(css("#track")).y + F64(offset_of(landing)))
+  wait(100ms)
+  expect week(tab) == "1 of 40"
+  match jump {
+    :reload => tab.reload()
+    :forward => {
+      tab.back()
+      wait(100ms)
+      tab.forward()
+    }
+    :tab_key => {
+      tab.click("Next week")
+      wait(100ms)
+      tab.press("tab")
+    }
+  }
+
+  wait(1s)
+  expect week(tab) == if jump == :tab_key { "2 of 40" } else { "1 of 40" }
+}
