@@ -1,10 +1,13 @@
 // Scrolling runs the trial. The stage stays in view while a tall track slides by behind it, and
 // each week has its place on that track.
 import page
-import ../rules/study { last_week }
+import ../rules/study { Week, last_week }
 import ./desk
 
 const pixels_per_week = 72
+
+// How far the page is scrolled, in weeks. It's below 1 above the track, and over 40 past its end.
+type Place = Int
 
 // Once the track's end is this near the top of the window, the stage is out of sight.
 const least_showing = 80.0
@@ -27,23 +30,47 @@ pub fn keep_up() {
 }
 
 task follow_scrolling {
-  var previous_place = 1
+  // The first move may be the browser putting a reloaded page back, so it counts as a jump.
+  var previous: Place? = none
   loop {
     await Window.wait_for(["scroll"])
     track = page.rect("#track") else continue
-    place = week_at(-track.y)
-    if track.y + track.height > least_showing {
-      desk.advance_to(week_reached(desk.trial.week, previous_place, place))
+    place = place_at(-track.y)
+    if previous is some(from) and not is_jump(from, place, Window.size().1) {
+      if track.y + track.height > least_showing {
+        desk.advance_to(week_reached(desk.trial.week, week_at(from), week_at(place)))
+      }
+    } else if is_on_track(place) {
+      settle_after_jump(track.y)
     }
 
-    previous_place = place
+    previous = place
   }
+}
+
+// Gives back the weeks that a jump passed over, so that scrolling can still finish the trial. The
+// stage is pinned, so it doesn't move. A page that's still moving is only passing through.
+action settle_after_jump(landing: F64) {
+  restart if running
+
+  await sleep(200ms)
+  if page.rect("#track")?.y == landing and not desk.trial.is_over() { keep_up() }
 }
 
 fn offset_of(week: Int) -> Int { (week - 1) * pixels_per_week }
 
-fn week_at(offset: F64) -> Int {
-  (offset / F64(pixels_per_week) + 1.5).floor().to_int_clamped(1, last_week)
+fn place_at(offset: F64) -> Place {
+  (offset / F64(pixels_per_week) + 1.5).floor().to_int_clamped(-9999, 9999)
+}
+
+fn week_at(place: Place) -> Week { place.clamp(1, last_week) }
+
+fn is_on_track(place: Place) -> Bool { 1 <= place <= last_week }
+
+// A reload, a link or the Tab key can move the page down by more than a window at once. So can the
+// scroll bar, but if the stage is in view at both ends then she's watching the trial.
+fn is_jump(from: Place, to: Place, window_height: Int) -> Bool {
+  (to - from) * pixels_per_week > window_height and not (is_on_track(from) and is_on_track(to))
 }
 
 // Only the weeks that were scrolled down through count. Otherwise a reader who had skipped the

@@ -1,4 +1,4 @@
-import test_tabs { BrowserTab, css, open_tab, wait }
+import test_tabs { BrowserTab, becomes_true, css, open_tab, wait }
 
 with test_tabs
 
@@ -126,4 +126,13 @@ test "a jump never runs the trial, wherever it lands" {
 
   wait(1s)
   expect week(tab) == if jump == :tab_key { "2 of 40" } else { "1 of 40" }
+}
+
+test "after a reload on the track, scrolling runs the whole trial from its start" {
+  tab = open_at_week_two()
+  scroll_weeks(tab, 18)
+  tab.reload()
+  expect becomes_true(2s, () => tab.bounding_box(css("#track")).y.is_near(0.0, 1.0))
+  scroll_weeks(tab, 39)
+  expect week(tab) == "40 of 40" and tab.bounding_box(css(".stage")).y.is_near(0.0, 1.0)
 }
