@@ -17,3 +17,10 @@ test "a link with a bad plan, or too many looks, says so and leaves the usual pl
   tab = open_tab("/?plan={each("20-280", eleven)}")
   expect tab.is_visible("The plan in this link couldn’t be read.") and handles(tab).size == 5
 }
+
+test "a reload keeps what she has done to a shared plan" {
+  tab = open_tab("/?plan=20-280_40-198")
+  tab.press_in("Look 1", "left")
+  tab.reload()
+  expect handles(tab) == ["2.80 wk 19", "1.98 wk 40"]
+}
