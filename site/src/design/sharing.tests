@@ -24,3 +24,33 @@ test "a reload keeps what she has done to a shared plan" {
   tab.reload()
   expect handles(tab) == ["2.80 wk 19", "1.98 wk 40"]
 }
+
+type Step = preset | add | raise | remove | tune | undo | go_to_chapter | go_back
+
+test "whatever she does to the board, a reload leaves it as it was" (steps: List<Step>) {
+  set_time_limit(120s)
+  tab = open_tab("/")
+  var links_followed = 0
+  for step in steps {
+    match step {
+      :preset => tab.click("Pocock")
+      :add => if tab.is_enabled("Add a look") { tab.click("Add a look") }
+      :raise => tab.press_in("Look 1", "up")
+      :remove => tab.press_in("Look 1", "delete")
+      :tune => tab.click("Tune to 2.5%")
+      :undo => if tab.is_enabled("Undo") { tab.click("Undo") }
+      :go_to_chapter => if not tab.address().ends_with("#plan") {
+        tab.click("Plan your looks")
+        links_followed += 1
+      }
+      :go_back => if links_followed > 0 {
+        tab.back()
+        links_followed -= 1
+      }
+    }
+  }
+
+  before = handles(tab)
+  tab.reload()
+  expect handles(tab) == before
+}
