@@ -11,7 +11,9 @@ import ../wording { z_text }
 // A look that's being dragged. `x` and `y` are where the pointer went down, in the window.
 pub data Grip { index: Int, pointer: Int, x: F64, y: F64, before: ShortPlan }
 
-pub var plan: ShortPlan = Preset.naive.plan()
+pub const first_plan: ShortPlan = Preset.naive.plan()
+
+pub var plan = first_plan
 pub var grip: Grip? = none
 var history = undo.History<ShortPlan>.new()
 

@@ -15,6 +15,21 @@ task open_shared_plan {
   }
 }
 
+// The address follows the board, so that a reload doesn't lose her plan. Back may bring up an older
+// address, which is then brought up to date too.
+task keep_plan_in_address {
+  run while draft.grip is none
+  restart on draft.plan, router.url
+
+  after_reload = plan_link.read(router.query("plan") else "") else draft.first_plan
+  if after_reload == draft.plan { return }
+
+  // A change of address straight after Back would stop the page from returning to where she was.
+  if router.arrival == :back_forward { _ = await Window.next_frame() }
+  (text, fragment) = (plan_link.write(draft.plan), router.fragment())
+  router.replace(if fragment.is_empty() { "?plan={text}" } else { "?plan={text}#{fragment}" })
+}
+
 action copy_link() {
   skip if running
 

@@ -1,4 +1,4 @@
-import test_tabs { open_tab }
+import test_tabs { becomes_true, css, open_tab, wait }
 import ../helpers { handles }
 
 with test_tabs
@@ -27,30 +27,42 @@ test "a reload keeps what she has done to a shared plan" {
 
 type Step = preset | add | raise | remove | tune | undo | go_to_chapter | go_back
 
-test "whatever she does to the board, a reload leaves it as it was" (steps: List<Step>) {
+// She has followed a link and made an edit, so there's something for Back and Undo to act on.
+test "whatever she does next, a reload leaves the board as it was" {
   set_time_limit(120s)
   tab = open_tab("/")
-  var links_followed = 0
-  for step in steps {
-    match step {
-      :preset => tab.click("Pocock")
-      :add => if tab.is_enabled("Add a look") { tab.click("Add a look") }
-      :raise => tab.press_in("Look 1", "up")
-      :remove => tab.press_in("Look 1", "delete")
-      :tune => tab.click("Tune to 2.5%")
-      :undo => if tab.is_enabled("Undo") { tab.click("Undo") }
-      :go_to_chapter => if not tab.address().ends_with("#plan") {
-        tab.click("Plan your looks")
-        links_followed += 1
-      }
-      :go_back => if links_followed > 0 {
-        tab.back()
-        links_followed -= 1
-      }
-    }
+  tab.click("Plan your looks")
+  tab.press_in("Look 2", "left")
+  match each(Step.all) {
+    :preset => tab.click("Pocock")
+    :add => tab.click("Add a look")
+    :raise => tab.press_in("Look 1", "up")
+    :remove => tab.press_in("Look 1", "delete")
+    :tune => tab.click("Tune to 2.5%")
+    :undo => tab.click("Undo")
+    :go_to_chapter => tab.click("Judge the plan")
+    :go_back => tab.back()
   }
 
   before = handles(tab)
   tab.reload()
   expect handles(tab) == before
+}
+
+test "keeping the address up to date moves neither the page nor the focus" {
+  tab = open_tab("/#repeat")
+  tab.focus("Look 1")
+  before = tab.bounding_box(css("#board")).y
+  tab.press("up")
+  wait(1s)
+  expect tab.address() == "/?plan=8-201_16-196_24-196_32-196_40-196#repeat"
+  expect tab.bounding_box(css("#board")).y == before and tab.is_focused("Look 1")
+}
+
+test "Back still returns to where she was, after an edit" {
+  tab = open_tab("/")
+  tab.click("Plan your looks")
+  tab.click("Pocock")
+  tab.back()
+  expect becomes_true(2s, () => tab.bounding_box(css(".opening")).y == 0.0)
 }
