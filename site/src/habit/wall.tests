@@ -63,3 +63,10 @@ test "the reader's first trial isn't given away until it's over" {
   tab.click("Stop and declare victory")
   expect tab.attribute(css(".first-trial"), "cx") == "61.5"
 }
+
+test "a study that wasn't crowned can be followed by the keyboard" {
+  tab = open_tab("/")
+  tab.focus("Follow the next false victory")
+  for key in ["tab", "right", "right"] { tab.press(key) }
+  expect tab.has_text(css(".picked"), "Study 2 ran to the end without a win")
+}
