@@ -70,3 +70,19 @@ test "a study that wasn't crowned can be followed by the keyboard" {
   for key in ["tab", "right", "right"] { tab.press(key) }
   expect tab.has_text(css(".picked"), "Study 2 ran to the end without a win")
 }
+
+test "the keys reach any dot that the pointer does, and stop at the wall's edges" {
+  set_time_limit(120s)
+  (column, row) = each((0, 0), (1, 1), (61, 24), (124, 0), (0, 39), (124, 39))
+  tab = open_tab("/")
+  tab.point_at(css(".wall"), F64(column) + 0.5, F64(row) + 0.5)
+  pointed_at = tab.texts(css(".picked"))
+
+  // The first key picks the first dot.
+  tab.focus("Follow the next false victory")
+  for key in ["tab", "left", "left", "up"] { tab.press(key) }
+  expect tab.has_text(css(".picked"), "Study 1 was crowned")
+  for _ in 0..column + Int(column == columns - 1) { tab.press("right") }
+  for _ in 0..row + Int(row == rows - 1) { tab.press("down") }
+  expect tab.texts(css(".picked")) == pointed_at
+}
