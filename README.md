@@ -3,7 +3,7 @@
 A web page that shows new investigators why early looks at a trial have to be planned. It has four chapters.
 
 1. **Peek.** Scroll through an invented trial of a sleeping pill, and stop it whenever you're convinced. Then learn the truth.
-2. **Repeat.** The same habit is applied to 5,000 studies of pills that do nothing, and the false victories are counted.
+2. **Repeat.** The same habit is applied to 5,000 studies of pills that do nothing, and the false victories are counted. Any study can be followed from its dot, by the pointer or the arrow keys.
 3. **Plan.** Drag looks along a timeline and raise their thresholds, trading false alarms against missed effects and early answers. Looks can also be moved by the arrow keys, or typed. A link shares a plan.
 4. **Judge.** Lock the plan, and try it on a sealed batch of studies that it wasn't tuned on.
 

@@ -37,17 +37,20 @@ pub live followed = if @pointed_at is not none { @pointed_at } else { @picked }
 pub live crowning_weeks = stops.crowning_weeks(@plan, practice.batch)
 pub live crowned_by_look = stops.crowned_by_look(@plan, practice.batch)
 
-pub fn pick(index: Int) { @picked = index }
+// A pointer that's resting on the wall mustn't hide what the keyboard picks.
+pub fn pick(index: Int) {
+  @picked = index
+  @pointed_at = none
+}
 
 pub fn point_at(index: Int?) { @pointed_at = index }
 
 pub fn pick_next_victory() {
-  @pointed_at = none
   start = (@picked else -1) + 1
   for step in 0..batch_size {
     index = (start + step) % batch_size
     if @crowning_weeks[index] is not none {
-      @picked = index
+      pick(index)
       return
     }
   }

@@ -18,9 +18,15 @@ pub view Wall() {
         "Follow the next false victory"
       </button>
     </figcaption>
-    // The button does the same job for someone who has no pointer.
     <div
-      role="presentation"
+      role="slider"
+      tabindex="0"
+      aria-label="Study to follow"
+      aria-valuemin="1"
+      aria-valuemax="{batch_size}"
+      aria-valuenow="{(habit.followed else 0) + 1}"
+      aria-valuetext={caption()}
+      on.keydown={press(event)}
       on.pointermove={if not event.touch { habit.point_at(index_at(event)) }}
       on.pointerleave={habit.point_at(none)}
       on.click={habit.pick(index_at(event))}
@@ -64,7 +70,7 @@ view Ring(index: Int, ...circle) {
 
 fn caption() -> Text {
   index = habit.followed
-    else return "One dot for each study. Click any of them to follow it on the chart."
+    else return "One dot for each study. Click one, or use the arrow keys, to follow it on the chart."
   study = practice.batch.useless[index]
   name = "Study {(index + 1).with_commas()}"
   final = z_text(study.score(last_week))
@@ -84,5 +90,25 @@ fn dots_at(indexes: [Int]) -> Text {
 fn index_at(event: PointerEvent) -> Int {
   column = (event.x / event.width * F64(columns)).floor().to_int_clamped(0, columns - 1)
   row = (event.y / event.height * F64(rows)).floor().to_int_clamped(0, rows - 1)
+  row * columns + column
+}
+
+fn press(event: KeyEvent) {
+  if event.ctrl or event.alt or event.meta { return }
+  (across, down) = match event.key {
+    "ArrowLeft" => (-1, 0)
+    "ArrowRight" => (1, 0)
+    "ArrowUp" => (0, -1)
+    "ArrowDown" => (0, 1)
+    else => return
+  }
+
+  event.prevent_default()
+  habit.pick(habit.followed.map(index => neighbor(index, across, down)) else 0)
+}
+
+fn neighbor(index: Int, across: Int, down: Int) -> Int {
+  column = (index % columns + across).clamp(0, columns - 1)
+  row = (index / columns + down).clamp(0, rows - 1)
   row * columns + column
 }

@@ -78,11 +78,21 @@ test "the keys reach any dot that the pointer does, and stop at the wall's edges
   tab.point_at(css(".wall"), F64(column) + 0.5, F64(row) + 0.5)
   pointed_at = tab.texts(css(".picked"))
 
-  // The first key picks the first dot.
+  // With the pointer off the wall, the first key picks the first dot.
+  tab.hover(css(".picked"))
   tab.focus("Follow the next false victory")
   for key in ["tab", "left", "left", "up"] { tab.press(key) }
   expect tab.has_text(css(".picked"), "Study 1 was crowned")
   for _ in 0..column + Int(column == columns - 1) { tab.press("right") }
   for _ in 0..row + Int(row == rows - 1) { tab.press("down") }
   expect tab.texts(css(".picked")) == pointed_at
+}
+
+test "the keys go on from a dot that was clicked, with the pointer still on it" {
+  tab = open_tab("/")
+  tab.point_at(css(".wall"), 1.5, 0.5)
+  tab.pointer_down()
+  tab.pointer_up()
+  for key in ["down", "right"] { tab.press(key) }
+  expect tab.texts(css(".picked")) == ["Study 128 ran to the end without a win, at z = 0.88."]
 }
