@@ -203,6 +203,9 @@ def habit_figures():
     own = wins(every(1, habit), USELESS)
     yield "habit/chapter", f"z ≥ {z(habit)} would crown an estimated {percent(own)}"
     yield "habit/chapter", texts([own])
+    close = wins(every(1, useless[TEMPTING][16]), USELESS)
+    yield "habit/chapter", f"{close} false victories, with an interval of {interval(close)}"
+    yield "habit/chapter", f"z ≥ {z(useless[TEMPTING][16])} would crown an estimated {percent(close)}"
     yield "habit/wall", f"weekly.size == {weekly}"
     yield "habit/wall", f"once.size == {once}"
     yield "habit/wall", str(wins_by_look(every(10), USELESS))

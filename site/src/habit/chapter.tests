@@ -54,6 +54,15 @@ test "a reader who waited for strong evidence is told that her bar was high enou
   expect tab.has_text(css(".own"), "That keeps the promise")
 }
 
+// That's 141 false victories, with an interval of 2.4 to 3.3%.
+test "a habit that's within chance of 2.5% isn't said to break the promise" {
+  tab = open_tab("/")
+  for _ in 1..16 { tab.click("Next week") }
+  tab.click("Stop and declare victory")
+  expect tab.has_text(css(".own"), "z ≥ 2.70 would crown an estimated 2.8%")
+  expect tab.has_text(css(".own"), "That’s too close to 2.5% to tell")
+}
+
 test "the bars are in proportion to the rates" {
   tab = open_tab("/")
   full = tab.bounding_boxes(css(".length"))[0].width
