@@ -114,11 +114,7 @@ view OwnHabit(score: Score, threshold: Threshold) {
     <p>
       <b>"And your own habit? "</b>
       "You stopped at z = {z_text(score)}. Looking every week and stopping at z ≥ {z_text(threshold)} would crown an estimated {@rate.text()} of useless pills. "
-      if @rate.count > allowed_false_alarms {
-        "That breaks the promise of 2.5%."
-      } else {
-        "That keeps the promise of 2.5%, but only if you’d chosen so high a bar beforehand."
-      }
+      {finding(@rate)}
     </p>
     <label>
       <input
@@ -130,4 +126,9 @@ view OwnHabit(score: Score, threshold: Threshold) {
       "Use my threshold"
     </label>
   </aside>
+}
+
+fn finding(rate: Estimate) -> Str {
+  if rate.count > allowed_false_alarms { return "That breaks the promise of 2.5%." }
+  "That keeps the promise of 2.5%, but only if you’d chosen so high a bar beforehand."
 }

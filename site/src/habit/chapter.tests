@@ -89,3 +89,12 @@ test "a victory's dot is where its study stopped" {
   expect (dot.x + dot.width / 2.0).is_near(plot.x + plot.width * 2.0 / 40.0, 1.5)
   expect (dot.y + dot.height / 2.0).is_near(plot.y + plot.height * (5.3 - 2.23) / 8.3, 1.5)
 }
+
+// A true rate of 2.5% gives 125 in 5,000, with a standard deviation of 11.04, so 95% of batches
+// are within 21.6 of that.
+test "the promise is called broken or kept only where chance can't explain the count" {
+  for count in 0..=5000 {
+    words = finding(Estimate { count, out_of: 5000 })
+    expect words.contains("breaks") == (count > 146) and words.contains("keeps") == (count < 104)
+  }
+}
