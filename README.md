@@ -64,7 +64,7 @@ So no batch comes up twice in one visit. Across reloads, tabs and browsers, the 
 
 ### The resulting rates are labeled as estimates
 
-This is only tested. With every chapter open, a test finds each percentage in the page's text, and fails if one isn't in a part that says "estimate", apart from the fixed 2.5% and 95%.
+This is only tested. With every chapter open, a test finds each percentage in the page's text, and fails if one isn't in a part that says "estimate", apart from the fixed 2.5% and 95%. Chapters 2 and 4 call the promise of 2.5% broken or kept only if the whole interval is to one side of it, which is tested at every count.
 
 ### A plan is always well formed
 

@@ -4,11 +4,11 @@ import ../charts/crowd { CrowdLines, CrowdWins }
 import ../charts/scale { path_through, percent_across }
 import ../practice
 import ../rules/estimate { Estimate }
+import ../rules/goals { Promise }
 import ../rules/outcome { weeks_run }
 import ../rules/pace { Pace }
 import ../rules/plan { Threshold }
 import ../rules/study { Score, Study }
-import ../rules/tuning { allowed_false_alarms }
 import ../trial/desk
 import ../wording { z_text }
 import ./habit
@@ -129,6 +129,9 @@ view OwnHabit(score: Score, threshold: Threshold) {
 }
 
 fn finding(rate: Estimate) -> Str {
-  if rate.count > allowed_false_alarms { return "That breaks the promise of 2.5%." }
-  "That keeps the promise of 2.5%, but only if you’d chosen so high a bar beforehand."
+  match Promise.given(rate) {
+    :broken => "That breaks the promise of 2.5%."
+    :too_close_to_tell => "That’s too close to 2.5% to tell, from this many studies."
+    :kept => "That keeps the promise of 2.5%, but only if you’d chosen so high a bar beforehand."
+  }
 }

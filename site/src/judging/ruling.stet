@@ -1,6 +1,6 @@
 // How the plan on the board did on the sealed batch, beside how it did in practice.
 import ../rules/estimate { Estimate }
-import ../rules/goals { Goal }
+import ../rules/goals { Promise }
 import ../rules/report { Report }
 import ../wording { length_text }
 
@@ -31,16 +31,12 @@ pub view Ruling(practice: Report, sealed: Report) {
   </div>
 }
 
-// The finding goes by the whole interval, since the estimate alone may be either side by luck.
 fn finding(false_alarms: Estimate) -> Str {
-  (low, high) = false_alarms.interval()
-  promise = Goal.few_false_alarms.limit()
-  if low > promise { return "This plan breaks the promise of 2.5% false alarms." }
-  if high < promise {
-    return "This plan keeps false alarms under 2.5%, with room to spare."
+  match Promise.given(false_alarms) {
+    :broken => "This plan breaks the promise of 2.5% false alarms."
+    :too_close_to_tell => "This plan’s false alarms are consistent with 2.5%."
+    :kept => "This plan keeps false alarms under 2.5%, with room to spare."
   }
-
-  "This plan’s false alarms are consistent with 2.5%."
 }
 
 view Comparison(title: Str, tone: Literal, practice: Estimate, sealed: Estimate) {

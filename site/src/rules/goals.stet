@@ -1,5 +1,6 @@
 // What the reader is challenged to do with one plan. No preset manages all three.
 import ./batch { Batch, PracticeBatch }
+import ./estimate { Estimate }
 import ./outcome { outcome, weeks_run }
 import ./plan { Plan }
 import ./report { Report }
@@ -31,6 +32,16 @@ pub fn Goal.is_met(self, report: Report) -> Bool {
   }
 
   tenths <= @limit_tenths * studies
+}
+
+// What a batch can show of the promise of 2.5% false alarms.
+pub type Promise = broken | too_close_to_tell | kept
+
+// Goes by the whole interval, since the estimate alone may be either side by luck.
+pub fn Promise.given(false_alarms: Estimate) -> Promise {
+  (low, high) = false_alarms.interval()
+  limit = Goal.few_false_alarms.limit()
+  if low > limit { :broken } else if high < limit { :kept } else { :too_close_to_tell }
 }
 
 // Each goal is judged on its own half of the batch, exactly, and reaching the limit is enough.

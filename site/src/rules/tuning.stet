@@ -4,7 +4,7 @@ import ./outcome { tally }
 import ./plan { Plan, highest_threshold, lowest_threshold }
 
 // One in 40, or 2.5%, which is what a single look at p < 0.05 allows in the drug's favor.
-pub const allowed_false_alarms = batch_size / 40
+const allowed_false_alarms = batch_size / 40
 
 // A shift this large takes any threshold to its limit.
 const widest_shift = highest_threshold - lowest_threshold
