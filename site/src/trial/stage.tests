@@ -87,3 +87,10 @@ test "a pill that's said to work is given a working pill's study" {
 
   expect useless.sum() / useless.size < 150 and working.sum() / working.size > 200
 }
+
+test "the trial can be read at 400% zoom" {
+  tab = open_tab("/")
+  tab.resize(320, 256)
+  tab.click("Next week")
+  expect not tab.bounding_box(css(".stage .plot")).overlaps(tab.bounding_box(css(".panel")))
+}
