@@ -94,3 +94,25 @@ test "the trial can be read at 400% zoom" {
   tab.click("Next week")
   expect not tab.bounding_box(css(".stage .plot")).overlaps(tab.bounding_box(css(".panel")))
 }
+
+// The stage is pinned, so whatever doesn't fit can't be scrolled to without running the trial.
+test "in a window of any shape, the evidence and both buttons are in view and apart" {
+  set_time_limit(120s)
+  tab = open_tab("/")
+  width = each(320, 430, 520, 580, 700, 840, 1280)
+  for height in [256, 340, 400, 470, 490, 560, 800] {
+    tab.resize(width, height)
+    tab.click("Next week")
+    (plot, panel) = (tab.bounding_box(css(".stage .plot")), tab.bounding_box(css(".panel")))
+    expect plot.width >= 180.0 and plot.height >= 70.0
+    for box in tab.bounding_boxes(css(".readout div, .stage .plot")) {
+      expect box.y >= 0.0 and not box.overlaps(panel)
+    }
+
+    for box in tab.bounding_boxes(css(".actions button")) {
+      expect box.y + box.height <= F64(height)
+    }
+
+    expect not tab.overflows_horizontally(css(".stage"))
+  }
+}
