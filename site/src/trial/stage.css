@@ -39,14 +39,26 @@
 .record { display: grid; grid-template-columns: 1fr 1fr; gap: 0 1.25rem; margin: 0; padding: 0; font-size: 0.85rem; }
 .record li { display: flex; justify-content: space-between; padding-block: 0.3rem; border-top: 1px solid var(--rule); }
 
-@media (width < 52rem) and (orientation: portrait) {
+@media (width < 52rem) or (height < 30rem) {
+  .stage { grid-template-columns: minmax(0, 1fr) 15rem; gap: 1rem 1.5rem; }
+  .gossip { font-size: 1rem; }
+}
+
+@media (height < 30rem) {
+  .stage { --chart-height: calc(100svh - 7rem); }
+}
+
+@media (width < 36rem) or ((width < 52rem) and (orientation: portrait)) {
   .stage { grid-template-columns: minmax(0, 1fr); --chart-height: clamp(11rem, 100svh - 22rem, 34rem); }
   .gossip { min-height: 4.1em; font-size: 1.1rem; }
   .actions { grid-template-columns: 1fr auto; }
   .reveal h3 { font-size: 1.5rem; }
 }
 
-@media (height < 30rem) {
-  .stage { grid-template-columns: minmax(0, 1fr) 15rem; gap: 1.5rem; --chart-height: calc(100svh - 7rem); }
-  .gossip { font-size: 1rem; }
+/* With no room for the panel beside the chart or below it, the gossip gives way to the evidence. */
+@media (width < 36rem) and (height < 30rem) {
+  .stage { gap: 0.25rem; padding-block: 0.25rem; --chart-height: max(7.75rem, 100svh - 8rem); }
+  .readout { margin-bottom: 0.25rem; }
+  .readout dt { white-space: nowrap; }
+  .panel > .kicker, .gossip, .hint { display: none; }
 }
