@@ -41,9 +41,9 @@ It's proved, for every plan and study, that:
 - the three rates, the time to an answer and the three goals each use the right studies, from the right half of the batch. A goal is met exactly up to its limit;
 - adding looks or lowering thresholds never takes a win away or delays it, and a faster pace in chapter 2 keeps a slower one's victories.
 
-These claims take a week's score from `Study.score`, which is only tested. Where a dot is drawn, how far a meter fills and the words "Just over" are only tested too.
+Each pace in chapter 2 is proved to look in its own weeks, at the threshold that it's given. Where a dot is drawn, how far a meter fills and the words "Just over" are only tested too.
 
-The reader's own trial stops when she says. It's proved that it can't then go on, or ever go back, and that its verdict tells the truth about the pill. It's a victory just when she stopped early or the last z reached 1.96. That she's dealt a study of the kind that she's then told is only tested.
+The reader's own trial stops when she says. It's proved that it can't then go on, or ever go back, and that its verdict tells the truth about the pill. It's a victory just when she stopped early or the last z reached 1.96. Her study is from the half of the batch that the verdict names, and the z that she sees is that week's. The minutes and the p-value beside it are only tested.
 
 ### Changing the stopping rule reuses the same studies
 
@@ -60,7 +60,7 @@ Tuning accepts only the practice batch, by its type. It's proved that:
 - the page opens only numbers that it has drawn at random from a billion. This relies on Stet's experimental model of a page;
 - the shift which tuning finds meets the goal for false alarms on the practice batch, and 0.01 less wouldn't, unless the thresholds can go no lower. That the button applies that shift is only tested.
 
-So no batch comes up twice in one visit. Across reloads, tabs and browsers, the chance is at most one in a billion for each pair of batches.
+So the chance that a newly opened batch is one that was seen before, in any tab or browser, is at most one in a billion for each pair. A plan that's marked "After a peek" has been judged on a batch whose results may have shaped it.
 
 ### The resulting rates are labeled as estimates
 
@@ -74,7 +74,7 @@ The limit of ten looks is on `ShortPlan`, the type of the plan on the board, in 
 
 ### The numbers themselves
 
-The simulation, the intervals and the rounding are only tested. test/reference.py is a separate version of the simulation, which works out the counts and rates that the tests expect, and fails if a test file doesn't quote them. A checksum compares every score of batches 0, 1 and 2 with it. The rates are also compared with Armitage's table and the published boundaries, and the intervals with Newcombe's examples. Page tests read back the figures and drawings, and try scrolling, interrupted drags, bad entries, damaged links and reloads.
+The simulation, the intervals and the rounding are only tested. test/reference.py is a separate version of the simulation, which works out the counts and rates that the tests expect, and fails if a test file doesn't quote them. A checksum compares every score of batches 0, 1 and 2 with it. The rates are also compared with Armitage's table and the published boundaries, and the intervals with Newcombe's examples. Page tests read back the figures and drawings, and try scrolling, jumps, small windows, interrupted drags, bad entries, damaged links and reloads.
 
 ## The code
 

@@ -42,6 +42,7 @@ pub fn Batch.studies(self, drug: Drug) -> [Study] {
 fn simulate(number: BatchNumber, drug: Drug) -> List<Study> {
   claim random.new.calls.size == 1
   claim before random.new(given) { given == seed(number, drug) }
+  claim before Study.simulate(given, _) { given == drug }
 
   var rng = random.new(seed(number, drug))
   List.filled_by(batch_size, _ => Study.simulate(drug, edit rng))

@@ -76,7 +76,7 @@ pub fn tally(plan: Plan, studies: [Study]) -> Tally {
 
 // No study is stopped, or kept going, by results that haven't come in yet.
 pub proof fn the_future_changes_nothing(plan: Plan, study: Study, other: Study) {
-  require every week in 1..=weeks_run(plan, study) { other.score(week) == study.score(week) }
+  require every i in 0..weeks_run(plan, study) { other.scores[i] == study.scores[i] }
   claim first_crossing(plan, other) == first_crossing(plan, study)
 }
 

@@ -2,7 +2,7 @@
 import ./batch { PracticeBatch, batch_size }
 import ./estimate { Estimate, win_rate }
 import ./outcome { outcome, tally }
-import ./plan { Plan, Threshold }
+import ./plan { Look, Plan, Threshold }
 import ./study { Study, Week }
 
 pub table Pace | label: Str         | gap: Week {
@@ -13,7 +13,15 @@ pub table Pace | label: Str         | gap: Week {
   weekly       | "Every week"       | 1
 }
 
-pub fn Pace.plan(self, threshold: Threshold) -> Plan { Plan.regular(@gap, threshold) }
+pub fn Pace.plan(self, threshold: Threshold) -> Plan {
+  // The habit looks as often as its row says, and at the threshold that the page names.
+  claim every look in result.looks { look.week % @gap == 0 and look.threshold == threshold }
+  claim every week: Week {
+    if week % @gap == 0 { result.looks.has(Look { week, threshold }) }
+  }
+
+  Plan.regular(@gap, threshold)
+}
 
 pub fn Pace.false_victories(self, threshold: Threshold, practice: PracticeBatch) -> Estimate {
   claim result.out_of == batch_size

@@ -1,4 +1,5 @@
 // The one study that the reader runs by hand, a week at a time.
+import ./batch { PracticeBatch, batch_size }
 import ./plan { usual_threshold }
 import ./study { Drug, Score, Study, Week, last_week }
 
@@ -13,15 +14,24 @@ pub type Trial {
 }
   claim if @is_stopped { @week < last_week }
 
-pub fn Trial.new(take study: Study, drug: Drug) -> Trial {
-  claim result.study == study and result.drug == drug and result.week == 1 and not result.is_over()
+// The study is looked up here, so that no caller can pair it with the wrong kind of pill.
+pub fn Trial.new(practice: PracticeBatch, drug: Drug, index: Int) -> Trial {
+  require 0 <= index < batch_size
+  claim result.study
+    == if drug == :working { practice.working[index] } else { practice.useless[index] }
+  claim result.drug == drug and result.week == 1 and not result.is_over()
 
-  Trial { study, drug }
+  Trial { study: practice.studies(drug)[index], drug }
 }
 
 pub fn Trial.is_over(self) -> Bool { @is_stopped or @week == last_week }
 
-pub fn Trial.score(self) -> Score { @study.score(@week) }
+pub fn Trial.score(self) -> Score {
+  // The figure that she decides on is the end of the line that she sees, and no later week's.
+  claim @scores_so_far().last() == result
+
+  @study.score(@week)
+}
 
 pub fn Trial.minutes_gained(self) -> F64 { @study.minutes_gained(@week) }
 

@@ -1,5 +1,5 @@
 fn ending_at(score: Score, drug: Drug) -> Trial {
-  Trial(Study { scores: List.filled(last_week - 1, 0) + [score] }, drug)
+  Trial { study: Study { scores: List.filled(last_week - 1, 0) + [score] }, drug }
 }
 
 test "a trial that runs its course is judged at the usual threshold" {

@@ -7,7 +7,7 @@ import ../rules/trial { Trial, Verdict }
 // This useless drug's study was picked for how tempting it gets, as the page says once it's over.
 pub const tempting_study = 3061
 
-pub var trial = Trial(practice.batch.useless[tempting_study], :useless)
+pub var trial = Trial(practice.batch, :useless, tempting_study)
 var earlier: List<Trial> = []
 
 pub live is_first_trial = @earlier.is_empty()
@@ -25,5 +25,5 @@ pub fn start_another() {
   if not @trial.is_over() { return }
   @earlier.push(@trial)
   drug: Drug = if Random.below(2) == 0 { :useless } else { :working }
-  @trial = Trial(practice.batch.studies(drug)[Random.below(batch_size)], drug)
+  @trial = Trial(practice.batch, drug, Random.below(batch_size))
 }
