@@ -43,7 +43,7 @@ It's proved, for every plan and study, that:
 
 Each pace in chapter 2 is proved to look in its own weeks, at the threshold that it's given. Where a dot is drawn, how far a meter fills and the words "Just over" are only tested too.
 
-The reader's own trial stops when she says. It's proved that it can't then go on, or ever go back, and that its verdict tells the truth about the pill. It's a victory just when she stopped early or the last z reached 1.96. Her study is from the half of the batch that the verdict names, and the z that she sees is that week's. The minutes and the p-value beside it are only tested.
+The reader's own trial stops when she says. It's proved that it can't then go on, or ever go back, and that its verdict tells the truth about the pill. It's a victory just when she stopped early or the last z reached 1.96. It's also proved that her study is from the half of the batch that the verdict names, and that the trial's z is that week's. The minutes and the p-value are only tested.
 
 ### Changing the stopping rule reuses the same studies
 

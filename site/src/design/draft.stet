@@ -13,7 +13,7 @@ pub data Grip { index: Int, pointer: Int, x: F64, y: F64, before: ShortPlan }
 
 pub const first_plan: ShortPlan = Preset.naive.plan()
 
-pub var plan = first_plan
+pub var plan: ShortPlan = first_plan
 pub var grip: Grip? = none
 var history = undo.History<ShortPlan>.new()
 

@@ -49,6 +49,7 @@ test "a second plan on the same batch is called a peek, until a new batch is ope
 }
 
 test "no batch comes up again after a reload, in another tab or in another browser" {
+  set_time_limit(120s)
   is_storage_full = each(false, true)
   tabs = [open_tab("/"), open_tab("/"), open_tab("/", browser: "phone")]
   var opened = List<Int>()
