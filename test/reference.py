@@ -250,6 +250,8 @@ def judging_figures():
     for batch in [FIRST_SEALED, SECOND_SEALED]:
         yield "judging/chapter", f"Sealed batch {batch:,} was opened"
         yield "judging/chapter", f'figures(tab)[0] == "{percent(wins(POCOCK, USELESS, batch))}"'
+    for threshold, batch in [(196, FIRST_SEALED), (235, FIRST_SEALED), (235, SECOND_SEALED), (241, SECOND_SEALED)]:
+        yield "judging/chapter", f"shows_false_alarms(tab, {wins(every(8, threshold), USELESS, batch)})"
     for name, plan in [("Pocock", POCOCK), ("O’Brien–Fleming", OBRIEN_FLEMING)]:
         cells = [f"{percent(count)} ({interval(count)})" for count in rates(plan, FIRST_SEALED)]
         yield "judging/scoreboard", " ".join(cells + [length(plan, FIRST_SEALED)])

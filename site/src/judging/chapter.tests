@@ -3,8 +3,22 @@ import test_tabs { BrowserTab, css, open_tab }
 with test_tabs
 
 const lock = "Lock this plan and judge it"
+const new_batch = "Open a new sealed batch"
+const no_verdict = "No verdict yet: you had seen this batch before you locked this plan."
+const breaks = "This plan breaks the promise of 2.5% false alarms."
 
 fn figures(tab: BrowserTab) -> List<Text> { tab.texts(css(".ruling .figure")) }
+
+fn heading(tab: BrowserTab) -> Text { tab.texts(css(".ruling h3"))[0] }
+
+fn shows_false_alarms(tab: BrowserTab, count: Int) -> Bool {
+  tab.texts(css(".ruling .false-alarm .note"))[0].starts_with("{count} of 5,000")
+}
+
+fn is_in_window(tab: BrowserTab, target: Str, height: Int) -> Bool {
+  box = tab.bounding_box(target)
+  box.y >= 0.0 and box.y + box.height <= F64(height)
+}
 
 fn batch_number(tab: BrowserTab) -> Int {
   words = tab.texts(css(".freshness p"))[0].words().list()
@@ -28,7 +42,7 @@ test "a tuned plan is judged on other studies, and the rates are called estimate
 test "a changed plan has no ruling until it's locked, and the old one keeps its own" {
   tab = open_tab("/")
   tab.click(lock)
-  expect tab.is_visible("This plan breaks the promise of 2.5% false alarms.")
+  expect tab.is_visible(breaks)
   tab.press_in("Look 1", "up")
   expect figures(tab).is_empty() and tab.has_text(css(".plan"), "2.01 in week 8, 1.96 in week 16")
   tab.click("Undo")
@@ -42,7 +56,7 @@ test "a second plan on the same batch is called a peek, until a new batch is ope
   tab.click("Pocock")
   tab.click(lock)
   expect figures(tab)[0] == "2.5%" and tab.has_text(css(".freshness"), "You’ve peeked.")
-  tab.click("Open a new sealed batch")
+  tab.click(new_batch)
   expect figures(tab)[0] == "2.4%"
   expect tab.has_text(css(".freshness"), "Sealed batch 1,118,999,270 was opened")
   expect tab.texts(css(".gauge .figure"))[0] == "2.6%"
@@ -60,7 +74,7 @@ test "no batch comes up again after a reload, in another tab or in another brows
   }
 
   for tab in tabs {
-    tab.click("Open a new sealed batch")
+    tab.click(new_batch)
     opened.push(batch_number(tab))
     tab.reload()
     tab.click(lock)
@@ -80,4 +94,34 @@ test "a plan that's shared after a peek isn't judged on the batch that shaped it
   friend = open_tab("/?{query}", browser: "a friend's")
   friend.click(lock)
   expect batch_number(friend) != seen
+}
+
+test "a plan that's fitted to the open batch gets its verdict from the next one" {
+  set_time_limit(120s)
+  tab = open_tab("/")
+  tab.resize(each(1280, 390), 800)
+  tab.click(lock)
+  expect shows_false_alarms(tab, 354) and heading(tab) == breaks
+  tab.click("List or type the looks")
+  for look in 1..=5 {
+    tab.type("Threshold of look {look}", "2.35")
+    tab.press("enter")
+  }
+
+  tab.click(lock)
+  expect figures(tab)[0] == "2.9%" and shows_false_alarms(tab, 145)
+  expect heading(tab) == no_verdict
+  expect not ["consistent", "keeps", "breaks"].any(word => tab.has_text(css("#judge"), word))
+  expect is_in_window(tab, css(".ruling h3"), 800) and is_in_window(tab, new_batch, 800)
+  tab.click("Edit plan 1")
+  expect heading(tab) == breaks
+  tab.click("Edit plan 2")
+  expect heading(tab) == no_verdict
+  tab.click(new_batch)
+  expect batch_number(tab) == 1_118_999_270 and shows_false_alarms(tab, 137)
+  expect heading(tab) == "This plan’s false alarms are consistent with 2.5%."
+  expect tab.is_focused(css("#ruling"))
+  tab.click("Pocock")
+  tab.click(lock)
+  expect shows_false_alarms(tab, 121) and heading(tab) == no_verdict
 }
