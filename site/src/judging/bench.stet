@@ -1,6 +1,7 @@
 // The plans that the reader has sent to be judged.
 import ../design/draft
 import ../rules/batch { practice_number }
+import ../rules/goals { Promise }
 import ../rules/ledger { Entry, Ledger }
 import ../rules/seal
 
@@ -8,6 +9,7 @@ pub var ledger: Ledger? = none
 
 // How the plan on the board did, if it has been judged.
 pub live current: Entry? = @ledger?.entry_for(draft.plan)
+pub live verdict: Promise? = @ledger?.verdict_on(draft.plan)
 
 pub fn judge_draft() {
   if edit @ledger is some(open) {

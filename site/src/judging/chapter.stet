@@ -24,7 +24,7 @@ pub view JudgingChapter() {
       </div>
       <div id="ruling" tabindex="-1" role="status">
         if bench.current is some(entry) {
-          <Ruling practice={draft.report} sealed={entry.report}/>
+          <Ruling practice={draft.report} sealed={entry.report} verdict={bench.verdict}/>
         } else {
           <button class="primary lock" on.click={judge()}>
             <Icon name={icons.lock}/>"Lock this plan and judge it"

@@ -4,9 +4,9 @@ import ../rules/goals { Promise }
 import ../rules/report { Report }
 import ../wording { length_text }
 
-pub view Ruling(practice: Report, sealed: Report) {
+pub view Ruling(practice: Report, sealed: Report, verdict: Promise?) {
   <div class="ruling">
-    <h3>{finding(sealed.false_alarms())}</h3>
+    if verdict is some(promise) { <h3>{finding(promise)}</h3> }
     <div class="rates">
       <Comparison
         title="False alarms"
@@ -31,8 +31,8 @@ pub view Ruling(practice: Report, sealed: Report) {
   </div>
 }
 
-fn finding(false_alarms: Estimate) -> Str {
-  match Promise.given(false_alarms) {
+fn finding(promise: Promise) -> Str {
+  match promise {
     :broken => "This plan breaks the promise of 2.5% false alarms."
     :too_close_to_tell => "This plan’s false alarms are consistent with 2.5%."
     :kept => "This plan keeps false alarms under 2.5%, with room to spare."
@@ -58,8 +58,3 @@ view Length(practice: Report, sealed: Report) {
     </p>
   </div>
 }
-
-expect finding(Estimate { count: 147, out_of: 5000 }).contains("breaks")
-expect finding(Estimate { count: 146, out_of: 5000 }).contains("consistent")
-expect finding(Estimate { count: 104, out_of: 5000 }).contains("consistent")
-expect finding(Estimate { count: 103, out_of: 5000 }).contains("room to spare")

@@ -1,5 +1,6 @@
 // The plans that have been locked, and how they did on a batch that none was tuned on.
 import ./batch { Batch, BatchNumber, SealedNumber, practice_number }
+import ./goals { Promise }
 import ./plan { Plan, ShortPlan }
 import ./report { Report }
 
@@ -15,6 +16,7 @@ pub type Ledger { batch: Batch, pub readonly entries: List<Entry> }
 pub fn Ledger.new(first: ShortPlan, number: SealedNumber) -> Ledger {
   claim result.batch.number == number
   claim result.entries.size == 1 and result.entries[0].plan == first and result.entries[0].is_blind
+  claim every plan: Plan { (result.verdict_on(plan) is not none) == (plan == first) }
 
   batch = Batch(number)
   entry = judge(first, batch, true)
@@ -30,6 +32,16 @@ pub fn Ledger.entry_for(self, plan: Plan) -> Entry? {
   @entries.first_where(entry => entry.plan == plan)
 }
 
+// What the open batch may say of a plan's false alarms.
+pub fn Ledger.verdict_on(self, plan: Plan) -> Promise? {
+  claim if result is some(verdict) {
+    verdict == Promise.given(Report.of(plan, @batch).false_alarms())
+  }
+
+  entry = try @entry_for(plan)
+  Promise.given(entry.report.false_alarms())
+}
+
 // A new plan meets the same studies as the others, whose results may have shaped it.
 pub fn Ledger.add(edit self, plan: ShortPlan) {
   claim @batch == old @batch
@@ -38,6 +50,9 @@ pub fn Ledger.add(edit self, plan: ShortPlan) {
   } else {
     @entries == old @entries + [Entry { plan, report: Report.of(plan, @batch), is_blind: false }]
   }
+
+  // While a batch is open, no plan gains a verdict or loses one, whatever is locked.
+  claim every any_plan: Plan { @verdict_on(any_plan) == (old self).verdict_on(any_plan) }
 
   if @entry_for(plan) is none { @entries.push(judge(plan, @batch, false)) }
 }
@@ -48,6 +63,11 @@ pub fn Ledger.redraw(edit self, number: SealedNumber) {
   claim @batch.number == number
   claim @entries.size == old @entries.size
   claim every i, entry in @entries { entry.is_blind and entry.plan == old @entries[i].plan }
+
+  // Every plan that was locked before this batch was opened has a verdict, and no other does.
+  claim every plan: Plan {
+    (@verdict_on(plan) is not none) == old @entries.any(entry => entry.plan == plan)
+  }
 
   batch = Batch(number)
   @entries = @entries.map(entry => judge(entry.plan, batch, true))
