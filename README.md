@@ -22,7 +22,7 @@ It's written in Stet, whose pages are experimental, and has been tried only in C
 - The reader's first trial is picked to be tempting, and the page says so when it ends. Later ones are random.
 - Only scrolling and "Next week" run a trial. A jump, as by a reload, a link or the Tab key, doesn't. The End key glides through the page, so it counts as scrolling.
 - A plan has up to ten looks, with thresholds from z = 1 to 5. Its last look is always in week 40.
-- Plans are all judged on one sealed batch, so that they can be compared. A plan that's locked after that batch's results were seen is marked "After a peek", until the reader opens a new batch for all of them.
+- Plans are all judged on one sealed batch, so that they can be compared. A plan that's locked after that batch's results were seen keeps its figures, but is marked "After a peek" and has no verdict, until the reader opens a new batch for all of them. The button for that is then under the words "No verdict yet".
 - The plan on the board is kept in the page's address, so it outlasts a reload. Nothing else is saved: a reload forgets her trials, the judged plans and Undo.
 - Each sealed batch is drawn at random, since a link can bring a plan that was fitted to a batch in another browser. So all readers share the practice batch, but their sealed results differ a little.
 
@@ -56,11 +56,12 @@ In chapter 4, it's proved that judging another plan leaves the sealed batch as i
 Tuning accepts only the practice batch, by its type. It's proved that:
 - the sealed batch never has the practice batch's number, and different numbers are simulated from different seeds. That different seeds give different studies is only tested;
 - a plan that's added to an open batch is never recorded as locked beforehand;
+- a batch has a verdict for each plan that was locked before it was opened, and for no other. Locking a plan changes no plan's verdict, and a verdict goes by that plan's own false alarms on that batch. The compiler lets no view of chapter 4 work out a verdict for itself;
 - "Open a new sealed batch" always goes to a higher number;
 - the page opens only numbers that it has drawn at random from a billion. This relies on Stet's experimental model of a page;
 - the shift which tuning finds meets the goal for false alarms on the practice batch, and 0.01 less wouldn't, unless the thresholds can go no lower. That the button applies that shift is only tested.
 
-So the chance that a newly opened batch is one that was seen before, in any tab or browser, is at most one in a billion for each pair. A plan that's marked "After a peek" has been judged on a batch whose results may have shaped it.
+So the chance that a newly opened batch is one that was seen before, in any tab or browser, is at most one in a billion for each pair. A plan that's marked "After a peek" has its figures from a batch whose results may have shaped it.
 
 ### The resulting rates are labeled as estimates
 

@@ -6,6 +6,8 @@ import ./bench
 import ./ruling { Ruling }
 import ./scoreboard { Scoreboard }
 
+const new_batch_label = "Open a new sealed batch"
+
 pub view JudgingChapter() {
   <section id="judge" class="chapter">
     <header class="prose">
@@ -24,7 +26,11 @@ pub view JudgingChapter() {
       </div>
       <div id="ruling" tabindex="-1" role="status">
         if bench.current is some(entry) {
-          <Ruling practice={draft.report} sealed={entry.report} verdict={bench.verdict}/>
+          <Ruling practice={draft.report} sealed={entry.report} verdict={bench.verdict}>
+            view if_withheld() {
+              <button class="primary" on.click={judge_afresh()}>{new_batch_label}</button>
+            }
+          </Ruling>
         } else {
           <button class="primary lock" on.click={judge()}>
             <Icon name={icons.lock}/>"Lock this plan and judge it"
@@ -35,6 +41,7 @@ pub view JudgingChapter() {
         <Freshness
           batch_number={ledger.batch_number()}
           is_blind={ledger.entries.all(entry => entry.is_blind)}
+          has_button={bench.current is none or bench.verdict is not none}
         />
       }
     </div>
@@ -47,7 +54,14 @@ fn judge() {
   Window.focus("ruling")
 }
 
-view Freshness(batch_number: Int, is_blind: Bool) {
+// The button goes when the verdict comes, so the focus moves on to the ruling.
+fn judge_afresh() {
+  bench.redraw()
+  Window.focus("ruling")
+}
+
+// A plan that's waiting for a verdict has the button beside it, in place of this one.
+view Freshness(batch_number: Int, is_blind: Bool, has_button: Bool) {
   <div class="freshness" class.stale={not is_blind}>
     <p>
       if is_blind {
@@ -57,6 +71,8 @@ view Freshness(batch_number: Int, is_blind: Bool) {
         "You had seen sealed batch {batch_number.with_commas()} before locking a plan, so it may have shaped that plan. A new batch judges them all afresh."
       }
     </p>
-    <button on.click={bench.redraw()}>"Open a new sealed batch"</button>
+    if has_button {
+      <button on.click={bench.redraw()}>{new_batch_label}</button>
+    }
   </div>
 }

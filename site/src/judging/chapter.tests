@@ -1,4 +1,4 @@
-import test_tabs { BrowserTab, css, open_tab }
+import test_tabs { BrowserTab, css, open_tab, wait }
 
 with test_tabs
 
@@ -124,4 +124,30 @@ test "a plan that's fitted to the open batch gets its verdict from the next one"
   tab.click("Pocock")
   tab.click(lock)
   expect shows_false_alarms(tab, 121) and heading(tab) == no_verdict
+}
+
+test "a plan that's locked at the foot of the window has the new batch's button in sight" {
+  tab = open_tab("/")
+  tab.resize(each(1280, 390), 800)
+  tab.click(lock)
+  tab.click("Pocock")
+  tab.focus(lock)
+  button = tab.bounding_box(lock)
+  tab.scroll_by(css("#judge .plan"), 0.0, button.y + button.height - 795.0)
+  wait(1s)
+  expect tab.bounding_box(lock).y > 740.0
+  tab.press("enter")
+  wait(1s)
+  expect is_in_window(tab, css(".ruling h3"), 800) and is_in_window(tab, new_batch, 800)
+}
+
+test "a new batch can be opened whichever plan is on the board" {
+  tab = open_tab("/")
+  tab.click(lock)
+  tab.click("Pocock")
+  tab.click(lock)
+  tab.click(each("Five naive peeks", "Pocock", "No peeking"))
+  tab.click(new_batch)
+  tab.click("Pocock")
+  expect heading(tab) == "This plan’s false alarms are consistent with 2.5%."
 }

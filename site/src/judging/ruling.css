@@ -1,4 +1,5 @@
-h3 { margin: 0 0 1rem; font-size: clamp(1.3rem, 3vw, 1.7rem); line-height: 1.2; }
+.finding { display: grid; justify-items: start; gap: 0.6rem; margin-bottom: 1rem; }
+h3 { margin: 0; font-size: clamp(1.3rem, 3vw, 1.7rem); line-height: 1.2; }
 h4 { margin: 0; font: 600 0.95rem / 1.2 var(--font-sans); }
 
 .rates { display: grid; grid-template-columns: repeat(auto-fit, minmax(13rem, 1fr)); gap: 1rem 2rem; }

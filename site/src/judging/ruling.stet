@@ -4,9 +4,17 @@ import ../rules/goals { Promise }
 import ../rules/report { Report }
 import ../wording { length_text }
 
-pub view Ruling(practice: Report, sealed: Report, verdict: Promise?) {
+// `if_withheld` goes under the words that stand in for a verdict.
+pub view Ruling(practice: Report, sealed: Report, verdict: Promise?, if_withheld: view()) {
   <div class="ruling">
-    if verdict is some(promise) { <h3>{finding(promise)}</h3> }
+    <div class="finding">
+      if verdict is some(promise) {
+        <h3>{finding(promise)}</h3>
+      } else {
+        <h3>"No verdict yet: you had seen this batch before you locked this plan."</h3>
+        if_withheld()
+      }
+    </div>
     <div class="rates">
       <Comparison
         title="False alarms"

@@ -32,13 +32,14 @@ pub fn Ledger.entry_for(self, plan: Plan) -> Entry? {
   @entries.first_where(entry => entry.plan == plan)
 }
 
-// What the open batch may say of a plan's false alarms.
+// What the open batch says of a plan's false alarms. It has no say on one that it may have shaped.
 pub fn Ledger.verdict_on(self, plan: Plan) -> Promise? {
   claim if result is some(verdict) {
     verdict == Promise.given(Report.of(plan, @batch).false_alarms())
   }
 
   entry = try @entry_for(plan)
+  if not entry.is_blind { return none }
   Promise.given(entry.report.false_alarms())
 }
 
