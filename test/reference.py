@@ -206,6 +206,8 @@ def habit_figures():
     close = wins(every(1, useless[TEMPTING][16]), USELESS)
     yield "habit/chapter", f"{close} false victories, with an interval of {interval(close)}"
     yield "habit/chapter", f"z ≥ {z(useless[TEMPTING][16])} would crown an estimated {percent(close)}"
+    for week in [17, 18, 20, 21]:
+        yield "habit/chapter", f"({week}, {wins(every(1, useless[TEMPTING][week]), USELESS)}, "
     yield "habit/wall", f"weekly.size == {weekly}"
     yield "habit/wall", f"once.size == {once}"
     yield "habit/wall", str(wins_by_look(every(10), USELESS))
@@ -250,8 +252,9 @@ def judging_figures():
     for batch in [FIRST_SEALED, SECOND_SEALED]:
         yield "judging/chapter", f"Sealed batch {batch:,} was opened"
         yield "judging/chapter", f'figures(tab)[0] == "{percent(wins(POCOCK, USELESS, batch))}"'
-    for threshold, batch in [(196, FIRST_SEALED), (235, FIRST_SEALED), (235, SECOND_SEALED), (241, SECOND_SEALED)]:
-        yield "judging/chapter", f"shows_false_alarms(tab, {wins(every(8, threshold), USELESS, batch)})"
+    for batch, thresholds in [(FIRST_SEALED, [196, 230, 235, 250]), (SECOND_SEALED, [235, 241])]:
+        for threshold in thresholds:
+            yield "judging/chapter", f"shows_false_alarms(tab, {wins(every(8, threshold), USELESS, batch)})"
     for name, plan in [("Pocock", POCOCK), ("O’Brien–Fleming", OBRIEN_FLEMING)]:
         cells = [f"{percent(count)} ({interval(count)})" for count in rates(plan, FIRST_SEALED)]
         yield "judging/scoreboard", " ".join(cells + [length(plan, FIRST_SEALED)])

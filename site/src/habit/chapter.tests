@@ -49,9 +49,24 @@ test "stopping while behind is tried with the lowest threshold there is" {
 
 test "a reader who waited for strong evidence is told that her bar was high enough" {
   tab = open_tab("/")
-  for _ in 1..17 { tab.click("Next week") }
+  for _ in 1..20 { tab.click("Next week") }
   tab.click("Stop and declare victory")
   expect tab.has_text(css(".own"), "That keeps the promise")
+}
+
+test "her habit is only probably right or wrong where luck could explain its count" {
+  (week, count, words) = each(
+    (21, 147, "That probably breaks the promise of 2.5%."),
+    (18, 239, "That breaks the promise of 2.5%."),
+    (17, 89, "That probably keeps the promise of 2.5%, but only if"),
+    (20, 76, "That keeps the promise of 2.5%, but only if"),
+  )
+  tab = open_tab("/")
+  for _ in 1..week { tab.click("Next week") }
+  tab.click("Stop and declare victory")
+  expect tab.has_text(css(".own"), words) and not tab.has_text(css(".own"), "By luck alone")
+  tab.click("Use my threshold")
+  expect tab.texts(css(".count b")) == ["{count}"]
 }
 
 // That's 141 false victories, with an interval of 2.4 to 3.3%.

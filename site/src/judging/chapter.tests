@@ -7,6 +7,9 @@ const new_batch = "Open a new sealed batch"
 const no_verdict = "No verdict yet: you had seen this batch before you locked this plan."
 const breaks = "This plan breaks the promise of 2.5% false alarms."
 
+const luck =
+  "By luck alone, a plan that’s exactly at 2.5% would be told this on about one batch in 40."
+
 fn figures(tab: BrowserTab) -> List<Text> { tab.texts(css(".ruling .figure")) }
 
 fn heading(tab: BrowserTab) -> Text { tab.texts(css(".ruling h3"))[0] }
@@ -101,7 +104,7 @@ test "a plan that's fitted to the open batch gets its verdict from the next one"
   tab = open_tab("/")
   tab.resize(each(1280, 390), 800)
   tab.click(lock)
-  expect shows_false_alarms(tab, 354) and heading(tab) == breaks
+  expect shows_false_alarms(tab, 354) and tab.texts(css(".finding")) == [breaks]
   tab.click("List or type the looks")
   for look in 1..=5 {
     tab.type("Threshold of look {look}", "2.35")
@@ -150,4 +153,24 @@ test "a new batch can be opened whichever plan is on the board" {
   tab.click(new_batch)
   tab.click("Pocock")
   expect heading(tab) == "This plan’s false alarms are consistent with 2.5%."
+}
+
+fn judge_five_at(threshold: Int) -> BrowserTab {
+  tab = open_tab("/?plan={[8, 16, 24, 32, 40].map(week => "{week}-{threshold}").join("_")}")
+  tab.click(lock)
+  tab
+}
+
+test "a plan with a few too many false alarms only probably breaks the promise" {
+  tab = judge_five_at(230)
+  expect shows_false_alarms(tab, 168)
+  expect heading(tab) == "This plan probably breaks the promise of 2.5% false alarms."
+  expect tab.texts(css(".finding h3 + p")) == [luck]
+}
+
+test "a plan with a few false alarms to spare only probably keeps the promise" {
+  tab = judge_five_at(250)
+  expect shows_false_alarms(tab, 99)
+  expect heading(tab) == "This plan probably keeps false alarms under 2.5%."
+  expect tab.texts(css(".finding h3 + p")) == [luck]
 }
