@@ -1,4 +1,5 @@
 import test_tabs { BrowserTab, css, open_tab }
+import ../helpers { call_for, call_in }
 
 with test_tabs
 
@@ -111,5 +112,11 @@ test "the promise is called broken or kept only where chance can't explain the c
   for count in 0..=5000 {
     words = finding(Estimate { count, out_of: 5000 })
     expect words.contains("breaks") == (count > 146) and words.contains("keeps") == (count < 104)
+  }
+}
+
+test "a finding is as sure as chapter 4’s verdict on the same count" {
+  for count in 0..=5000 {
+    expect call_in(finding(Estimate { count, out_of: 5000 })) == call_for(count)
   }
 }
