@@ -65,7 +65,21 @@ So the chance that a newly opened batch is one that was seen before, in any tab 
 
 ### The resulting rates are labeled as estimates
 
-This is only tested. With every chapter open, a test finds each percentage in the page's text, and fails if one isn't in a part that says "estimate", apart from the fixed 2.5% and 95%. Chapters 2 and 4 call the promise of 2.5% broken or kept only if the whole interval is to one side of it, which is tested at every count.
+This is only tested. With every chapter open, a test finds each percentage in the page's text, and fails if one isn't in a part that says "estimate", apart from the fixed 2.5% and 95%.
+
+### A verdict is no surer than its count
+
+Chapters 2 and 4 share one rule, which goes by the false alarms among the 5,000.
+
+| Count | The promise of 2.5% is |
+|-|-|
+| 80 or fewer | kept |
+| 81 to 103 | probably kept |
+| 104 to 146 | too close to tell |
+| 147 to 169 | probably broken |
+| 170 or more | broken |
+
+This is only tested, in both chapters' words and at every count. A test also works out how often luck misleads a plan that's exactly at 2.5%. It gets "probably kept" on one batch in 43 and "probably broken" on one in 36, which chapter 4 calls about one in 40, and a flat verdict on fewer than one in 10,000.
 
 ### A plan is always well formed
 

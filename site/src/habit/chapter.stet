@@ -131,7 +131,10 @@ view OwnHabit(score: Score, threshold: Threshold) {
 fn finding(rate: Estimate) -> Str {
   match Promise.given(rate) {
     :broken => "That breaks the promise of 2.5%."
+    :probably_broken => "That probably breaks the promise of 2.5%."
     :too_close_to_tell => "That’s too close to 2.5% to tell, from this many studies."
+    :probably_kept =>
+      "That probably keeps the promise of 2.5%, but only if you’d chosen so high a bar beforehand."
     :kept => "That keeps the promise of 2.5%, but only if you’d chosen so high a bar beforehand."
   }
 }

@@ -1,5 +1,6 @@
 .finding { display: grid; justify-items: start; gap: 0.6rem; margin-bottom: 1rem; }
 h3 { margin: 0; font-size: clamp(1.3rem, 3vw, 1.7rem); line-height: 1.2; }
+.finding p { margin: 0; }
 h4 { margin: 0; font: 600 0.95rem / 1.2 var(--font-sans); }
 
 .rates { display: grid; grid-template-columns: repeat(auto-fit, minmax(13rem, 1fr)); gap: 1rem 2rem; }

@@ -10,6 +10,11 @@ pub view Ruling(practice: Report, sealed: Report, verdict: Promise?, if_withheld
     <div class="finding">
       if verdict is some(promise) {
         <h3>{finding(promise)}</h3>
+        if promise is :probably_kept | :probably_broken {
+          <p>
+            "By luck alone, a plan that’s exactly at 2.5% would be told this on about one batch in 40."
+          </p>
+        }
       } else {
         <h3>"No verdict yet: you had seen this batch before you locked this plan."</h3>
         if_withheld()
@@ -42,7 +47,9 @@ pub view Ruling(practice: Report, sealed: Report, verdict: Promise?, if_withheld
 fn finding(promise: Promise) -> Str {
   match promise {
     :broken => "This plan breaks the promise of 2.5% false alarms."
+    :probably_broken => "This plan probably breaks the promise of 2.5% false alarms."
     :too_close_to_tell => "This plan’s false alarms are consistent with 2.5%."
+    :probably_kept => "This plan probably keeps false alarms under 2.5%."
     :kept => "This plan keeps false alarms under 2.5%, with room to spare."
   }
 }

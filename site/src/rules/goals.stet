@@ -35,13 +35,20 @@ pub fn Goal.is_met(self, report: Report) -> Bool {
 }
 
 // What a batch can show of the promise of 2.5% false alarms.
-pub type Promise = broken | too_close_to_tell | kept
+pub type Promise = kept | probably_kept | too_close_to_tell | probably_broken | broken
 
-// Goes by the whole interval, since the estimate alone may be either side by luck.
+// A plan that's exactly at 2.5% has about 125 false alarms. Luck takes it to each "probably" on
+// about one batch in 40, and beyond them on fewer than one in 10,000.
 pub fn Promise.given(false_alarms: Estimate) -> Promise {
-  (low, high) = false_alarms.interval()
-  limit = Goal.few_false_alarms.limit()
-  if low > limit { :broken } else if high < limit { :kept } else { :too_close_to_tell }
+  require false_alarms.out_of == 5000
+
+  match false_alarms.count {
+    ..=80 => :kept
+    81..=103 => :probably_kept
+    104..=146 => :too_close_to_tell
+    147..=169 => :probably_broken
+    else => :broken
+  }
 }
 
 // Each goal is judged on its own half of the batch, exactly, and reaching the limit is enough.

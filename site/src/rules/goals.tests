@@ -43,3 +43,12 @@ test "a goal is met right up to its limit, and its meter agrees" {
   expect goal.is_met(at_limit) and goal.measure(at_limit) == goal.limit()
   expect not goal.is_met(over) and goal.measure(over) > goal.limit()
 }
+
+test "a verdict takes a side just when the whole interval is on that side of 2.5%" {
+  for count in 0..=5000 {
+    rate = Estimate { count, out_of: 5000 }
+    (low, high) = rate.interval()
+    expect (Promise.given(rate) is :kept | :probably_kept) == (high < 2.5)
+    expect (Promise.given(rate) is :broken | :probably_broken) == (low > 2.5)
+  }
+}
