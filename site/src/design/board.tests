@@ -113,3 +113,35 @@ test "a click on a look changes nothing, and leaves nothing to undo" {
   tab.click("Look 2")
   expect handles(tab) == naive and tab.is_disabled("Undo")
 }
+
+const every_four_weeks = "4-300_8-300_12-300_16-300_20-300_24-300_28-300_32-300_36-300_40-300"
+
+fn open_plan(plan: Str, width: Int) -> BrowserTab {
+  tab = open_tab("/?plan={plan}")
+  tab.resize(width, 800)
+  tab
+}
+
+fn label_of(tab: BrowserTab, index: Int) -> List<Text> { tab.texts(css("#look-{index} span")) }
+
+fn expect_readable_labels(tab: BrowserTab) {
+  labels = tab.bounding_boxes(css(".handle span"))
+  for i, label in labels { expect not labels[..i].any(other => other.overlaps(label)) }
+}
+
+test "the labels of a look every four weeks can be read on a phone" {
+  tab = open_plan(every_four_weeks, 390)
+  expect_readable_labels(tab)
+  tab.focus("Look 3")
+  expect label_of(tab, 2) == ["3.00 wk 12"]
+  expect_readable_labels(tab)
+}
+
+test "the labels of looks a week apart can be read" {
+  tab = open_plan("20-280_21-280_40-198", 1280)
+  for look in 1..=3 {
+    tab.focus("Look {look}")
+    expect handles(tab) == ["2.80 wk 20", "2.80 wk 21", "1.98 wk 40"]
+    expect_readable_labels(tab)
+  }
+}
