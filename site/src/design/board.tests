@@ -1,6 +1,8 @@
-import test_tabs { BrowserTab, css, open_tab }
+import random
+import test_tabs { BoundingBox, BrowserTab, css, open_tab }
 import ../charts/scale { score_span }
 import ../helpers { handles }
+import ../rules/presets { Preset }
 
 with test_tabs
 
@@ -124,9 +126,24 @@ fn open_plan(plan: Str, width: Int) -> BrowserTab {
 
 fn label_of(tab: BrowserTab, index: Int) -> List<Text> { tab.texts(css("#look-{index} span")) }
 
+// A knob is drawn in the middle of its handle, and is 26 pixels across when it's pointed at.
+fn knob_in(handle: BoundingBox) -> BoundingBox {
+  (x, y) = (handle.x + handle.width / 2.0, handle.y + handle.height / 2.0)
+  BoundingBox { x: x - 13.0, y: y - 13.0, width: 26.0, height: 26.0 }
+}
+
+// No label meets another, a knob or a number on an axis, or leaves the card that the board is on.
 fn expect_readable_labels(tab: BrowserTab) {
-  labels = tab.bounding_boxes(css(".handle span"))
-  for i, label in labels { expect not labels[..i].any(other => other.overlaps(label)) }
+  (labels, card) = (tab.bounding_boxes(css(".handle span")), tab.bounding_box(css(".workbench")))
+  var taken = tab.bounding_boxes(css(".handle")).map(knob_in)
+  taken.extend(tab.bounding_boxes(css("#board .level span, #board .tick")))
+  for label in labels {
+    expect not taken.any(other => other.overlaps(label))
+    expect label.x >= card.x and label.x + label.width <= card.x + card.width
+    taken.push(label)
+  }
+
+  expect not tab.overflows_horizontally(css(".handle span"))
 }
 
 test "the labels of a look every four weeks can be read on a phone" {
@@ -142,6 +159,46 @@ test "the labels of looks a week apart can be read" {
   for look in 1..=3 {
     tab.focus("Look {look}")
     expect handles(tab) == ["2.80 wk 20", "2.80 wk 21", "1.98 wk 40"]
+    expect_readable_labels(tab)
+  }
+}
+
+// Ten looks, bunched more or less tightly in weeks and in thresholds, at either end of each axis.
+fn crowded_looks(seed: Int) -> List<Look> {
+  var rng = random.new(seed), weeks = List.filled_by(9 + rng.below(20), i => i + 1)
+  rng.shuffle(edit weeks)
+  spread = [30, 150, 401][seed % 3]
+  (weeks[..9].map(week => if seed % 2 == 0 { week } else { 40 - week }).sorted() + [40]).map(
+    week => Look {
+      week,
+      threshold: if seed % 4 < 2 { 100 + rng.below(spread) } else { 500 - rng.below(spread) },
+    }
+  )
+}
+
+test "in any crowd of looks, what's shown can be read, and the look with the focus has its label" {
+  set_time_limit(120s)
+  looks = crowded_looks(each(0..12))
+  tab = open_tab("/?plan={looks.map(look => "{look.week}-{look.threshold}").join("_")}")
+  for (width, height) in [(320, 640), (390, 800), (1280, 500)] {
+    tab.resize(width, height)
+    expect_readable_labels(tab)
+    for index, look in looks {
+      tab.focus("Look {index + 1}")
+      expect label_of(tab, index) == ["{z_text(look.threshold)} wk {look.week}"]
+      expect_readable_labels(tab)
+    }
+  }
+}
+
+test "every preset shows all of its labels" {
+  set_time_limit(120s)
+  tab = open_tab("/")
+  tab.resize(each(390, 1280), 800)
+  for preset in Preset.all {
+    tab.click(preset.label)
+    expect handles(tab)
+      == preset.plan().looks.map(look => "{z_text(look.threshold)} wk {look.week}")
     expect_readable_labels(tab)
   }
 }
