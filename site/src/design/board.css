@@ -21,17 +21,3 @@
 
 .handle:is(:hover, .held)::before { scale: 1.25; }
 .handle:focus-visible::before { outline: 2px solid var(--ink); outline-offset: 2px; }
-
-.handle span {
-  position: absolute;
-  top: 2.3rem;
-  display: grid;
-  padding: 0.15rem 0.3rem;
-  border-radius: 4px;
-  background: color-mix(in srgb, var(--sheet) 88%, transparent);
-  color: var(--ink);
-  line-height: 1.15;
-  text-align: center;
-  white-space: nowrap;
-  pointer-events: none;
-}

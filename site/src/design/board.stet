@@ -7,6 +7,7 @@ import ../rules/plan { Look, highest_threshold, lowest_threshold, nearest_thresh
 import ../rules/study { Drug, Week }
 import ../wording { z_text }
 import ./draft
+import ./labels { Label, Leaders }
 
 pub const studies_drawn = 60
 
@@ -39,6 +40,7 @@ pub view Board() {
         style.height="{percent_down(look.threshold)}%"
       ></span>
     }
+    <Leaders/>
     for drug in Drug.all {
       <CrowdWins
         studies={practice.batch.studies(drug)[..studies_drawn]}
@@ -73,8 +75,10 @@ view Handle(index: Int, look: Look) {
     }
     on.pointermove={}
     on.keydown={press(index, event)}
+    on.focus={labels.note_focus(index)}
+    on.blur={labels.note_focus(none)}
   >
-    <span><b>{z_text(look.threshold)}</b> <small>"wk {look.week}"</small></span>
+    <Label index={index} look={look}/>
   </div>
 }
 

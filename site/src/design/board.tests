@@ -150,7 +150,7 @@ test "the labels of a look every four weeks can be read on a phone" {
   tab = open_plan(every_four_weeks, 390)
   expect_readable_labels(tab)
   tab.focus("Look 3")
-  expect label_of(tab, 2) == ["3.00 wk 12"]
+  expect label_of(tab, 2) == ["3.00 wk 12"] and handles(tab).size == 10
   expect_readable_labels(tab)
 }
 
@@ -200,5 +200,30 @@ test "every preset shows all of its labels" {
     expect handles(tab)
       == preset.plan().looks.map(look => "{z_text(look.threshold)} wk {look.week}")
     expect_readable_labels(tab)
+  }
+}
+
+const two_bunches = "1-100_2-100_3-100_4-100_5-100_36-100_37-100_38-100_39-100_40-100"
+
+test "a look that's held and another with the focus both get back the labels that were left out" {
+  tab = open_plan(two_bunches, 390)
+  expect label_of(tab, 4).is_empty() and label_of(tab, 8).is_empty()
+  tab.focus("Look 9")
+  (x, y) = spot(tab, 5, 100)
+  tab.finger_down(css("#board"), x, y)
+  expect label_of(tab, 4) == ["1.00 wk 5"] and label_of(tab, 8) == ["1.00 wk 39"]
+  expect_readable_labels(tab)
+  tab.cancel_touch()
+  tab.focus("Pocock")
+  expect label_of(tab, 4).is_empty() and label_of(tab, 8).is_empty()
+}
+
+test "a look whose label is left out is still listed, and told to a screen reader" {
+  tab = open_plan(two_bunches, 390)
+  expect handles(tab).size < 10
+  tab.click("List or type the looks")
+  for index, week in [1, 2, 3, 4, 5, 36, 37, 38, 39, 40] {
+    expect tab.attribute("Look {index + 1}", "aria-valuetext") == "Week {week}, z ≥ 1.00"
+    expect tab.value("Threshold of look {index + 1}") == "1.00"
   }
 }

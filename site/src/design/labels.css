@@ -1,0 +1,17 @@
+.leaders { position: absolute; inset: 0; pointer-events: none; }
+.leaders span { position: absolute; width: 1px; background: var(--gold); translate: -50% 0; }
+
+.label {
+  position: absolute;
+  top: 50%;
+  left: 50%;
+  display: grid;
+  place-content: center;
+  border-radius: 4px;
+  background: color-mix(in srgb, var(--sheet) 88%, transparent);
+  color: var(--ink);
+  line-height: 1.15;
+  text-align: center;
+  white-space: nowrap;
+  pointer-events: none;
+}
