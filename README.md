@@ -11,7 +11,7 @@ It's written in Stet, whose pages are experimental, and has been tried only in C
 
     stet run --watch    # serves it at http://127.0.0.1:8080, with Node 22.15 or later
     stet prove          # proves the claims
-    stet test           # runs the tests, most of the page's in Chromium
+    stet test           # runs the tests, the page's in Chromium
     test/reference.py   # works out the tests' exact figures again, with Python 3
     stet release        # writes the site to site/dist
 
@@ -88,12 +88,16 @@ It's proved that a plan's looks are in order and end in the last week, and that 
 
 The limit of ten looks is on `ShortPlan`, the type of the plan on the board, in its history, in a link and in the ledger. It's checked at run time wherever the compiler can't prove it, as when a look is added or removed. Links, presets, dragging and undo are only tested.
 
+### A label on the board is read whole, or not shown
+
+It's proved that the layout gives no label a place that overlaps another label's or a knob's, and that it gives one to each look that's held or has the focus. The rest is only tested: measuring the board, the sizes of the knobs and the text, that no label is cut off, and that labels are shown where there's room, as all of a preset's are.
+
 ### The numbers themselves
 
 The simulation, the intervals and the rounding are only tested. test/reference.py is a separate version of the simulation, which works out the counts and rates that the tests expect, and fails if a test file doesn't quote them. A checksum compares every score of batches 0, 1 and 2 with it. The rates are also compared with Armitage's table and the published boundaries, and the intervals with Newcombe's examples. Page tests read back the figures and drawings, and try scrolling, jumps, small windows, interrupted drags, bad entries, damaged links and reloads.
 
 ## The code
 
-In site/src, `rules` has the statistics and the numbering of sealed batches, `charts` has what the charts share, and `trial`, `habit`, `design` and `judging` are the four chapters.
+In site/src, `rules` has the statistics, the numbering of sealed batches and the layout of the board's labels, `charts` has what the charts share, and `trial`, `habit`, `design` and `judging` are the four chapters.
 
 The page uses Stet's look, data table, toasts, icons and undo. It leaves out widgets/range_slider, which has two thumbs on one axis, where a look moves on two. It also leaves out widgets/tooltips and widgets/tabs, so that every explanation and chapter stays in sight, even on a touch screen.
