@@ -106,6 +106,7 @@ proof fn last_study_adds_its_win(plan: Plan, studies: [Study]) {
   claim plan.looks.sum(look => wins_at(look, plan, studies))
     == plan.looks.sum(look => wins_at(look, plan, earlier)) + Int(stop is not none)
 
+  // The last study adds one win at the look where it stops, and none at any other.
   prove every look in plan.looks {
     wins_at(look, plan, studies) == wins_at(look, plan, earlier) + Int(stop == look)
   }
