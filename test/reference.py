@@ -176,10 +176,11 @@ def rule_figures():
 
 def trial_figures():
     study = studies(0, USELESS)[TEMPTING]
-    for week in [1, 3, 14, 40]:
+    for week in [1, 3, 14, 30, 31, 32, 40]:
         minutes = f"{round(study[week] / 100 * standard_error(week)):+} min".replace("-", "−")
         p_value = math.erfc(abs(study[week]) / 100 / math.sqrt(2))
-        yield "trial/stage", texts([f"{week} of 40", 10 * week, minutes, f"{p_value:.3f}"])
+        p_text = "< 0.05" if 0.0495 <= p_value < 0.05 else f"{p_value:.3f}"
+        yield "trial/stage", texts([f"{week} of 40", 10 * week, minutes, p_text])
     yield "trial/stage", f"M0 0{path(study, [1, 2, 3])}"
     yield "trial/stage", path(study, [39, 40])
     yield "trial/stage", f"You stopped at z = {z(study[14])}."

@@ -30,6 +30,17 @@ test "stopping while ahead reveals a false victory, and the weeks that she cut s
   expect tab.is_focused(css("#verdict"))
 }
 
+test "a trial that's only just significant has a p-value under 0.05" {
+  tab = open_tab("/")
+  run_weeks(tab, 29)
+  expect readout(tab) == ["30 of 40", "300", "+12 min", "0.084"]
+  run_weeks(tab, 1)
+  expect readout(tab) == ["31 of 40", "310", "+13 min", "< 0.05"]
+  expect tab.has_text(css(".gossip"), "Significant!")
+  run_weeks(tab, 1)
+  expect readout(tab) == ["32 of 40", "320", "+10 min", "0.129"]
+}
+
 test "waiting to the end drops the useless pill" {
   tab = open_tab("/")
   run_weeks(tab, 39)
