@@ -18,7 +18,7 @@ It's written in Stet, whose pages are experimental, and has been tried only in C
 ## Choices that the brief left open
 
 - A study has 400 patients over 40 weeks. Sleep is normal, with a known standard deviation of 60 minutes, and a working pill adds 20.
-- A study stops only for benefit, so the false-alarm rate to keep is a one-sided 2.5%. The p-values shown are two-sided.
+- A study stops only for benefit, so the false-alarm rate to keep is a one-sided 2.5%. The p-values shown are two-sided. At z = 1.96 a trial's reads "< 0.05", though a threshold's rounds to 0.050.
 - The reader's first trial is picked to be tempting, and the page says so when it ends. Later ones are random.
 - Only scrolling and "Next week" run a trial. A jump, as by a reload, a link or the Tab key, doesn't. The End key glides through the page, so it counts as scrolling.
 - A plan has up to ten looks, with thresholds from z = 1 to 5. Its last look is always in week 40.

@@ -1,5 +1,5 @@
 // How numbers are written on the page.
-import ./rules/plan { Plan }
+import ./rules/plan { Plan, usual_threshold }
 import ./rules/report { Report }
 import ./rules/study { Score, p_value }
 
@@ -13,6 +13,11 @@ pub fn p_text(score: Score) -> Text {
   p = p_value(score)
   if p < 0.0001 { return "< 0.0001" }
   p.to_fixed(if p < 0.01 { 4 } else { 3 })
+}
+
+// At z = 1.96 a trial is significant, but its p of 0.049996 would round up to 0.050.
+pub fn trial_p_text(score: Score) -> Text {
+  if score == usual_threshold { "< 0.05" } else { p_text(score) }
 }
 
 pub fn minutes_text(minutes: F64) -> Text {
@@ -43,6 +48,7 @@ expect plan_text(Plan.regular(15, 230))
 
 expect [z_text(196), z_text(-5), z_text(0)] == ["1.96", "−0.05", "0.00"]
 expect [p_text(196), p_text(295), p_text(456)] == ["0.050", "0.0032", "< 0.0001"]
+expect [195, 196, 197, -196].map(trial_p_text) == ["0.051", "< 0.05", "0.049", "0.050"]
 
 expect [minutes_text(19.6), minutes_text(-0.2), minutes_text(-7.0)]
   == ["+20 min", "0 min", "−7 min"]

@@ -54,3 +54,7 @@ test "every look but the final one can be removed" {
   for _ in 0..3 { tab.click("Remove look 1") }
   expect handles(tab) == ["1.96 wk 40"] and tab.count(css(".schedule tbody button")) == 0
 }
+
+test "a threshold of 1.96 has a p-value of 0.050" {
+  expect column(open_schedule(), 5) == ["0.050", "0.050", "0.050", "0.050", "0.050"]
+}

@@ -4,7 +4,7 @@ import ../charts/scale { path_through }
 import ../rules/plan { usual_threshold }
 import ../rules/study { last_week, patients_by }
 import ../rules/trial { Trial, Verdict }
-import ../wording { minutes_text, p_text, z_text }
+import ../wording { minutes_text, trial_p_text, z_text }
 import ./desk
 import ./scrolling { Track }
 import ./story
@@ -92,7 +92,7 @@ view Readout(trial: Trial) {
     <div><dt>"Patients"</dt><dd>"{patients_by(trial.week)}"</dd></div>
     <div><dt>"Extra sleep"</dt><dd>{minutes_text(trial.minutes_gained())}</dd></div>
     <div class.significant={trial.score() >= usual_threshold}>
-      <dt>"p-value"</dt><dd>{p_text(trial.score())}</dd>
+      <dt>"p-value"</dt><dd>{trial_p_text(trial.score())}</dd>
     </div>
   </dl>
 }

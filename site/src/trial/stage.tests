@@ -137,6 +137,6 @@ fn reads_under_a_twentieth(p: Str) -> Bool {
 test "a pill that's ahead is called significant just when its p-value reads as under 0.05" {
   for score in 0..=9999 {
     is_called_significant = story.gossip(score).lower_ascii().contains("significant")
-    expect reads_under_a_twentieth(p_text(score)) == is_called_significant
+    expect reads_under_a_twentieth(trial_p_text(score)) == is_called_significant
   }
 }
