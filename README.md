@@ -57,7 +57,7 @@ In chapter 4, it's proved that judging another plan leaves the sealed batch as i
 Tuning accepts only the practice batch, by its type. It's proved that:
 - the sealed batch never has the practice batch's number, and different numbers are simulated from different seeds. That different seeds give different studies is only tested;
 - a plan that's added to an open batch is never recorded as locked beforehand;
-- a batch has a verdict for each plan that was locked before it was opened, and for no other. Locking a plan changes no plan's verdict, and a verdict goes by that plan's own false alarms on that batch. The compiler lets no view of chapter 4 work out a verdict for itself;
+- a batch has a verdict for each plan that was locked before it was opened, and for no other. Locking a plan changes no plan's verdict, and a verdict goes by that plan's own false alarms on that batch. The compiler lets chapter 4 reach the rule for verdicts only through the ledger. The rule's ranges, and the words that are shown, are only tested;
 - "Open a new sealed batch" always goes to a higher number;
 - the page opens only numbers that it has drawn at random from a billion. This relies on Stet's experimental model of a page;
 - the shift which tuning finds meets the goal for false alarms on the practice batch, and 0.01 less wouldn't, unless the thresholds can go no lower. That the button applies that shift is only tested.
@@ -94,7 +94,7 @@ It's proved that the layout gives no label a place that overlaps another label's
 
 ### The numbers themselves
 
-The simulation, the intervals and the rounding are only tested. test/reference.py is a separate version of the simulation, which works out the counts and rates that the tests expect, and fails if a test file doesn't quote them. A checksum compares every score of batches 0, 1 and 2 with it. The rates are also compared with Armitage's table and the published boundaries, and the intervals with Newcombe's examples. Page tests read back the figures and drawings, and try scrolling, jumps, small windows, interrupted drags, bad entries, damaged links and reloads.
+The simulation, the intervals and the rounding are only tested. test/reference.py is a separate version of the simulation, which works out the counts and rates that the tests expect, and fails if a test file doesn't quote them. A checksum compares every score of batches 0, 1 and 2 with it. The rates are also compared with Armitage's table and the published boundaries, and the intervals with Newcombe's examples. Page tests read back the figures and drawings, and try scrolling, jumps, small windows, crowded labels, interrupted drags, bad entries, damaged links and reloads.
 
 ## The code
 
