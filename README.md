@@ -2,9 +2,9 @@
 
 A web page that shows new investigators why early looks at a trial have to be planned. It has four chapters.
 
-1. **Peek.** Scroll through an invented trial of a sleeping pill, and stop it whenever you're convinced. Then learn the truth.
+1. **Peek.** Scroll through an invented trial of a sleeping pill, and stop it whenever you're convinced, or give up on it. Then learn the truth.
 2. **Repeat.** The same habit is applied to 5,000 studies of pills that do nothing, and the false victories are counted. Any study can be followed from its dot, by the pointer or the arrow keys.
-3. **Plan.** Drag looks along a timeline and raise their thresholds, trading false alarms against missed effects and early answers. Looks can also be moved by the arrow keys, or typed. A link shares a plan.
+3. **Plan.** Drag looks along a timeline and raise their thresholds, trading false alarms against missed effects and early answers. Give them floors, to drop a hopeless pill sooner. Looks and floors can also be moved by the arrow keys, or typed. A link shares a plan.
 4. **Judge.** Lock the plan, and try it on a sealed batch of studies that it wasn't tuned on.
 
 It's written in Stet, whose pages are experimental, and has been tried only in Chromium. There's no server.
@@ -15,10 +15,20 @@ It's written in Stet, whose pages are experimental, and has been tried only in C
     test/reference.py   # works out the tests' exact figures again, with Python 3
     stet release        # writes the site to site/dist
 
+## Floors
+
+- Any look but the last may have a floor, from −2.00 up to 0.50 under its threshold. A study that's below it at that look is given up, and one that's exactly on it goes on.
+- A threshold that comes down, by hand or by tuning, pushes its floor down if it must. A floor moves and goes with its look.
+- Floors don't bind. The figure for false alarms, its goal, tuning and the verdict count as if every floor were overruled. Chapters 3 and 4 also give the rate if every floor is obeyed.
+- Every other figure obeys the floors. A working pill that's given up is a missed effect and no early answer, and its weeks count in the time to an answer.
+- The fourth goal is an average of 25 weeks or less on a useless pill.
+- Plans that differ only in a floor are different plans. In a link, a floor follows its threshold after an "f", as in `8-456f-100_16-323f0_40-204`, and a link whose floor breaks a rule is refused.
+- Giving up on her own trial is never a victory, whatever its z. Chapter 2 goes by her last early victory alone, and has no floors.
+
 ## Choices that the brief left open
 
 - A study has 400 patients over 40 weeks. Sleep is normal, with a known standard deviation of 60 minutes, and a working pill adds 20.
-- A study stops only for benefit, so the false-alarm rate to keep is a one-sided 2.5%. The p-values shown are two-sided. At z = 1.96 a trial's reads "< 0.05", though a threshold's rounds to 0.050.
+- A study wins only for benefit, so the false-alarm rate to keep is a one-sided 2.5%. The p-values shown are two-sided. At z = 1.96 a trial's reads "< 0.05", though a threshold's rounds to 0.050.
 - The reader's first trial is picked to be tempting, and the page says so when it ends. Later ones are random.
 - Only scrolling and "Next week" run a trial. A jump, as by a reload, a link or the Tab key, doesn't. The End key glides through the page, so it counts as scrolling.
 - A plan has up to ten looks, with thresholds from z = 1 to 5. Its last look is always in week 40.
