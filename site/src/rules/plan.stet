@@ -1,4 +1,5 @@
-// A stopping rule: the weeks in which to look at a study, and the score that wins at each.
+// A stopping rule: the weeks in which to look at a study, the score that wins at each, and any
+// score below which the study is given up.
 import ./study { Week, last_week }
 
 pub const lowest_threshold = 100
@@ -10,7 +11,50 @@ pub type Threshold = Int where lowest_threshold <= it <= highest_threshold
 // A z of 1.96 is the familiar p < 0.05.
 pub const usual_threshold: Threshold = 196
 
-pub data Look { week: Week, threshold: Threshold }
+pub const lowest_floor = -200
+
+// The least distance from a floor up to its look's threshold.
+const floor_gap = 50
+
+// A score, in hundredths. A study that's below it is given up, and one that's on it goes on.
+pub type Floor = Int where lowest_floor <= it <= highest_threshold - floor_gap
+
+pub data Look { week: Week, threshold: Threshold, floor: Floor? = none }
+  where can_have_floor(week, threshold, floor)
+
+fn can_have_floor(week: Week, threshold: Threshold, floor: Floor?) -> Bool {
+  level = floor else return true
+  week < last_week and level <= highest_floor(threshold)
+}
+
+pub fn highest_floor(threshold: Threshold) -> Floor { threshold - floor_gap }
+
+// Gives none if the floor is too low, too near the threshold, or at the final look.
+pub fn Look.with_floor(self, floor: Int) -> Look? {
+  claim (result is not none) == (@week < last_week and -200 <= floor <= @threshold - 50)
+  claim if result is some(look) {
+    look.week == @week and look.threshold == @threshold and look.floor == floor
+  }
+
+  level = try Floor.of(floor)
+  if not can_have_floor(@week, @threshold, level) { return none }
+  Look { ..self, floor: level }
+}
+
+// A threshold that comes down pushes the floor ahead of it.
+fn Look.moved_to(self, week: Week, score: Int) -> Look {
+  threshold = nearest_threshold(score)
+  Look { week, threshold, floor: @floor.map(floor => nearest_floor(floor, threshold)) }
+}
+
+// The floor has come down just as far as the threshold made it, and hasn't come or gone.
+spec fn keeps_its_floor(before: Look, after: Look) -> Bool {
+  if before.floor is some(floor) {
+    after.floor == min(floor, after.threshold - 50)
+  } else {
+    after.floor is none
+  }
+}
 
 pub type Plan { pub readonly looks: List<Look> }
   // There's always a final analysis, and the looks are in order with at most one in a week.
@@ -46,7 +90,7 @@ pub fn Plan.of(looks: [Look]) -> Plan? {
 pub fn Plan.regular(gap: Week, threshold: Threshold) -> Plan {
   claim never panics
   claim every look in result.looks {
-    (last_week - look.week) % gap == 0 and look.threshold == threshold
+    (last_week - look.week) % gap == 0 and look.threshold == threshold and look.floor is none
   }
 
   claim every week: Week {
@@ -67,6 +111,7 @@ pub fn Plan.move_look(edit self, index: Int, week: Int, threshold: Int) {
   claim @looks.size == old @looks.size
   claim every other in 0..@looks.size { other == index or @looks[other] == old @looks[other] }
   claim @looks[index].threshold == nearest_threshold(threshold)
+  claim keeps_its_floor(old @looks[index], @looks[index])
 
   // Of the weeks that it could have, it gets the nearest to the one that was asked for.
   claim every other: Week {
@@ -74,10 +119,26 @@ pub fn Plan.move_look(edit self, index: Int, week: Int, threshold: Int) {
   }
 
   (earliest, latest) = @room_for(index)
-  @looks[index] = Look {
-    week: week.clamp(earliest, latest),
-    threshold: nearest_threshold(threshold),
+  @looks[index] = @looks[index].moved_to(week.clamp(earliest, latest), threshold)
+}
+
+// Gives a look the nearest floor that it can have, or takes its floor away. The final look can't
+// have one, so asking for that does nothing.
+pub fn Plan.set_floor(edit self, index: Int, floor: Int?) {
+  require 0 <= index < @looks.size
+  claim @looks.size == old @looks.size
+  claim every other in 0..@looks.size { other == index or @looks[other] == old @looks[other] }
+  claim @looks[index].week == old @looks[index].week
+  claim @looks[index].threshold == old @looks[index].threshold
+  claim if floor is some(wanted) and index < @looks.size - 1 {
+    @looks[index].floor == max(-200, min(wanted, @looks[index].threshold - 50))
+  } else {
+    @looks[index].floor is none
   }
+
+  look = @looks[index]
+  if look.week == last_week { return }
+  @looks[index] = Look { ..look, floor: floor.map(score => nearest_floor(score, look.threshold)) }
 }
 
 // Whether the looks would still be in order, and end in the last week, with this one moved there.
@@ -122,14 +183,15 @@ pub fn Plan.remove_look(edit self, index: Int) {
   if 0 <= index < @looks.size - 1 { _ = @looks.remove(index) }
 }
 
-// A look for the middle of the longest wait, with the threshold of the look that ends that wait.
+// A look for the middle of the longest wait, with the threshold of the look that ends that wait,
+// and no floor.
 pub fn Plan.suggested_look(self) -> Look {
   var suggestion = @looks[0], longest = 0, previous = 0
   for look in @looks {
     wait = look.week - previous
     if wait > longest {
       longest = wait
-      suggestion = Look { ..look, week: look.week - wait / 2 }
+      suggestion = Look { week: look.week - wait / 2, threshold: look.threshold }
     }
 
     previous = look.week
@@ -142,19 +204,29 @@ pub fn Plan.suggested_look(self) -> Look {
 pub fn Plan.raised_by(self, amount: Int) -> Plan {
   claim result.looks.size == @looks.size
   claim every i, look in @looks {
-    result.looks[i] == Look { ..look, threshold: nearest_threshold(look.threshold + amount) }
+    result.looks[i].week == look.week
+      and result.looks[i].threshold == nearest_threshold(look.threshold + amount)
+      and keeps_its_floor(look, result.looks[i])
   }
 
-  Plan {
-    looks: @looks.map(look => Look {
-      ..look,
-      threshold: nearest_threshold(look.threshold + amount),
-    }),
-  }
+  Plan { looks: @looks.map(look => look.moved_to(look.week, look.threshold + amount)) }
 }
 
 pub fn nearest_threshold(score: Int) -> Threshold {
   claim every other: Threshold { (result - score).abs() <= (other - score).abs() }
 
   score.clamp(lowest_threshold, highest_threshold)
+}
+
+fn nearest_floor(score: Int, threshold: Threshold) -> Floor {
+  score.clamp(lowest_floor, highest_floor(threshold))
+}
+
+// However a plan was come by, its floors keep to the limits.
+pub proof fn floors_keep_their_limits(plan: Plan) {
+  claim every i, look in plan.looks {
+    if look.floor is some(floor) {
+      i < plan.looks.size - 1 and -200 <= floor <= look.threshold - 50
+    }
+  }
 }
