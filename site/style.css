@@ -20,6 +20,7 @@
 
   /* Each of these means one thing, all the way down the page. */
   --gold: light-dark(#8f6100, #e9b94e); /* A threshold. */
+  --floor: light-dark(#2769b8, #72aef5); /* A floor, and the studies and time that it cuts short. */
   --alarm: light-dark(#c5371c, #ff8062); /* A useless pill that won. */
   --found: light-dark(#0b7570, #4fd0c2); /* A working pill that won. */
   --missed: light-dark(#7347a8, #c2a2f2); /* A working pill that didn't. */
@@ -50,4 +51,5 @@ h1, h2, h3 { font-family: var(--font-heading); font-weight: 600; }
 .dropped { --tone: var(--rule-strong); }
 .found { --tone: var(--found); }
 .missed { --tone: var(--missed); }
+.given-up { --tone: var(--floor); }
 .key::before { content: ""; display: inline-block; width: 0.7em; height: 0.7em; margin-right: 0.4em; border-radius: 2px; background: var(--tone); }

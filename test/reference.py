@@ -92,6 +92,42 @@ def time_to_answer(plan, batch=0):
     return sum(week or WEEKS for week in stops(plan, WORKING, batch)) / STUDIES
 
 
+# Floors are kept apart from the plan, in a second map from weeks to scores.
+def fates(plan, floors, drug, batch=0):
+    """How each study ends if every floor is obeyed, and in which week."""
+    ends = []
+    for study, win in zip(studies(batch, drug), stops(plan, drug, batch)):
+        dip = min((week for week in floors if study[week] < floors[week]), default=None)
+        if dip and dip < (win or WEEKS):
+            ends.append(("given up", dip))
+        else:
+            ends.append(("lost" if not win else "early" if win < WEEKS else "final", win or WEEKS))
+    return ends
+
+
+def obeyed_outcomes(plan, floors, drug, batch=0):
+    kinds = [kind for kind, _ in fates(plan, floors, drug, batch)]
+    return [kinds.count(kind) for kind in ["early", "final", "given up", "lost"]]
+
+
+def obeyed_rates(plan, floors, batch=0):
+    """The counts of false alarms, missed effects and early answers, if every floor is obeyed."""
+    early, _, given_up, lost = obeyed_outcomes(plan, floors, WORKING, batch)
+    return sum(obeyed_outcomes(plan, floors, USELESS, batch)[:2]), given_up + lost, early
+
+
+def average_weeks(plan, floors, drug, batch=0):
+    return sum(week for _, week in fates(plan, floors, drug, batch)) / STUDIES
+
+
+def goals_met(plan, floors):
+    return [
+        wins(plan, USELESS) <= 125,
+        obeyed_rates(plan, floors)[1] <= 600,
+        average_weeks(plan, floors, WORKING) <= 27,
+    ]
+
+
 def rates(plan, batch=0):
     """The counts of false alarms, missed effects and early answers."""
     early, _, missed = outcomes(plan, WORKING, batch)
@@ -146,7 +182,9 @@ def texts(items):
 NAIVE, SINGLE, POCOCK, WEEKLY = every(8), every(40), every(8, 241), every(1)
 OBRIEN_FLEMING = five_looks(456, 323, 263, 228, 204)
 HAYBITTLE_PETO = five_looks(329, 329, 329, 329, 196)
-PRESETS = [NAIVE, SINGLE, POCOCK, OBRIEN_FLEMING, HAYBITTLE_PETO]
+FLOORS = five_looks(-100, 0, 50, 100)
+PRESETS = [(plan, {}) for plan in [NAIVE, SINGLE, POCOCK, OBRIEN_FLEMING, HAYBITTLE_PETO]]
+PRESETS.append((OBRIEN_FLEMING, FLOORS))
 TYPED = {14: 280, 20: 260, 26: 245, 32: 230, 40: 215}
 TEMPTING = 3061
 
@@ -161,14 +199,16 @@ def rule_figures():
     yield "rules/batch", str([checksum(batch) for batch in range(3)])
     yield "rules/stops", str(wins_by_look(NAIVE, USELESS))
     yield "rules/stops", f"wins() == {wins(NAIVE, USELESS)}"
-    yield "rules/presets", str([wins(plan, USELESS) for plan in PRESETS])
+    yield "rules/presets", str([obeyed_rates(*preset)[0] for preset in PRESETS])
     for name, count in zip(["false_alarms", "missed_effects", "early_answers"], rates(POCOCK)):
         yield "rules/report", f"{name}() == Estimate {{ count: {count},"
     yield "rules/report", f"== {time_to_answer(POCOCK)}"
+    names = ["false_alarms", "false_alarms_if_obeyed", "missed_effects", "early_answers"]
+    for name, count in zip(names, [wins(OBRIEN_FLEMING, USELESS), *obeyed_rates(OBRIEN_FLEMING, FLOORS)]):
+        yield "rules/report", f"{name}() == Estimate {{ count: {count},"
     for threshold in [196, 500, 244]:
         yield "rules/tuning", f"{threshold}), practice) == {shift_needed(every(8, threshold))}"
-    met = [(rates(plan)[0] <= 125, rates(plan)[1] <= 600, time_to_answer(plan) <= 27) for plan in PRESETS]
-    yield "rules/goals", ", ".join(str(list(row)).lower() for row in met)
+    yield "rules/goals", ", ".join(str(goals_met(*preset)).lower() for preset in PRESETS)
     for batch, is_blind in [(1, "false"), (2, "true")]:
         first, second = wins(POCOCK, USELESS, batch), wins(OBRIEN_FLEMING, USELESS, batch)
         yield "rules/ledger", f"[({first}, true), ({second}, {is_blind})]"
@@ -227,10 +267,13 @@ def design_figures():
     yield "design/gauges", f"crowned (95% interval {interval(alarms)})"
     yield "design/gauges", f"missed (95% interval {interval(missed)})"
     yield "design/gauges", f"{percent(early)} of those trials"
-    labels = ["crowned early", "crowned at the end", "dropped", "found early", "found at the end", "missed"]
-    for count, label in zip(outcomes(NAIVE, USELESS) + outcomes(NAIVE, WORKING), labels):
-        yield "design/gauges", f'"{count:,} {label}"'
-    yield "design/gauges", texts(f"{n:,}" for n in outcomes(SINGLE, USELESS) + outcomes(SINGLE, WORKING))
+    for drug, won, lost in [(USELESS, "crowned", "dropped"), (WORKING, "found", "missed")]:
+        labels = [f"{won} early", f"{won} at the end", "given up", f"{lost} at the end"]
+        for count, label in zip(obeyed_outcomes(NAIVE, {}, drug), labels):
+            yield "design/gauges", f'"{count:,} {label}"'
+    for preset in [(SINGLE, {}), (OBRIEN_FLEMING, FLOORS)]:
+        counts = obeyed_outcomes(*preset, USELESS) + obeyed_outcomes(*preset, WORKING)
+        yield "design/gauges", texts(f"{count:,}" for count in counts)
     yield "design/gauges", f"Raised the thresholds by {z(shift_needed(NAIVE))}."
     for drug in [USELESS, WORKING]:
         yield "design/schedule", texts(f"{count:,}" for count in wins_by_look(OBRIEN_FLEMING, drug))

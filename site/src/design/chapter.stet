@@ -90,4 +90,5 @@ table about(preset: Preset) -> Str {
   :pocock         => "one raised threshold for every look. It’s quick, and it misses more."
   :obrien_fleming => "very strict at first, so that the final look is hardly changed."
   :haybittle_peto => "stop early only for p ≈ 0.001, and leave the final look as it was."
+  :with_floors => "the same thresholds, but most useless pills are given up early, and a few good ones too."
 }

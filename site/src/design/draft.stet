@@ -65,7 +65,7 @@ pub fn tune() {
   }
 
   direction = if shift > 0 { "Raised" } else { "Lowered" }
-  is_cut_short = tuned.raised_by(-shift) != @plan
+  is_cut_short = tuned.raised_by(-shift).without_floors() != @plan.without_floors()
   caveat = if is_cut_short { ", or as far as they go" } else { "" }
   toasts.show("{direction} the thresholds by {z_text(shift.abs())}{caveat}.")
   adopt(tuned)

@@ -1,4 +1,4 @@
-// Where every study of the practice batch ended up.
+// Where every study of the practice batch ended up, with every floor obeyed.
 import ../rules/outcome { Tally }
 import ../rules/report { Report }
 
@@ -15,12 +15,14 @@ view Split(kind: Literal, tally: Tally, won: Str, lost: Str) {
     <div class="shares">
       <span class="early" style.flex-grow={tally.early_wins}></span>
       <span class="final" style.flex-grow={tally.final_wins}></span>
-      <span class="lost" style.flex-grow={tally.no_wins}></span>
+      <span class="given-up" style.flex-grow={tally.given_up}></span>
+      <span class="lost" style.flex-grow={tally.final_losses}></span>
     </div>
     <ul>
       <li class="key early"><b>{tally.early_wins.with_commas()}</b> " {won} early"</li>
       <li class="key final"><b>{tally.final_wins.with_commas()}</b> " {won} at the end"</li>
-      <li class="key lost"><b>{tally.no_wins.with_commas()}</b> " {lost}"</li>
+      <li class="key given-up"><b>{tally.given_up.with_commas()}</b> " given up"</li>
+      <li class="key lost"><b>{tally.final_losses.with_commas()}</b> " {lost} at the end"</li>
     </ul>
   </div>
 }

@@ -26,8 +26,8 @@ pub fn Goal.measure(self, report: Report) -> F64 {
 // Compares whole numbers, so that rounding can't decide a result that's right at the limit.
 pub fn Goal.is_met(self, report: Report) -> Bool {
   (tenths, studies) = match self {
-    :few_false_alarms => (1000 * report.useless.wins(), report.useless.total())
-    :few_misses => (1000 * report.working.no_wins, report.working.total())
+    :few_false_alarms => (1000 * report.overruled.wins(), report.overruled.total())
+    :few_misses => (1000 * report.working.losses(), report.working.total())
     :short_trials => (10 * report.working.weeks, report.working.total())
   }
 
@@ -54,8 +54,8 @@ pub fn Promise.given(false_alarms: Estimate) -> Promise {
 // Each goal is judged on its own half of the batch, exactly, and reaching the limit is enough.
 pub proof fn goals_mean_what_they_say(plan: Plan, batch: Batch) {
   spec report = Report.of(plan, batch)
-  spec crowned = batch.useless.size - batch.useless.count(study => outcome(plan, study) == :no_win)
-  spec missed = batch.working.count(study => outcome(plan, study) == :no_win)
+  spec crowned = batch.useless.count(study => outcome(plan.without_floors(), study).is_win())
+  spec missed = batch.working.count(study => not outcome(plan, study).is_win())
   spec weeks = batch.working.sum(study => weeks_run(plan, study))
   claim Goal.few_false_alarms.is_met(report) == (1000 * crowned <= 25 * batch.useless.size)
   claim Goal.few_misses.is_met(report) == (100 * missed <= 12 * batch.working.size)

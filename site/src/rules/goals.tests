@@ -16,6 +16,7 @@ test "no preset meets every goal" {
     [false, false, true],
     [true, true, false],
     [false, true, false],
+    [true, true, false],
   ]
 }
 
@@ -29,11 +30,25 @@ fn report_with(false_alarms: Int, misses: Int, weeks: Int) -> Report {
   Report {
     useless: Tally {
       early_wins: 1,
+      final_wins: 0,
+      given_up: 4000,
+      final_losses: 999,
+      weeks: 100_000,
+    },
+    overruled: Tally {
+      early_wins: 1,
       final_wins: false_alarms - 1,
-      no_wins: 5000 - false_alarms,
+      given_up: 0,
+      final_losses: 5000 - false_alarms,
       weeks: 200_000,
     },
-    working: Tally { early_wins: 4000, final_wins: 1000 - misses, no_wins: misses, weeks },
+    working: Tally {
+      early_wins: 4000,
+      final_wins: 1000 - misses,
+      given_up: 100,
+      final_losses: misses - 100,
+      weeks,
+    },
   }
 }
 

@@ -16,6 +16,7 @@ pub table Pace | label: Str         | gap: Week {
 pub fn Pace.plan(self, threshold: Threshold) -> Plan {
   // The habit looks as often as its row says, and at the threshold that the page names.
   claim every look in result.looks { look.week % @gap == 0 and look.threshold == threshold }
+  claim not result.has_floors()
   claim every week: Week {
     if week % @gap == 0 { result.looks.has(Look { week, threshold }) }
   }
@@ -38,7 +39,7 @@ pub proof fn a_faster_pace_keeps_each_victory(
   study: Study,
 ) {
   require Int(slow) <= Int(fast)
-  claim if outcome(slow.plan(threshold), study) != :no_win {
-    outcome(fast.plan(threshold), study) != :no_win
+  claim if outcome(slow.plan(threshold), study).is_win() {
+    outcome(fast.plan(threshold), study).is_win()
   }
 }

@@ -212,6 +212,18 @@ pub fn Plan.raised_by(self, amount: Int) -> Plan {
   Plan { looks: @looks.map(look => look.moved_to(look.week, look.threshold + amount)) }
 }
 
+pub fn Plan.has_floors(self) -> Bool { @looks.any(look => look.floor is not none) }
+
+// The plan as it runs if a committee overrules every floor.
+pub fn Plan.without_floors(self) -> Plan {
+  claim result.looks.size == @looks.size
+  claim every i, look in @looks {
+    result.looks[i] == Look { week: look.week, threshold: look.threshold, floor: none }
+  }
+
+  Plan { looks: @looks.map(look => Look { ..look, floor: none }) }
+}
+
 pub fn nearest_threshold(score: Int) -> Threshold {
   claim every other: Threshold { (result - score).abs() <= (other - score).abs() }
 

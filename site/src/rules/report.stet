@@ -1,29 +1,37 @@
-// How a plan did on a batch, in the three terms of the trade that it makes.
+// How a plan did on a batch, in the terms of the trade that it makes.
 import ./batch { Batch, PracticeBatch }
 import ./estimate { Estimate, win_rate }
 import ./outcome { Tally, outcome, tally, weeks_run }
 import ./plan { Plan }
 
-pub data Report { useless: Tally, working: Tally }
+// `useless` and `working` obey the floors. `overruled` is the useless drugs again, with every floor
+// overruled.
+pub data Report { useless: Tally, working: Tally, overruled: Tally }
 
 pub fn Report.of(plan: Plan, batch: Batch) -> Report {
-  Report { useless: tally(plan, batch.useless), working: tally(plan, batch.working) }
+  useless = tally(plan, batch.useless)
+  overruled = if plan.has_floors() { tally(plan.without_floors(), batch.useless) } else { useless }
+  Report { useless, working: tally(plan, batch.working), overruled }
 }
 
 // What chapter three shows. Its type keeps out any studies but the practice batch's.
 pub fn Report.in_practice(plan: Plan, practice: PracticeBatch) -> Report {
   claim result.useless == tally(plan, practice.useless)
   claim result.working == tally(plan, practice.working)
+  claim result.overruled == tally(plan.without_floors(), practice.useless)
 
   Report.of(plan, practice)
 }
 
-// Useless drugs that won.
-pub fn Report.false_alarms(self) -> Estimate { win_rate(@useless) }
+// Useless drugs that won. A committee may overrule a floor, so a plan gets no credit for its
+// floors.
+pub fn Report.false_alarms(self) -> Estimate { win_rate(@overruled) }
 
-// Working drugs that never won.
+pub fn Report.false_alarms_if_obeyed(self) -> Estimate { win_rate(@useless) }
+
+// Working drugs that never won, whether they were given up or ran to the end.
 pub fn Report.missed_effects(self) -> Estimate {
-  Estimate { count: @working.no_wins, out_of: @working.total() }
+  Estimate { count: @working.losses(), out_of: @working.total() }
 }
 
 // Working drugs that won before the last week.
@@ -38,12 +46,15 @@ pub fn Report.time_to_answer(self) -> F64 { @working.average_weeks() }
 pub proof fn rates_count_what_they_say(plan: Plan, batch: Batch) {
   spec report = Report.of(plan, batch)
   claim report.false_alarms().count
-    == batch.useless.size - batch.useless.count(study => outcome(plan, study) == :no_win)
+    == batch.useless.count(study => outcome(plan.without_floors(), study).is_win())
+  claim report.false_alarms_if_obeyed().count
+    == batch.useless.count(study => outcome(plan, study).is_win())
   claim report.missed_effects().count
-    == batch.working.count(study => outcome(plan, study) == :no_win)
+    == batch.working.count(study => not outcome(plan, study).is_win())
   claim report.early_answers().count
     == batch.working.count(study => outcome(plan, study) == :early_win)
   claim report.false_alarms().out_of == batch.useless.size
+  claim report.false_alarms_if_obeyed().out_of == batch.useless.size
   claim report.missed_effects().out_of == batch.working.size
   claim report.early_answers().out_of == batch.working.size
 }

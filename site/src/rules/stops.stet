@@ -1,6 +1,6 @@
 // The practice batch's wins, look by look, for the table of looks and the wall of dots.
 import ./batch { PracticeBatch }
-import ./outcome { first_crossing, outcome, tally, weeks_run }
+import ./outcome { winning_look, outcome, tally, weeks_run }
 import ./plan { Look, Plan }
 import ./study { Study, Week }
 
@@ -25,8 +25,8 @@ pub fn stops_by_look(plan: Plan, practice: PracticeBatch) -> List<Stops> {
   proof looks_add_up(plan, practice.working)
   plan.looks.map(look => Stops {
     look,
-    crowned: practice.useless.count(study => first_crossing(plan, study) == look),
-    found: practice.working.count(study => first_crossing(plan, study) == look),
+    crowned: practice.useless.count(study => winning_look(plan, study) == look),
+    found: practice.working.count(study => winning_look(plan, study) == look),
   })
 }
 
@@ -39,7 +39,7 @@ pub fn crowned_by_look(plan: Plan, practice: PracticeBatch) -> List<Crowned> {
   claim every i, look in plan.looks {
     result[i].week == look.week
       and result[i].indexes == range_list(0, practice.useless.size)
-        .filter(index => first_crossing(plan, practice.useless[index]) == look)
+        .filter(index => winning_look(plan, practice.useless[index]) == look)
   }
 
   // There are as many dots as false victories, and no study has two.
@@ -53,7 +53,7 @@ pub fn crowned_by_look(plan: Plan, practice: PracticeBatch) -> List<Crowned> {
   }
 
   proof looks_add_up(plan, practice.useless)
-  stops = practice.useless.map(study => first_crossing(plan, study))
+  stops = practice.useless.map(study => winning_look(plan, study))
   plan.looks.map(look => Crowned { week: look.week, indexes: places_of(look, stops) })
 }
 
@@ -61,10 +61,10 @@ pub fn crowned_by_look(plan: Plan, practice: PracticeBatch) -> List<Crowned> {
 pub fn crowning_weeks(plan: Plan, practice: PracticeBatch) -> List<Week?> {
   claim result.size == practice.useless.size
   claim every i, study in practice.useless {
-    result[i] == if outcome(plan, study) == :no_win { none } else { some(weeks_run(plan, study)) }
+    result[i] == if outcome(plan, study).is_win() { some(weeks_run(plan, study)) } else { none }
   }
 
-  practice.useless.map(study => first_crossing(plan, study)?.week)
+  practice.useless.map(study => winning_look(plan, study)?.week)
 }
 
 fn places_of(look: Look, stops: [Look?]) -> List<Int> {
@@ -80,7 +80,7 @@ fn places_of(look: Look, stops: [Look?]) -> List<Int> {
 }
 
 spec fn wins_at(look: Look, plan: Plan, studies: [Study]) -> Int {
-  studies.count(study => first_crossing(plan, study) == look)
+  studies.count(study => winning_look(plan, study) == look)
 }
 
 // No win is left out of the looks' counts, or counted at two of them.
@@ -102,7 +102,7 @@ proof fn last_study_adds_its_win(plan: Plan, studies: [Study]) {
   require studies.size > 0
 
   spec earlier = studies[..studies.size - 1]
-  spec stop = first_crossing(plan, studies[studies.size - 1])
+  spec stop = winning_look(plan, studies[studies.size - 1])
   claim plan.looks.sum(look => wins_at(look, plan, studies))
     == plan.looks.sum(look => wins_at(look, plan, earlier)) + Int(stop is not none)
 

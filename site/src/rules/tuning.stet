@@ -9,10 +9,12 @@ const allowed_false_alarms = batch_size / 40
 // A shift this large takes any threshold to its limit.
 const widest_shift = highest_threshold - lowest_threshold
 
+// A plan has to be safe even if every floor is overruled.
 pub fn is_safe(plan: Plan, practice: PracticeBatch) -> Bool {
-  claim result == (tally(plan, practice.useless).wins() * 1000 <= 25 * practice.useless.size)
+  claim result
+    == (tally(plan.without_floors(), practice.useless).wins() * 1000 <= 25 * practice.useless.size)
 
-  tally(plan, practice.useless).wins() <= allowed_false_alarms
+  tally(plan.without_floors(), practice.useless).wins() <= allowed_false_alarms
 }
 
 // Gives how far to raise every threshold, or lower it if that's negative, so that the plan is only

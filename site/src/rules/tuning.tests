@@ -13,3 +13,10 @@ test "even a look in every week can be made safe" {
   shift = shift_needed(weekly, practice) else panic("it should be tunable")
   expect 118 <= tally(weekly.raised_by(shift), practice.useless).wins() <= 125
 }
+
+test "floors make no difference to tuning, however high they are" {
+  var plan = Plan.regular(8, 196)
+  floor = each(-200, 0, 146)
+  for index in 0..4 { plan.set_floor(index, floor) }
+  expect shift_needed(plan, Batch(practice_number)) == 48
+}
