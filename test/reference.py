@@ -125,6 +125,7 @@ def goals_met(plan, floors):
         wins(plan, USELESS) <= 125,
         obeyed_rates(plan, floors)[1] <= 600,
         average_weeks(plan, floors, WORKING) <= 27,
+        average_weeks(plan, floors, USELESS) <= 25,
     ]
 
 
@@ -165,6 +166,20 @@ def interval(count):
 
 def length(plan, batch=0):
     return f"{time_to_answer(plan, batch):.1f} wk"
+
+
+def lengths(plan, floors, batch=0):
+    """The time to an answer, and the time on a useless pill."""
+    return [f"{average_weeks(plan, floors, drug, batch):.1f} wk" for drug in [WORKING, USELESS]]
+
+
+def gauges(plan, floors):
+    return texts([percent(wins(plan, USELESS)), percent(obeyed_rates(plan, floors)[1]), *lengths(plan, floors)])
+
+
+def overruled_and_obeyed(plan, floors, batch=0):
+    overruled, obeyed = wins(plan, USELESS, batch), obeyed_rates(plan, floors, batch)[0]
+    return f"overruled: {percent(overruled)} ({overruled}). They’re {percent(obeyed)} ({obeyed}) if"
 
 
 def z(score):
@@ -259,10 +274,12 @@ def habit_figures():
 
 
 def design_figures():
-    for plan in [NAIVE, POCOCK, TYPED]:
-        alarms, missed, _ = rates(plan)
-        file = "design/schedule" if plan == TYPED else "design/gauges"
-        yield file, texts([percent(alarms), percent(missed), length(plan)])
+    for plan in [NAIVE, POCOCK, OBRIEN_FLEMING]:
+        yield "design/gauges", gauges(plan, {})
+    for plan in [OBRIEN_FLEMING, five_looks(301, 271, 251, 231, 216)]:
+        yield "design/gauges", gauges(plan, FLOORS)
+    yield "design/gauges", overruled_and_obeyed(OBRIEN_FLEMING, FLOORS)
+    yield "design/schedule", gauges(TYPED, {})
     alarms, missed, early = rates(NAIVE)
     yield "design/gauges", f"crowned (95% interval {interval(alarms)})"
     yield "design/gauges", f"missed (95% interval {interval(missed)})"

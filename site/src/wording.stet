@@ -1,4 +1,5 @@
 // How numbers are written on the page.
+import ./rules/estimate { Estimate }
 import ./rules/plan { Plan, usual_threshold }
 import ./rules/report { Report }
 import ./rules/study { Score, p_value }
@@ -26,7 +27,15 @@ pub fn minutes_text(minutes: F64) -> Text {
   "{sign}{whole.abs()} min"
 }
 
-pub fn length_text(report: Report) -> Text { "{report.time_to_answer().to_fixed(1)} wk" }
+pub fn length_text(weeks: F64) -> Text { "{weeks.to_fixed(1)} wk" }
+
+// Both chapters say this of a plan that has floors.
+pub fn overruled_text(report: Report) -> Text {
+  (judged, obeyed) = (report.false_alarms(), report.false_alarms_if_obeyed())
+  "False alarms count as if every floor were overruled: {with_count(judged)}. They’re {with_count(obeyed)} if every floor is obeyed."
+}
+
+fn with_count(rate: Estimate) -> Text { "{rate.text()} ({rate.count.with_commas()})" }
 
 // The plan as a sentence that could go in a protocol.
 pub fn plan_text(plan: Plan) -> Text {

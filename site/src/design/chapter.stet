@@ -20,7 +20,15 @@ pub view DesignChapter() {
       </p>
       <p>
         <b>"Drag the looks along the timeline, and raise their thresholds."</b>
-        " Higher ones stop the false alarms, but make you slower to see a real effect, and likelier to miss it. Can you meet all three goals at once?"
+        " Higher ones stop the false alarms, but make you slower to see a real effect, and likelier to miss it."
+      </p>
+      <p>
+        "Any look but the last can also have a " <b>"floor"</b>
+        ". A study that’s below it is given up there. That saves weeks on useless pills, and loses a few good ones that started badly."
+      </p>
+      <p>
+        <b>"Floors don’t bind."</b>
+        " A committee may overrule one and carry on, so the promise of 2.5% mustn’t lean on them. False alarms are counted, tuned and judged as if every floor were overruled. Every other figure obeys the floors. Can you meet all four goals at once?"
       </p>
     </header>
     <div class="workbench">
@@ -30,7 +38,7 @@ pub view DesignChapter() {
         <Legend/>
       </figure>
       <Tools/>
-      <div class="gauges"><Gauges report={draft.report}/></div>
+      <div class="gauges"><Gauges report={draft.report} has_floors={draft.plan.has_floors()}/></div>
     </div>
     <Outcomes report={draft.report}/>
     <Schedule/>

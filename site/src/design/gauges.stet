@@ -1,7 +1,7 @@
-// The three sides of the trade, each against its goal.
+// The four sides of the trade, each against its goal.
 import ../rules/goals { Goal }
 import ../rules/report { Report }
-import ../wording { length_text }
+import ../wording { length_text, overruled_text }
 
 const near_miss = 0.3
 
@@ -10,9 +10,10 @@ table look_of(goal: Goal) -> (Literal, F64) {
   :few_false_alarms => ("false-alarm", 10.0)
   :few_misses       => ("missed", 30.0)
   :short_trials     => ("found", 40.0)
+  :little_waste     => ("given-up", 40.0)
 }
 
-pub view Gauges(report: Report) {
+pub view Gauges(report: Report, has_floors: Bool) {
   live goals_met = Goal.all.count(goal => goal.is_met(report))
 
   <div class="trade">
@@ -23,14 +24,24 @@ pub view Gauges(report: Report) {
     <Gauge goal={:few_misses} report={report} figure={report.missed_effects().text()}>
       "of working pills are missed (95% interval {report.missed_effects().interval_text()})"
     </Gauge>
-    <Gauge goal={:short_trials} report={report} figure={length_text(report)}>
+    <Gauge goal={:short_trials} report={report} figure={length_text(report.time_to_answer())}>
       "on average if the pill works, and {report.early_answers().text()} of those trials give an early answer"
     </Gauge>
-    <p class="progress" class.done={@goals_met == 3} role="status">
-      if @goals_met == 3 {
-        "All three goals met. But will they hold on new studies?"
+    <Gauge goal={:little_waste} report={report} figure={length_text(report.time_on_useless())}>
+      "on average if the pill does nothing"
+    </Gauge>
+    <p class="note on-floors">
+      if has_floors {
+        {overruled_text(report)}
       } else {
-        "{@goals_met} of 3 goals met"
+        "This plan has no floors, so a useless pill runs all 40 weeks unless it’s crowned first."
+      }
+    </p>
+    <p class="progress" class.done={@goals_met == Goal.all.size} role="status">
+      if @goals_met == Goal.all.size {
+        "All four goals met. But will they hold on new studies?"
+      } else {
+        "{@goals_met} of {Goal.all.size} goals met"
       }
     </p>
   </div>

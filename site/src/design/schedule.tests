@@ -27,13 +27,13 @@ test "the table says how many studies stop at each look" {
   expect column(tab, 7) == ["8", "624", "1,754", "1,457", "695"]
 }
 
-test "a plan that's typed in can meet all three goals" {
+test "a plan that's typed in can meet three goals without a floor" {
   tab = open_schedule()
   for i, week in ["14", "20", "26"] { enter(tab, "Week of look {i + 1}", week) }
   for i, z in ["2.8", "2.60", "2.45", "2.3", "2.15"] { enter(tab, "Threshold of look {i + 1}", z) }
   expect handles(tab) == ["2.80 wk 14", "2.60 wk 20", "2.45 wk 26", "2.30 wk 32", "2.15 wk 40"]
-  expect tab.texts(css(".gauge .figure")) == ["2.4%", "10.7%", "26.4 wk"]
-  expect tab.has_text(css(".progress"), "All three goals met.")
+  expect tab.texts(css(".gauge .figure")) == ["2.4%", "10.7%", "26.4 wk", "39.8 wk"]
+  expect tab.is_visible("3 of 4 goals met")
 }
 
 test "a number that's out of range goes to the nearest that fits, and nonsense changes nothing" {

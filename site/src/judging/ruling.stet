@@ -67,9 +67,9 @@ view Comparison(title: Str, tone: Literal, practice: Estimate, sealed: Estimate)
 view Length(practice: Report, sealed: Report) {
   <div class="rate found">
     <h4>"Time to answer, estimated"</h4>
-    <p class="figure">{length_text(sealed)}</p>
+    <p class="figure">{length_text(sealed.time_to_answer())}</p>
     <p class="note">
-      "On average, if the pill works. On the practice batch it was {length_text(practice)}."
+      "On average, if the pill works. On the practice batch it was {length_text(practice.time_to_answer())}."
     </p>
   </div>
 }

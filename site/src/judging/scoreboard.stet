@@ -63,7 +63,7 @@ view Cell(entry: Entry, row: Row, field: Str) {
     "false_alarms" => <Rate rate={entry.report.false_alarms()}/>
     "missed" => <Rate rate={entry.report.missed_effects()}/>
     "early" => <Rate rate={entry.report.early_answers()}/>
-    "weeks" => "{length_text(entry.report)}"
+    "weeks" => "{length_text(row.weeks)}"
     else => <button
       class="small"
       aria-label="Edit plan {row.index + 1}"

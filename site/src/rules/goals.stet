@@ -1,4 +1,4 @@
-// What the reader is challenged to do with one plan. No preset manages all three.
+// What the reader is challenged to do with one plan. No preset manages all four.
 import ./batch { Batch, PracticeBatch }
 import ./estimate { Estimate }
 import ./outcome { outcome, weeks_run }
@@ -6,11 +6,12 @@ import ./plan { Plan }
 import ./report { Report }
 import ./tuning { is_safe }
 
-// A limit is in tenths of a percent, except for the trial's length, where it's in tenths of a week.
-pub table Goal     | title: Str       | limit_tenths: Int | limit_text: Str {
-  few_false_alarms | "False alarms"   | 25                | "2.5%"
-  few_misses       | "Missed effects" | 120               | "12%"
-  short_trials     | "Time to answer" | 270               | "27 weeks"
+// A limit is in tenths of a percent, except for a trial's length, where it's in tenths of a week.
+pub table Goal     | title: Str               | limit_tenths: Int | limit_text: Str {
+  few_false_alarms | "False alarms"           | 25                | "2.5%"
+  few_misses       | "Missed effects"         | 120               | "12%"
+  short_trials     | "Time to answer"         | 270               | "27 weeks"
+  little_waste     | "Time on a useless pill" | 250               | "25 weeks"
 }
 
 pub fn Goal.limit(self) -> F64 { F64(@limit_tenths) / 10.0 }
@@ -20,6 +21,7 @@ pub fn Goal.measure(self, report: Report) -> F64 {
     :few_false_alarms => report.false_alarms().percent()
     :few_misses => report.missed_effects().percent()
     :short_trials => report.time_to_answer()
+    :little_waste => report.time_on_useless()
   }
 }
 
@@ -29,6 +31,7 @@ pub fn Goal.is_met(self, report: Report) -> Bool {
     :few_false_alarms => (1000 * report.overruled.wins(), report.overruled.total())
     :few_misses => (1000 * report.working.losses(), report.working.total())
     :short_trials => (10 * report.working.weeks, report.working.total())
+    :little_waste => (10 * report.useless.weeks, report.useless.total())
   }
 
   tenths <= @limit_tenths * studies
@@ -57,9 +60,11 @@ pub proof fn goals_mean_what_they_say(plan: Plan, batch: Batch) {
   spec crowned = batch.useless.count(study => outcome(plan.without_floors(), study).is_win())
   spec missed = batch.working.count(study => not outcome(plan, study).is_win())
   spec weeks = batch.working.sum(study => weeks_run(plan, study))
+  spec wasted = batch.useless.sum(study => weeks_run(plan, study))
   claim Goal.few_false_alarms.is_met(report) == (1000 * crowned <= 25 * batch.useless.size)
   claim Goal.few_misses.is_met(report) == (100 * missed <= 12 * batch.working.size)
   claim Goal.short_trials.is_met(report) == (weeks <= 27 * batch.working.size)
+  claim Goal.little_waste.is_met(report) == (wasted <= 25 * batch.useless.size)
 }
 
 // So a plan that has just been tuned is never shown as over its goal.

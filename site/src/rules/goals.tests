@@ -11,29 +11,32 @@ fn goals_met(plan: Plan, batch: Batch) -> List<Bool> {
 test "no preset meets every goal" {
   practice = Batch(practice_number)
   expect Preset.all.map(preset => goals_met(preset.plan(), practice)) == [
-    [false, true, true],
-    [false, true, false],
-    [false, false, true],
-    [true, true, false],
-    [false, true, false],
-    [true, true, false],
+    [false, true, true, false],
+    [false, true, false, false],
+    [false, false, true, false],
+    [true, true, false, false],
+    [false, true, false, false],
+    [true, true, false, true],
   ]
 }
 
-test "the goals can all be met" {
+test "the goals can all be met, but the fourth takes a floor" {
   looks = [(14, 280), (20, 260), (26, 245), (32, 230), (40, 215)]
-  plan = Plan.of(looks.map(((week, threshold)) => Look { week, threshold })) else panic("in order")
-  expect goals_met(plan, Batch(practice_number)) == [true, true, true]
+  var plan =
+    Plan.of(looks.map(((week, threshold)) => Look { week, threshold })) else panic("in order")
+  expect goals_met(plan, Batch(practice_number)) == [true, true, true, false]
+  for index in 0..3 { plan.set_floor(index, 0) }
+  expect goals_met(plan, Batch(practice_number)) == [true, true, true, true]
 }
 
-fn report_with(false_alarms: Int, misses: Int, weeks: Int) -> Report {
+fn report_with(false_alarms: Int, misses: Int, weeks: Int, wasted: Int) -> Report {
   Report {
     useless: Tally {
       early_wins: 1,
       final_wins: 0,
       given_up: 4000,
       final_losses: 999,
-      weeks: 100_000,
+      weeks: wasted,
     },
     overruled: Tally {
       early_wins: 1,
@@ -54,7 +57,8 @@ fn report_with(false_alarms: Int, misses: Int, weeks: Int) -> Report {
 
 test "a goal is met right up to its limit, and its meter agrees" {
   goal = each(Goal.all)
-  (at_limit, over) = (report_with(125, 600, 135_000), report_with(126, 601, 135_001))
+  (at_limit, over) =
+    (report_with(125, 600, 135_000, 125_000), report_with(126, 601, 135_001, 125_001))
   expect goal.is_met(at_limit) and goal.measure(at_limit) == goal.limit()
   expect not goal.is_met(over) and goal.measure(over) > goal.limit()
 }

@@ -42,6 +42,8 @@ pub fn Report.early_answers(self) -> Estimate {
 // The average length of a working drug's study, in weeks.
 pub fn Report.time_to_answer(self) -> F64 { @working.average_weeks() }
 
+pub fn Report.time_on_useless(self) -> F64 { @useless.average_weeks() }
+
 // Each rate counts the right studies, out of all those of its kind.
 pub proof fn rates_count_what_they_say(plan: Plan, batch: Batch) {
   spec report = Report.of(plan, batch)
@@ -64,4 +66,11 @@ pub proof fn time_is_the_working_average(plan: Plan, batch: Batch) {
   spec report = Report.of(plan, batch)
   claim report.working.weeks == batch.working.sum(study => weeks_run(plan, study))
   claim report.time_to_answer() == F64(report.working.weeks) / F64(batch.working.size)
+}
+
+// This time is that of the useless drugs, with every floor obeyed.
+pub proof fn time_on_useless_is_their_average(plan: Plan, batch: Batch) {
+  spec report = Report.of(plan, batch)
+  claim report.useless.weeks == batch.useless.sum(study => weeks_run(plan, study))
+  claim report.time_on_useless() == F64(report.useless.weeks) / F64(batch.useless.size)
 }
