@@ -294,6 +294,13 @@ def design_figures():
     yield "design/gauges", f"Raised the thresholds by {z(shift_needed(NAIVE))}."
     for drug in [USELESS, WORKING]:
         yield "design/schedule", texts(f"{count:,}" for count in wins_by_look(OBRIEN_FLEMING, drug))
+        ends = fates(OBRIEN_FLEMING, FLOORS, drug)
+        yield "design/schedule", texts(f"{ends.count(('given up', week)):,}" for week in OBRIEN_FLEMING)
+    for floor in [0, 1]:
+        counts = [obeyed_outcomes({20: 280, 40: 198}, {20: floor}, drug)[2] for drug in [USELESS, WORKING]]
+        yield "design/schedule", texts(f"{count:,}" for count in counts)
+    yield "design/schedule", f"Lowered the thresholds by {z(-shift_needed({20: 400, 40: 300}))}."
+    yield "design/schedule", overruled_and_obeyed({20: 297, 40: 197}, {20: 247})
     for plan in [NAIVE, POCOCK]:
         yield "design/board", str((wins(plan, USELESS, first=60), wins(plan, WORKING, first=60)))
 

@@ -38,6 +38,12 @@ pub fn move_look(index: Int, week: Int, threshold: Int) {
   adopt(next)
 }
 
+pub fn set_floor(index: Int, floor: Int?) {
+  var next = @plan
+  next.set_floor(index, floor)
+  adopt(next)
+}
+
 pub fn add_look(look: Look) {
   if @is_full {
     toasts.show("A plan here has room for {most_looks} looks.")

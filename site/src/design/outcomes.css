@@ -11,3 +11,6 @@ li { margin: 0; }
 .early { --tone: var(--won); }
 .final { --tone: color-mix(in srgb, var(--won) 50%, var(--paper)); }
 .lost { --tone: var(--lost); }
+
+/* The stripes set it apart from the missed effects beside it, for an eye that confuses their colors. */
+.given-up { --tone: repeating-linear-gradient(135deg, var(--floor) 0 4px, color-mix(in srgb, var(--floor) 60%, var(--paper)) 4px 6px); }

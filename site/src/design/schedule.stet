@@ -18,6 +18,9 @@ data Row {
   p: Text,
   crowned: Int,
   found: Int,
+  floor: Int?,
+  useless_given_up: Int,
+  working_given_up: Int,
 }
 
 Row is fields.Fields
@@ -35,6 +38,9 @@ fn row_for(index: Int, stops: Stops) -> Row {
     p: p_text(look.threshold),
     crowned: stops.crowned,
     found: stops.found,
+    floor: look.floor,
+    useless_given_up: stops.useless_given_up,
+    working_given_up: stops.working_given_up,
   }
 }
 
@@ -60,6 +66,9 @@ view Looks() {
     data_table.column("p", "Two-sided p", sortable: false, numeric: true),
     data_table.column("crowned", "Useless, crowned", sortable: false),
     data_table.column("found", "Working, found", sortable: false),
+    data_table.column("floor", "Give up if z <", sortable: false),
+    data_table.column("useless_given_up", "Useless, given up", sortable: false),
+    data_table.column("working_given_up", "Working, given up", sortable: false),
     data_table.actions_column("Remove"),
   ]
   live table = data_table.table(@rows, row => "{row.number}", @columns)
@@ -71,12 +80,17 @@ view Looks() {
         "threshold" => <ThresholdField row={row}/>
         "crowned" => "{row.crowned.with_commas()}"
         "found" => "{row.found.with_commas()}"
+        "floor" => if row.week < last_week { <FloorField row={row}/> } else { "never" }
+        "useless_given_up" => "{row.useless_given_up.with_commas()}"
+        "working_given_up" => "{row.working_given_up.with_commas()}"
         "actions" => if row.week < last_week { <Remove row={row}/> }
         else => "{@table.cell_text(row, field)}"
       }
     }
   </data_table.Table>
-  <p class="note">"A look stays between its neighbours, and a threshold between 1 and 5."</p>
+  <p class="note">
+    "A look stays between its neighbours, and a threshold between 1 and 5. A floor is no lower than −2, and at least 0.5 under its threshold. Type one to add it, and clear it to remove it."
+  </p>
 }
 
 view WeekField(row: Row) {
@@ -94,6 +108,16 @@ view ThresholdField(row: Row) {
     aria-label="Threshold of look {row.number}"
     value={Z.units(row.threshold)}
     on.change={draft.move_look(row.number - 1, row.week, value.units)}
+  />
+}
+
+// It has no inputmode, since a phone's keypad for decimals may have no minus sign.
+view FloorField(row: Row) {
+  <input
+    aria-label="Floor of look {row.number}"
+    placeholder="none"
+    value={row.floor.map(floor => Z.units(floor))}
+    on.change={draft.set_floor(row.number - 1, value?.units)}
   />
 }
 

@@ -3,8 +3,8 @@ import ../helpers { handles }
 
 with test_tabs
 
-fn open_schedule() -> BrowserTab {
-  tab = open_tab("/")
+fn open_schedule(address: Str = "/") -> BrowserTab {
+  tab = open_tab(address)
   tab.click("List or type the looks")
   tab
 }
@@ -57,4 +57,63 @@ test "every look but the final one can be removed" {
 
 test "a threshold of 1.96 has a p-value of 0.050" {
   expect column(open_schedule(), 5) == ["0.050", "0.050", "0.050", "0.050", "0.050"]
+}
+
+test "the table says how many studies are given up at each look" {
+  tab = open_schedule()
+  tab.click("O’Brien–Fleming with floors")
+  expect [1, 2, 3, 4].map(look => tab.value("Floor of look {look}"))
+    == ["-1.00", "0.00", "0.50", "1.00"]
+  expect tab.count("Floor of look 5") == 0
+  expect column(tab, 9) == ["783", "1,786", "1,098", "662", "0"]
+  expect column(tab, 10) == ["30", "62", "54", "65", "0"]
+}
+
+fn first_given_up(tab: BrowserTab) -> List<Text> { [column(tab, 9)[0], column(tab, 10)[0]] }
+
+test "a typed floor goes to the nearest that fits, and never changes the false alarms" {
+  tab = open_schedule(address: "/?plan=20-280f0_40-198")
+  expect first_given_up(tab) == ["2,530", "43"]
+  enter(tab, "Floor of look 1", "0.01")
+  expect first_given_up(tab) == ["2,547", "44"]
+  for (typed, kept) in [
+    ("4", "2.30"), ("−3", "-2.00"), ("9", "2.30"), ("8", "2.30"), ("-3", "-2.00"),
+  ] {
+    enter(tab, "Floor of look 1", typed)
+    expect tab.value("Floor of look 1") == kept
+    expect tab.has_text(css(".trade"), "overruled: 2.5% (125).")
+  }
+}
+
+test "a floor is added by typing and removed by clearing, but not by nonsense, and Undo covers it" {
+  tab = open_schedule(address: "/?plan=20-280_40-198")
+  expect tab.value("Floor of look 1") == ""
+  enter(tab, "Floor of look 1", "-0.5")
+  enter(tab, "Floor of look 1", "low")
+  tab.focus("Week of look 1")
+  expect tab.address() == "/?plan=20-280f-50_40-198"
+  enter(tab, "Floor of look 1", "")
+  expect tab.address() == "/?plan=20-280_40-198"
+  tab.click("Undo")
+  expect tab.value("Floor of look 1") == "-0.50"
+}
+
+test "tuning ignores a floor, and pushes it down if it must, in one step to undo" {
+  tab = open_schedule(address: "/?plan=20-400f300_40-300")
+  tab.click("Tune to 2.5%")
+  expect tab.address() == "/?plan=20-297f247_40-197"
+  expect tab.is_visible("Lowered the thresholds by 1.03.")
+  expect tab.has_text(css(".trade"), "overruled: 2.5% (125). They’re 0.2% (12) if every floor")
+  tab.click("Undo")
+  expect tab.address() == "/?plan=20-400f300_40-300"
+}
+
+test "no column is cut off, in a window of any width" {
+  tab = open_schedule(address: "/?plan=8-456f-100_16-323f0_40-204")
+  for width in [340, 768, 769, 800, 1000, 1152, 1280] {
+    tab.resize(width, 800)
+    for box in tab.bounding_boxes(css(".schedule tbody button, .schedule input")) {
+      expect box.x + box.width <= F64(width - 8)
+    }
+  }
 }

@@ -43,6 +43,15 @@ pub fn winning_look(plan: Plan, study: Study) -> Look? {
   if is_over_threshold(study, stop) { stop } else { none }
 }
 
+// Gives the look at which the study is given up, or none if it isn't.
+pub fn giving_up_look(plan: Plan, study: Study) -> Look? {
+  claim (result is not none) == (outcome(plan, study) == :given_up)
+  claim if result is some(stop) { plan.looks.has(stop) and stop.week == weeks_run(plan, study) }
+
+  stop = try first_crossing(plan, study)
+  if is_under_floor(study, stop) { stop } else { none }
+}
+
 pub fn weeks_run(plan: Plan, study: Study) -> Week {
   // It runs until a look finds it over a threshold or under a floor, or to the end, and no further.
   claim result == last_week

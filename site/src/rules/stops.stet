@@ -1,11 +1,12 @@
-// The practice batch's wins, look by look, for the table of looks and the wall of dots.
+// The practice batch's stops, look by look, for the table of looks and the wall of dots.
 import ./batch { PracticeBatch }
-import ./outcome { winning_look, outcome, tally, weeks_run }
+import ./outcome { giving_up_look, outcome, tally, weeks_run, winning_look }
 import ./plan { Look, Plan }
 import ./study { Study, Week }
 
-// How many useless pills, and how many working ones, stop with a win at a look.
-pub data Stops { look: Look, crowned: Int, found: Int }
+// How many useless pills, and how many working ones, stop with a win at a look, and how many of each
+// are given up there.
+pub data Stops { look: Look, crowned: Int, found: Int, useless_given_up: Int, working_given_up: Int }
 
 pub fn stops_by_look(plan: Plan, practice: PracticeBatch) -> List<Stops> {
   claim result.size == plan.looks.size
@@ -13,11 +14,15 @@ pub fn stops_by_look(plan: Plan, practice: PracticeBatch) -> List<Stops> {
     result[i].look == look
       and result[i].crowned == wins_at(look, plan, practice.useless)
       and result[i].found == wins_at(look, plan, practice.working)
+      and result[i].useless_given_up == given_up_at(look, plan, practice.useless)
+      and result[i].working_given_up == given_up_at(look, plan, practice.working)
   }
 
-  // The table adds up to the same wins as the totals above it.
+  // The table adds up to the same counts as the totals above it.
   claim result.sum(stops => stops.crowned) == tally(plan, practice.useless).wins()
   claim result.sum(stops => stops.found) == tally(plan, practice.working).wins()
+  claim result.sum(stops => stops.useless_given_up) == tally(plan, practice.useless).given_up
+  claim result.sum(stops => stops.working_given_up) == tally(plan, practice.working).given_up
   claim result[result.size - 1].crowned == tally(plan, practice.useless).final_wins
   claim result[result.size - 1].found == tally(plan, practice.working).final_wins
 
@@ -27,6 +32,8 @@ pub fn stops_by_look(plan: Plan, practice: PracticeBatch) -> List<Stops> {
     look,
     crowned: practice.useless.count(study => winning_look(plan, study) == look),
     found: practice.working.count(study => winning_look(plan, study) == look),
+    useless_given_up: practice.useless.count(study => giving_up_look(plan, study) == look),
+    working_given_up: practice.working.count(study => giving_up_look(plan, study) == look),
   })
 }
 
@@ -81,6 +88,10 @@ fn places_of(look: Look, stops: [Look?]) -> List<Int> {
 
 spec fn wins_at(look: Look, plan: Plan, studies: [Study]) -> Int {
   studies.count(study => winning_look(plan, study) == look)
+}
+
+spec fn given_up_at(look: Look, plan: Plan, studies: [Study]) -> Int {
+  studies.count(study => giving_up_look(plan, study) == look)
 }
 
 // No win is left out of the looks' counts, or counted at two of them.
