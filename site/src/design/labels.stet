@@ -1,7 +1,7 @@
 // The threshold and week under each of the board's looks, laid out for the size that the board has.
 import browser
 import ../charts/scale { percent_across, percent_down }
-import ../rules/label_layout { Knob, label_height, label_width, place_labels }
+import ../rules/label_layout { Knob, Plot, label_height, label_width, place_labels }
 import ../rules/plan { Look }
 import ../wording { z_text }
 import ./draft
@@ -23,7 +23,7 @@ live offsets: List<(Int, Int)?> = if @plot is some((width, height)) {
     is_in_use: @focused == index or draft.grip?.index == index,
   })
 
-  areas = place_labels(knobs, whole(height))
+  areas = place_labels(knobs, Plot { width: whole(width), height: whole(height) })
   List.filled_by(
     knobs.size,
     i => areas[i].map(area => (area.left - knobs[i].x, area.top - knobs[i].y)),
