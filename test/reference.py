@@ -303,6 +303,9 @@ def design_figures():
     yield "design/schedule", overruled_and_obeyed({20: 297, 40: 197}, {20: 247})
     for plan in [NAIVE, POCOCK]:
         yield "design/board", str((wins(plan, USELESS, first=60), wins(plan, WORKING, first=60)))
+    for drug, name in [(USELESS, "useless"), (WORKING, "working")]:
+        given_up = fates({2: 500, 40: 196}, {2: 0}, drug)[:60].count(("given up", 2))
+        yield "design/board", f'.{name} path:not([d*=L3])")) == {given_up}'
 
 
 def judging_figures():

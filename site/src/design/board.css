@@ -1,9 +1,10 @@
 #board { cursor: copy; user-select: none; }
 
 .post { position: absolute; top: 0; width: 3px; background: var(--gold); translate: -50% 0; pointer-events: none; }
+.post.floor { top: auto; bottom: 0; background: repeating-linear-gradient(to top, var(--floor) 0 6px, transparent 6px 9px); }
 
 /* The handle is larger than its knob, to be easy to catch. */
-.handle { position: absolute; display: grid; place-items: center; width: 2.25rem; height: 2.75rem; translate: -50% -50%; cursor: grab; touch-action: none; outline: none; }
+.handle { position: absolute; display: grid; place-content: center; width: 2.25rem; height: 2.75rem; translate: -50% -50%; cursor: grab; touch-action: none; outline: none; }
 .handle.held { cursor: grabbing; }
 .handle:is(:hover, :focus, .held) { z-index: 1; }
 
@@ -18,6 +19,12 @@
   box-shadow: 0 1px 4px rgb(0 0 0 / 0.3);
   transition: scale 0.12s;
 }
+
+.handle.floor::before { width: 1.1rem; border-color: var(--floor); border-radius: 2px; }
+
+/* A handle that's cut short by its twin keeps its full reach on the other side. */
+.handle::after { content: ""; position: absolute; inset: calc(50% - 1.375rem) 0 50%; }
+.handle.floor::after { inset: 50% 0 calc(50% - 1.375rem); }
 
 .handle:is(:hover, .held)::before { scale: 1.25; }
 .handle:focus-visible::before { outline: 2px solid var(--ink); outline-offset: 2px; }

@@ -2,6 +2,8 @@ import random
 import test_tabs { BoundingBox, BrowserTab, css, open_tab }
 import ../charts/scale { score_span }
 import ../helpers { handles }
+import ../rules/plan { Plan }
+import ../rules/plan_link
 import ../rules/presets { Preset }
 
 with test_tabs
@@ -191,14 +193,18 @@ test "in any crowd of looks, what's shown can be read, and the look with the foc
   }
 }
 
+fn labels_of(look: Look) -> List<Text> {
+  scores: List<Int?> = [look.threshold, look.floor]
+  scores.filter_map(score => score.map(z => "{z_text(z)} wk {look.week}"))
+}
+
 test "every preset shows all of its labels" {
   set_time_limit(120s)
   tab = open_tab("/")
   tab.resize(each(390, 1280), 800)
   for preset in Preset.all {
     tab.click(preset.label)
-    expect handles(tab)
-      == preset.plan().looks.map(look => "{z_text(look.threshold)} wk {look.week}")
+    expect handles(tab) == preset.plan().looks.flat_map(labels_of)
     expect_readable_labels(tab)
   }
 }
@@ -225,5 +231,110 @@ test "a look whose label is left out is still listed, and told to a screen reade
   for index, week in [1, 2, 3, 4, 5, 36, 37, 38, 39, 40] {
     expect tab.attribute("Look {index + 1}", "aria-valuetext") == "Week {week}, z ≥ 1.00"
     expect tab.value("Threshold of look {index + 1}") == "1.00"
+  }
+}
+
+const floor_2 = "Look 2’s floor"
+
+test "the keys alone add a floor, move it and remove it, and a screen reader is told of it" {
+  tab = open_tab("/")
+  tab.press_in("Pocock", "enter")
+  tab.press_in("Look 2", "f")
+  expect tab.is_focused(floor_2) and tab.attribute(floor_2, "role") == "slider"
+  expect tab.attribute(floor_2, "aria-valuetext") == "Week 16, give up if z is below 0.00"
+  for key in ["down", "down", "left", "up", "shift+tab", "right", "f"] { tab.press(key) }
+  expect tab.is_focused(floor_2) and handles(tab)[1..3] == ["2.41 wk 17", "−0.10 wk 17"]
+  expect tab.attribute(floor_2, "aria-valuetext") == "Week 17, give up if z is below −0.10"
+  tab.press("delete")
+  expect tab.is_focused("Look 2") and handles(tab).size == 5
+  tab.click("Undo")
+  expect handles(tab)[2] == "−0.10 wk 17"
+  tab.press_in("Look 2", "delete")
+  expect handles(tab) == ["2.41 wk 8", "2.41 wk 24", "2.41 wk 32", "2.41 wk 40"]
+}
+
+test "the final look gets no floor" {
+  tab = open_tab("/")
+  tab.press_in("Look 5", "f")
+  expect handles(tab) == naive and tab.is_visible("The final look can’t have a floor.")
+}
+
+test "a floor is dragged up and down between its limits, in one step to undo" {
+  tab = open_plan("20-280f0_40-198", 1280)
+  point_at(tab, 20, 0)
+  tab.pointer_down()
+  point_at(tab, 25, -290)
+  expect handles(tab) == ["2.80 wk 20", "−2.00 wk 20", "1.98 wk 40"]
+  point_at(tab, 10, 500)
+  tab.pointer_up()
+  expect handles(tab) == ["2.80 wk 20", "2.30 wk 20", "1.98 wk 40"]
+  tab.click("Undo")
+  expect handles(tab) == ["2.80 wk 20", "0.00 wk 20", "1.98 wk 40"]
+}
+
+test "a dragged look takes its floor along, and pushes it down only as far as it ends up needing" {
+  tab = open_plan("20-280f150_40-198", 1280)
+  point_at(tab, 20, 280)
+  tab.pointer_down()
+  point_at(tab, 12, 0)
+  expect handles(tab) == ["1.00 wk 12", "0.50 wk 12", "1.98 wk 40"]
+  point_at(tab, 14, 560)
+  tab.pointer_up()
+  expect handles(tab) == ["5.00 wk 14", "1.50 wk 14", "1.98 wk 40"]
+}
+
+test "a threshold and a floor that are as close as can be are each caught by a finger" {
+  tab = open_plan("20-280f230_40-198", 390)
+  tab.focus(each("Look 1", "Look 1’s floor"))
+  for (score, held) in [(330, "look-0"), (280, "look-0"), (230, "floor-0"), (180, "floor-0")] {
+    (x, y) = spot(tab, 20, score)
+    tab.finger_down(css("#board"), x, y)
+    expect tab.attribute(css(".held"), "id") == held
+    tab.cancel_touch()
+  }
+}
+
+test "the line of a study that's given up ends at its floor, and has no win" {
+  tab = open_plan("2-500f0_40-196", 1280)
+  expect tab.count(css("#board .useless path:not([d*=L3])")) == 31
+  expect tab.count(css("#board .working path:not([d*=L3])")) == 10
+  expect tab.count(css("#board path.won:not([d*=L3])")) == 0
+}
+
+fn distance(label: BoundingBox, handle: BoundingBox) -> F64 {
+  (x, y) = (handle.x + handle.width / 2.0, handle.y + handle.height / 2.0)
+  (dx, dy) =
+    (x - x.clamp(label.x, label.x + label.width), y - y.clamp(label.y, label.y + label.height))
+  (dx * dx + dy * dy).sqrt()
+}
+
+test "each label of the preset with floors touches its own knob, and is well clear of any other" {
+  tab = open_tab("/")
+  tab.resize(each(390, 1280), 800)
+  tab.click("O’Brien–Fleming with floors")
+  (labels, knobs) = (tab.bounding_boxes(css(".handle span")), tab.bounding_boxes(css(".handle")))
+  expect labels.size == 9 and knobs.size == 9
+  for i, label in labels {
+    for j, knob in knobs {
+      expect if i == j { distance(label, knob) < 17.0 } else { distance(label, knob) > 30.0 }
+    }
+  }
+}
+
+test "in any crowd of floors, what's shown can be read, and the knob with the focus has its label" {
+  set_time_limit(120s)
+  seed = each(0..6)
+  var rng = random.new(seed), plan = Plan.of(crowded_looks(seed)) else panic("they're in order")
+  for index in 0..9 { plan.set_floor(index, rng.below(1100) - 400) }
+  tab = open_tab("/?plan={plan_link.write(plan)}")
+  tab.resize([320, 390, 1280][seed / 2], [640, 800, 500][seed / 2])
+  expect_readable_labels(tab)
+  for index, look in plan.looks {
+    for part, label in labels_of(look) {
+      handle = "#{["look", "floor"][part]}-{index}"
+      tab.focus(css(handle))
+      expect tab.texts(css("{handle} span")) == [label]
+      expect_readable_labels(tab)
+    }
   }
 }

@@ -87,7 +87,10 @@ view Tools() {
     }
     <p id="board-help" class="note">
       "Tuning moves all the thresholds together until false alarms just meet their goal. "
-      "Click the chart to add a look there. The arrow keys move a look, and Delete removes it. The final look stays in week 40."
+      "Click the chart to add a look there. The arrow keys move a look, F gives it a floor, and Delete removes it. The final look stays in week 40."
+    </p>
+    <p id="floor-help" class="note">
+      "A floor is a blue square. Drag it up or down, or use the arrow keys, and Delete removes it."
     </p>
   </div>
 }
@@ -98,5 +101,5 @@ table about(preset: Preset) -> Str {
   :pocock         => "one raised threshold for every look. It’s quick, and it misses more."
   :obrien_fleming => "very strict at first, so that the final look is hardly changed."
   :haybittle_peto => "stop early only for p ≈ 0.001, and leave the final look as it was."
-  :with_floors => "the same thresholds, but most useless pills are given up early, and a few good ones too."
+  :with_floors    => "the same thresholds, but most useless pills are given up early, and a few good ones too."
 }

@@ -7,9 +7,11 @@ import ../rules/presets { Preset }
 import ../rules/report { Report }
 import ../rules/tuning { shift_needed }
 import ../wording { z_text }
+import ./mark { Handhold }
 
-// A look that's being dragged. `x` and `y` are where the pointer went down, in the window.
-pub data Grip { index: Int, pointer: Int, x: F64, y: F64, before: ShortPlan }
+// A look or a floor that's being dragged. `x` and `y` are where the pointer went down, in the
+// window.
+pub data Grip { hold: Handhold, pointer: Int, x: F64, y: F64, before: ShortPlan }
 
 pub const first_plan: ShortPlan = Preset.naive.plan()
 
@@ -78,17 +80,25 @@ pub fn tune() {
 }
 
 // A second finger is ignored while the first is holding a look.
-pub fn take_hold(index: Int, pointer: Int, x: F64, y: F64) {
+pub fn take_hold(hold: Handhold, pointer: Int, x: F64, y: F64) {
   if @grip is some(held) and held.pointer != pointer { return }
   let_go()
-  @grip = Grip { index, pointer, x, y, before: @plan }
+  @grip = Grip { hold, pointer, x, y, before: @plan }
 }
 
-// Both distances are from where the look was when she took hold of it.
+// Both distances are from where she took hold, so a floor that's pushed down on the way comes back.
+// A floor only goes up and down, since moving its look would change the false alarms.
 pub fn drag_by(weeks: Int, hundredths: Int) {
   held = @grip else return
-  start = held.before.looks[held.index]
-  @plan.move_look(held.index, start.week + weeks, start.threshold + hundredths)
+  index = held.hold.index
+  start = held.before.looks[index]
+  var next = held.before
+  match held.hold.part {
+    :threshold => next.move_look(index, start.week + weeks, start.threshold + hundredths)
+    :floor => next.set_floor(index, start.floor.map(floor => floor + hundredths))
+  }
+
+  @plan = next
 }
 
 // A whole drag is one step to undo.

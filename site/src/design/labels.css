@@ -1,5 +1,6 @@
 .leaders { position: absolute; inset: 0; pointer-events: none; }
-.leaders span { position: absolute; width: 1px; background: var(--gold); translate: -50% 0; }
+.leaders span { position: absolute; width: 1px; background: var(--gold); translate: -50% 0; transform-origin: top; }
+.leaders .floor { background: var(--floor); }
 
 .label {
   position: absolute;
@@ -15,3 +16,5 @@
   white-space: nowrap;
   pointer-events: none;
 }
+
+.label.floor { color: var(--floor); box-shadow: inset 0 0 0 1px var(--floor); }

@@ -1,10 +1,10 @@
-// The threshold and week under each of the board's looks, laid out for the size that the board has.
+// The score and week by each of the board's knobs, laid out for the size that the board has.
 import browser
 import ../charts/scale { percent_across, percent_down }
 import ../rules/label_layout { Knob, Plot, label_height, label_width, place_labels }
-import ../rules/plan { Look }
 import ../wording { z_text }
 import ./draft
+import ./mark { Handhold, Mark, marks_of }
 
 const units_per_rem = 16.0
 
@@ -13,14 +13,18 @@ const margin = 2
 
 // The plot's width and height in the layout's units, once it has been measured.
 var plot: (F64, F64)? = none
-var focused: Int? = none
+var focused: Handhold? = none
 
-// For each look, how far the room for its label is to the right of its knob, and below it.
+// The layout takes the thresholds first, and then the floors.
+live marks = marks_of(draft.plan).sorted_by(mark => Int(mark.hold.part))
+
+// For each mark, how far the room for its label is to the right of its knob, and below it.
 live offsets: List<(Int, Int)?> = if @plot is some((width, height)) {
-  knobs = List.filled_by(draft.plan.looks.size, index => Knob {
-    x: whole(width * percent_across(draft.plan.looks[index].week) / 100.0),
-    y: whole(height * percent_down(draft.plan.looks[index].threshold) / 100.0),
-    is_in_use: @focused == index or draft.grip?.index == index,
+  knobs = @marks.map(mark => Knob {
+    x: whole(width * percent_across(mark.look.week) / 100.0),
+    y: whole(height * percent_down(mark.score) / 100.0),
+    is_in_use: @focused == mark.hold or draft.grip?.hold == mark.hold,
+    twin_y: mark.twin.map(score => whole(height * percent_down(score) / 100.0)),
   })
 
   areas = place_labels(knobs, Plot { width: whole(width), height: whole(height) })
@@ -32,7 +36,11 @@ live offsets: List<(Int, Int)?> = if @plot is some((width, height)) {
   []
 }
 
-pub fn note_focus(index: Int?) { @focused = index }
+fn offset_of(hold: Handhold) -> (Int, Int)? {
+  try @offsets.get(try @marks.find_where(mark => mark.hold == hold))
+}
+
+pub fn note_focus(hold: Handhold?) { @focused = hold }
 
 fn whole(length: F64) -> Int {
   length.round().to_int() else panic("a length on the page is finite")
@@ -47,32 +55,39 @@ fn measure(element: HTMLElement) {
   @plot = (units_per_rem * box.width / one_rem, units_per_rem * box.height / one_rem)
 }
 
-// A line from each knob down to its label. They're drawn apart from the labels, to pass under them.
+// A line from each knob to its label. They're drawn apart from the labels, to pass under them.
 pub view Leaders() {
   <div class="leaders" on.mount={ResizeObserver(_ => measure(element)).observe(element)}>
-    for index, look in draft.plan.looks key index {
-      if @offsets.get(index) is some(some((_, down))) {
-        <span
-          style.left="{percent_across(look.week)}%"
-          style.top="{percent_down(look.threshold)}%"
-          style.height="{rem(down + margin)}rem"
-        ></span>
-      }
+    for mark in @marks {
+      (across, down) = offset_of(mark.hold) else continue
+      (x, y) = (reach(across, label_width), reach(down, label_height))
+      <span
+        class={mark.hold.part.name}
+        style.left="{percent_across(mark.look.week)}%"
+        style.top="{percent_down(mark.score)}%"
+        style.height="{(x * x + y * y).sqrt()}rem"
+        style.rotate="{(-x).atan2(y)}rad"
+      ></span>
     }
   </div>
 }
 
-// This goes inside the look's handle.
-pub view Label(index: Int, look: Look) {
-  if @offsets.get(index) is some(some((across, down))) {
+// How far it is along one axis from a knob to the nearest part of its label, in rem.
+fn reach(offset: Int, size: Int) -> F64 {
+  rem(max(offset + margin, min(0, offset + size - margin)))
+}
+
+// This goes inside the mark's handle.
+pub view Label(mark: Mark) {
+  if offset_of(mark.hold) is some((across, down)) {
     <span
-      class="label"
+      class="label {mark.hold.part.name}"
       style.margin-left="{rem(across + margin)}rem"
       style.margin-top="{rem(down + margin)}rem"
       style.width="{rem(label_width - 2 * margin)}rem"
       style.height="{rem(label_height - 2 * margin)}rem"
     >
-      <b>{z_text(look.threshold)}</b> <small>"wk {look.week}"</small>
+      <b>{z_text(mark.score)}</b> <small>"wk {mark.look.week}"</small>
     </span>
   }
 }

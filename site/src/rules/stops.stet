@@ -4,9 +4,15 @@ import ./outcome { giving_up_look, outcome, tally, weeks_run, winning_look }
 import ./plan { Look, Plan }
 import ./study { Study, Week }
 
-// How many useless pills, and how many working ones, stop with a win at a look, and how many of each
-// are given up there.
-pub data Stops { look: Look, crowned: Int, found: Int, useless_given_up: Int, working_given_up: Int }
+// How many useless pills, and how many working ones, stop with a win at a look, and how many of
+// each are given up there.
+pub data Stops {
+  look: Look,
+  crowned: Int,
+  found: Int,
+  useless_given_up: Int,
+  working_given_up: Int,
+}
 
 pub fn stops_by_look(plan: Plan, practice: PracticeBatch) -> List<Stops> {
   claim result.size == plan.looks.size
