@@ -11,6 +11,7 @@ import ../rules/plan {
 import ../rules/study { Drug, Week, last_week }
 import ../wording { z_text }
 import ./draft
+import ./floor_buttons { FloorButtons }
 import ./labels { Label, Leaders }
 import ./mark { Mark, marks_of }
 
@@ -65,6 +66,7 @@ pub view Board() {
     }
     for mark in marks_of(draft.plan) { <Handle mark={mark}/> }
   </Chart>
+  <FloorButtons on.add={add_floor(value)}/>
 }
 
 view Handle(mark: Mark) {

@@ -16,7 +16,8 @@ figure { grid-area: chart; margin: 0; }
 .presets { grid-area: presets; display: flex; flex-wrap: wrap; align-items: center; gap: 0.4rem; }
 .presets button[aria-pressed="true"] { background: var(--ink); color: var(--sheet); }
 .about { margin: 0; font-size: 0.9rem; }
-.legend { display: flex; flex-wrap: wrap; gap: 0.1rem 1rem; margin-top: 0.3rem; }
+.legend { display: flex; flex-wrap: wrap; gap: 0.1rem 1rem; margin-top: 0; }
+.floor-hint { flex-basis: 100%; color: var(--floor); }
 
 @media (width < 58rem) {
   .workbench {

@@ -60,6 +60,7 @@ view Presets() {
 
 view Legend() {
   <figcaption class="legend note">
+    <span class="floor-hint">"↑ Add or remove a look’s floor"</span>
     <span>"{board.studies_drawn} studies of each kind:"</span>
     <span class="key false-alarm">"useless, crowned"</span>
     <span class="key dropped">"useless, dropped"</span>
@@ -90,7 +91,7 @@ view Tools() {
       "Click the chart to add a look there. The arrow keys move a look, F gives it a floor, and Delete removes it. The final look stays in week 40."
     </p>
     <p id="floor-help" class="note">
-      "A floor is a blue square. Drag it up or down, or use the arrow keys, and Delete removes it."
+      "The + under a look gives it a floor, which is a blue square. Drag that up or down, or use the arrow keys. The × or Delete removes it."
     </p>
   </div>
 }

@@ -15,6 +15,8 @@ const margin = 2
 var plot: (F64, F64)? = none
 var focused: Handhold? = none
 
+pub live plot_rems: F64? = @plot.map(((width, _)) => width / units_per_rem)
+
 // The layout takes the thresholds first, and then the floors.
 live marks = marks_of(draft.plan).sorted_by(mark => Int(mark.hold.part))
 

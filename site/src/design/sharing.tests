@@ -14,7 +14,7 @@ test "a copied link opens the same plan" {
 
 test "a link with a bad plan, or too many looks, says so and leaves the usual plan" {
   eleven = "1-200_2-200_3-200_4-200_5-200_6-200_7-200_8-200_9-200_10-200_40-200"
-  tab = open_tab("/?plan={each("20-280", eleven)}")
+  tab = open_tab("/?plan={each("20-280", eleven, "20-280f231_40-198")}")
   expect tab.is_visible("The plan in this link couldn’t be read.") and handles(tab).size == 5
 }
 
@@ -25,7 +25,7 @@ test "a reload keeps what she has done to a shared plan" {
   expect handles(tab) == ["2.80 wk 19", "1.98 wk 40"]
 }
 
-type Step = preset | add | raise | remove | tune | undo | go_to_chapter | go_back
+type Step = preset | add | raise | add_floor | remove | tune | undo | go_to_chapter | go_back
 
 // She has followed a link and made an edit, so there's something for Back and Undo to act on.
 test "whatever she does next, a reload leaves the board as it was" {
@@ -37,6 +37,7 @@ test "whatever she does next, a reload leaves the board as it was" {
     :preset => tab.click("Pocock")
     :add => tab.click("Add a look")
     :raise => tab.press_in("Look 1", "up")
+    :add_floor => tab.click("Add a floor in week 8")
     :remove => tab.press_in("Look 1", "delete")
     :tune => tab.click("Tune to 2.5%")
     :undo => tab.click("Undo")
