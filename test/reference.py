@@ -308,6 +308,11 @@ def design_figures():
         yield "design/board", f'.{name} path:not([d*=L3])")) == {given_up}'
 
 
+def judged_rates(plan, floors):
+    """On the first sealed batch. False alarms ignore the floors, and the others obey them."""
+    return wins(plan, USELESS, FIRST_SEALED), *obeyed_rates(plan, floors, FIRST_SEALED)[1:]
+
+
 def judging_figures():
     tuned = every(8, 196 + shift_needed(NAIVE))
     for sealed, practice in zip(rates(tuned, FIRST_SEALED), rates(tuned)):
@@ -319,7 +324,17 @@ def judging_figures():
         f"{length(tuned, FIRST_SEALED)} On average, if the pill works. "
         f"On the practice batch it was {length(tuned)}."
     )
-    yield "judging/chapter", texts([*map(percent, rates(NAIVE, FIRST_SEALED)), length(NAIVE, FIRST_SEALED)])
+    yield "judging/chapter", (
+        f"{lengths(tuned, {}, FIRST_SEALED)[1]} On average, if the pill does nothing. "
+        f"On the practice batch it was {lengths(tuned, {})[1]}."
+    )
+    leaning = every(8, 225), five_looks(100, 100, 100, 100)
+    for plan in [(NAIVE, {}), leaning]:
+        yield "judging/chapter", texts([*map(percent, judged_rates(*plan)), *lengths(*plan, FIRST_SEALED)])
+    yield "judging/chapter", overruled_and_obeyed(*leaning, FIRST_SEALED)
+    yield "judging/chapter", f"{judged_rates(*leaning)[1]:,} of 5,000"
+    cells = [f"{percent(count)} ({interval(count)})" for count in judged_rates(OBRIEN_FLEMING, FLOORS)]
+    yield "judging/scoreboard", " ".join(cells + lengths(OBRIEN_FLEMING, FLOORS, FIRST_SEALED))
     for batch in [FIRST_SEALED, SECOND_SEALED]:
         yield "judging/chapter", f"Sealed batch {batch:,} was opened"
         yield "judging/chapter", f'figures(tab)[0] == "{percent(wins(POCOCK, USELESS, batch))}"'
@@ -328,7 +343,7 @@ def judging_figures():
             yield "judging/chapter", f"shows_false_alarms(tab, {wins(every(8, threshold), USELESS, batch)})"
     for name, plan in [("Pocock", POCOCK), ("O’Brien–Fleming", OBRIEN_FLEMING)]:
         cells = [f"{percent(count)} ({interval(count)})" for count in rates(plan, FIRST_SEALED)]
-        yield "judging/scoreboard", " ".join(cells + [length(plan, FIRST_SEALED)])
+        yield "judging/scoreboard", " ".join(cells + lengths(plan, {}, FIRST_SEALED))
         yield "judging/scoreboard", f"{name} {percent(wins(plan, USELESS, SECOND_SEALED))} "
 
 

@@ -27,6 +27,7 @@ test "a shared link opens at the plan" {
 test "the page fits a small phone, with everything open" {
   tab = open_tab("/")
   tab.resize(340, 640)
+  tab.click(each("Five naive peeks", "O’Brien–Fleming with floors"))
   tab.click("Stop and declare victory")
   tab.click("List or type the looks")
   tab.click("Lock this plan and judge it")
@@ -37,6 +38,7 @@ test "the page fits a small phone, with everything open" {
 test "every rate is labeled as an estimate" {
   tab = open_tab("/")
   for control in [
+    each("Five naive peeks", "O’Brien–Fleming with floors"),
     "Stop and declare victory",
     "List or type the looks",
     "Lock this plan and judge it",
@@ -45,7 +47,14 @@ test "every rate is labeled as an estimate" {
   }
 
   var unlabeled = tab.texts(css("body"))[0]
-  for part in [".count", ".paces", ".own", ".trade", ".ruling .rate", ".scoreboard"] {
+  for part in [
+    ".count",
+    ".paces",
+    ".own",
+    ".trade",
+    ".ruling :is(.rate, .on-floors)",
+    ".scoreboard",
+  ] {
     expect tab.count(css(part)) > 0
     for text in tab.texts(css(part)) {
       expect text.lower_ascii().contains("estimate") and unlabeled.contains(text)

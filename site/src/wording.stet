@@ -2,7 +2,7 @@
 import ./rules/estimate { Estimate }
 import ./rules/plan { Plan, usual_threshold }
 import ./rules/report { Report }
-import ./rules/study { Score, p_value }
+import ./rules/study { Score, Week, p_value }
 
 pub fn z_text(score: Score) -> Text {
   sign = if score < 0 { "−" } else { "" }
@@ -37,16 +37,23 @@ pub fn overruled_text(report: Report) -> Text {
 
 fn with_count(rate: Estimate) -> Text { "{rate.text()} ({rate.count.with_commas()})" }
 
-// The plan as a sentence that could go in a protocol.
+// The plan in words that could go in a protocol.
 pub fn plan_text(plan: Plan) -> Text {
-  clauses = plan.looks.map(look => "{z_text(look.threshold)} in week {look.week}")
-  final = clauses[clauses.size - 1]
-  if clauses.size == 1 {
-    return "Look once, and declare victory if z reaches {final}."
+  thresholds = any_of(plan.looks.map(look => clause(look.threshold, look.week)))
+  floors = plan.looks.filter_map(look => look.floor.map(floor => clause(floor, look.week)))
+  if plan.looks.size == 1 {
+    return "Look once, and declare victory if z reaches {thresholds}."
   }
 
-  earlier = clauses[..clauses.size - 1].join(", ")
-  "Stop and declare victory the first time that z reaches {earlier} or {final}."
+  winning = "Stop and declare victory the first time that z reaches {thresholds}."
+  if floors.is_empty() { winning } else { "{winning} Give up if z is below {any_of(floors)}." }
+}
+
+fn clause(score: Score, week: Week) -> Text { "{z_text(score)} in week {week}" }
+
+fn any_of(clauses: [Text]) -> Text {
+  final = clauses[clauses.size - 1]
+  if clauses.size == 1 { final } else { "{clauses[..clauses.size - 1].join(", ")} or {final}" }
 }
 
 expect plan_text(Plan.regular(40, 196))

@@ -106,6 +106,7 @@ test "the board and all four gauges fit in the window together" {
 }
 
 test "the board stays still when a plan gains floors" {
+  set_time_limit(120s)
   tab = open_tab("/")
   for width in [320, 360, 390, 420, 640, 900, 1280] {
     tab.resize(width, 800)

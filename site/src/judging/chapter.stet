@@ -26,7 +26,12 @@ pub view JudgingChapter() {
       </div>
       <div id="ruling" tabindex="-1" role="status">
         if bench.current is some(entry) {
-          <Ruling practice={draft.report} sealed={entry.report} verdict={bench.verdict}>
+          <Ruling
+            practice={draft.report}
+            sealed={entry.report}
+            verdict={bench.verdict}
+            has_floors={entry.plan.has_floors()}
+          >
             view if_withheld() {
               <button class="primary" on.click={judge_afresh()}>{new_batch_label}</button>
             }

@@ -38,6 +38,7 @@ test "a tuned plan is judged on other studies, and the rates are called estimate
     "Missed effects, estimated 14.6% 732 of 5,000, with a 95% interval of 13.7 to 15.6%. On the practice batch it was 14.8%.",
     "Early answers, estimated 75.7% 3,786 of 5,000, with a 95% interval of 74.5 to 76.9%. On the practice batch it was 74.9%.",
     "Time to answer, estimated 24.3 wk On average, if the pill works. On the practice batch it was 24.8 wk.",
+    "Time on a useless pill, estimated 39.5 wk On average, if the pill does nothing. On the practice batch it was 39.5 wk.",
   ]
   expect tab.is_visible("This plan’s false alarms are consistent with 2.5%.")
 }
@@ -49,7 +50,7 @@ test "a changed plan has no ruling until it's locked, and the old one keeps its 
   tab.press_in("Look 1", "up")
   expect figures(tab).is_empty() and tab.has_text(css(".plan"), "2.01 in week 8, 1.96 in week 16")
   tab.click("Undo")
-  expect figures(tab) == ["7.1%", "6.1%", "88.4%", "19.2 wk"]
+  expect figures(tab) == ["7.1%", "6.1%", "88.4%", "19.2 wk", "38.5 wk"]
 }
 
 test "a second plan on the same batch is called a peek, until a new batch is opened" {
@@ -173,4 +174,39 @@ test "a plan with a few false alarms to spare only probably keeps the promise" {
   expect shows_false_alarms(tab, 99)
   expect heading(tab) == "This plan probably keeps false alarms under 2.5%."
   expect tab.texts(css(".finding h3 + p")) == [luck]
+}
+
+test "floors don't help a verdict, and a plan with one floor fewer is another plan" {
+  tab = open_tab("/?plan=8-225f100_16-225f100_24-225f100_32-225f100_40-225")
+  tab.click(lock)
+  expect batch_number(tab) == 330_359_801
+    and shows_false_alarms(tab, 183)
+    and heading(tab) == breaks
+  expect tab.has_text(
+    css(".ruling"),
+    "overruled: 3.7% (183). They’re 2.7% (136) if every floor is obeyed.",
+  )
+  expect figures(tab) == ["3.7%", "35.0%", "62.7%", "14.5 wk", "10.4 wk"]
+  expect tab.has_text(css(".ruling .missed"), "1,751 of 5,000")
+  tab.click("Remove the floor in week 8")
+  expect figures(tab).is_empty()
+  tab.click(lock)
+  expect shows_false_alarms(tab, 183) and heading(tab) == no_verdict
+  expect tab.texts(css(".scoreboard .name"))
+    == ["1. 5 looks, 4 floors", "2. 5 looks, 3 floors After a peek"]
+  tab.click("Edit plan 1")
+  expect heading(tab) == breaks and tab.count(css(".handle.floor")) == 4
+}
+
+test "the plan's words gain a sentence for its floors" {
+  (link, sentence) = each(
+    ("8-456_16-323_40-204", ""),
+    ("8-456_16-323f50_40-204", " Give up if z is below 0.50 in week 16."),
+    ("8-456f-100_16-323f0_40-204", " Give up if z is below −1.00 in week 8 or 0.00 in week 16."),
+  )
+  tab = open_tab("/?plan={link}")
+  expect tab.texts(css("#judge .plan p"))[1]
+    == "Stop and declare victory the first time that z reaches 4.56 in week 8, 3.23 in week 16 or 2.04 in week 40.{sentence}"
+  tab.click(lock)
+  expect tab.has_text(css("#judge"), "if every floor is obeyed") == (sentence != "")
 }

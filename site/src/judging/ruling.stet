@@ -2,10 +2,16 @@
 import ../rules/estimate { Estimate }
 import ../rules/goals { Promise }
 import ../rules/report { Report }
-import ../wording { length_text }
+import ../wording { length_text, overruled_text }
 
 // `if_withheld` goes under the words that stand in for a verdict.
-pub view Ruling(practice: Report, sealed: Report, verdict: Promise?, if_withheld: view()) {
+pub view Ruling(
+  practice: Report,
+  sealed: Report,
+  verdict: Promise?,
+  has_floors: Bool,
+  if_withheld: view(),
+) {
   <div class="ruling">
     <div class="finding">
       if verdict is some(promise) {
@@ -20,6 +26,12 @@ pub view Ruling(practice: Report, sealed: Report, verdict: Promise?, if_withheld
         if_withheld()
       }
     </div>
+    if has_floors {
+      <p class="on-floors">
+        <b>"Floors don’t bind, so they can’t help a verdict. "</b>
+        "{overruled_text(sealed)} Both are estimates, and every other figure obeys the floors."
+      </p>
+    }
     <div class="rates">
       <Comparison
         title="False alarms"
@@ -39,7 +51,20 @@ pub view Ruling(practice: Report, sealed: Report, verdict: Promise?, if_withheld
         practice={practice.early_answers()}
         sealed={sealed.early_answers()}
       />
-      <Length practice={practice} sealed={sealed}/>
+      <Length
+        title="Time to answer"
+        tone="found"
+        pill="works"
+        practice={practice.time_to_answer()}
+        sealed={sealed.time_to_answer()}
+      />
+      <Length
+        title="Time on a useless pill"
+        tone="given-up"
+        pill="does nothing"
+        practice={practice.time_on_useless()}
+        sealed={sealed.time_on_useless()}
+      />
     </div>
   </div>
 }
@@ -64,12 +89,12 @@ view Comparison(title: Str, tone: Literal, practice: Estimate, sealed: Estimate)
   </div>
 }
 
-view Length(practice: Report, sealed: Report) {
-  <div class="rate found">
-    <h4>"Time to answer, estimated"</h4>
-    <p class="figure">{length_text(sealed.time_to_answer())}</p>
+view Length(title: Str, tone: Literal, pill: Str, practice: F64, sealed: F64) {
+  <div class="rate {tone}">
+    <h4>"{title}, estimated"</h4>
+    <p class="figure">{length_text(sealed)}</p>
     <p class="note">
-      "On average, if the pill works. On the practice batch it was {length_text(practice.time_to_answer())}."
+      "On average, if the pill {pill}. On the practice batch it was {length_text(practice)}."
     </p>
   </div>
 }

@@ -10,7 +10,15 @@ import ../rules/presets { preset_of }
 import ../wording { length_text, plan_text }
 
 // The table sorts by these numbers, and its cells are drawn from the entry itself.
-data Row { index: Int, name: Text, false_alarms: Int, missed: Int, early: Int, weeks: F64 }
+data Row {
+  index: Int,
+  name: Text,
+  false_alarms: Int,
+  missed: Int,
+  early: Int,
+  weeks: F64,
+  wasted: F64,
+}
 
 Row is fields.Fields
 
@@ -22,11 +30,15 @@ fn row_for(index: Int, entry: Entry) -> Row {
     missed: entry.report.missed_effects().count,
     early: entry.report.early_answers().count,
     weeks: entry.report.time_to_answer(),
+    wasted: entry.report.time_on_useless(),
   }
 }
 
 fn name_of(plan: Plan) -> Text {
-  preset_of(plan)?.label else plan.looks.size.with_noun("look", "looks")
+  if preset_of(plan) is some(preset) { return preset.label }
+  looks = plan.looks.size.with_noun("look", "looks")
+  floors = plan.looks.count(look => look.floor is not none)
+  if floors == 0 { looks } else { "{looks}, {floors.with_noun("floor", "floors")}" }
 }
 
 pub view Scoreboard(entries: List<Entry>) {
@@ -37,6 +49,7 @@ pub view Scoreboard(entries: List<Entry>) {
     data_table.column("missed", "Missed effects"),
     data_table.column("early", "Early answers"),
     data_table.column("weeks", "Time to answer"),
+    data_table.column("wasted", "Time on a useless pill"),
     data_table.actions_column("Edit", width: 80),
   ]
   live table = data_table.table(@rows, row => "{row.index}", @columns)
@@ -44,7 +57,10 @@ pub view Scoreboard(entries: List<Entry>) {
   <div class="scoreboard">
     <h3>"Your plans, on the same sealed batch"</h3>
     <p class="note">
-      "All of these are estimates, with 95% intervals. The time is the average for a pill that works."
+      "All of these are estimates, with 95% intervals. The time to an answer is the average for a pill that works."
+      if entries.any(entry => entry.plan.has_floors()) {
+        " False alarms count as if every floor were overruled, and the rest obey the floors."
+      }
     </p>
     <data_table.Table table={@table} label="Judged plans">
       view cell(row, field) {
@@ -64,6 +80,7 @@ view Cell(entry: Entry, row: Row, field: Str) {
     "missed" => <Rate rate={entry.report.missed_effects()}/>
     "early" => <Rate rate={entry.report.early_answers()}/>
     "weeks" => "{length_text(row.weeks)}"
+    "wasted" => "{length_text(row.wasted)}"
     else => <button
       class="small"
       aria-label="Edit plan {row.index + 1}"
@@ -88,15 +105,26 @@ view Name(entry: Entry, name: Str) {
 }
 
 view Sketch(plan: Plan) {
-  <svg class="sketch" viewBox="0 0 104 56" role="img" aria-label={plan_text(plan)}>
+  // Thresholds need only the top of the chart.
+  height = if plan.has_floors() { 100 } else { 56 }
+
+  <svg class="sketch" viewBox="0 0 104 {height}" role="img" aria-label={plan_text(plan)}>
     for look in plan.looks key look.week {
       (x, y) = (percent_across(look.week), percent_down(look.threshold))
       <line x1={x} x2={x} y1="0" y2={y}/>
       <circle cx={x} cy={y} r="4"/>
+      if look.floor is some(floor) {
+        <g class="floor">
+          <line x1={x} x2={x} y1={percent_down(floor)} y2="100"/>
+          <rect x={x - 3.5} y={percent_down(floor) - 3.5} width="7" height="7"/>
+        </g>
+      }
     }
   </svg>
 }
 
 view Rate(rate: Estimate) {
-  <span><b>{rate.text()}</b> <span class="note">" ({rate.interval_text()})"</span></span>
+  <span>
+    <b>{rate.text()}</b> " " <span class="note interval">"({rate.interval_text()})"</span>
+  </span>
 }
