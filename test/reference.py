@@ -239,6 +239,8 @@ def trial_figures():
     yield "trial/stage", f"M0 0{path(study, [1, 2, 3])}"
     yield "trial/stage", path(study, [39, 40])
     yield "trial/stage", f"You stopped at z = {z(study[14])}."
+    yield "trial/stage", f"You gave up at z = {z(study[15])}."
+    yield "habit/chapter", f"You stopped at z = {z(study[21])}."
     yield "trial/stage", f"ending at z = {z(study[40])}."
     yield "trial/stage", f"(5.3 - {z(study[10])})"
 

@@ -120,3 +120,12 @@ test "a finding is as sure as chapter 4’s verdict on the same count" {
     expect call_in(finding(Estimate { count, out_of: 5000 })) == call_for(count)
   }
 }
+
+test "giving up on a later trial leaves her habit as her last victory set it" {
+  tab = open_tab("/")
+  for _ in 1..21 { tab.click("Next week") }
+  tab.click("Stop and declare victory")
+  tab.click("Run another trial")
+  tab.click("Give up on this pill")
+  expect tab.has_text(css(".own"), "You stopped at z = 2.69.")
+}

@@ -5,14 +5,17 @@ import ./study { Drug, Score, Study, Week, last_week }
 
 pub type Verdict = false_victory | true_discovery | rightly_dropped | missed_effect
 
+// Her two ways to end a trial early.
+pub type Decision = victory | giving_up
+
 // The study and the drug are private, so the page can't show what she hasn't found out yet.
 pub type Trial {
   study: Study,
   drug: Drug,
   pub readonly week: Week = 1,
-  pub readonly is_stopped: Bool = false,
+  pub readonly decision: Decision? = none,
 }
-  claim if @is_stopped { @week < last_week }
+  claim if @decision is not none { @week < last_week }
 
 // The study is looked up here, so that no caller can pair it with the wrong kind of pill.
 pub fn Trial.new(practice: PracticeBatch, drug: Drug, index: Int) -> Trial {
@@ -24,7 +27,9 @@ pub fn Trial.new(practice: PracticeBatch, drug: Drug, index: Int) -> Trial {
   Trial { study: practice.studies(drug)[index], drug }
 }
 
-pub fn Trial.is_over(self) -> Bool { @is_stopped or @week == last_week }
+pub fn Trial.is_stopped(self) -> Bool { @decision is not none }
+
+pub fn Trial.is_over(self) -> Bool { @is_stopped() or @week == last_week }
 
 pub fn Trial.score(self) -> Score {
   // The figure that she decides on is the end of the line that she sees, and no later week's.
@@ -60,19 +65,20 @@ pub fn Trial.advance_to(edit self, week: Int) {
   if not @is_over() { @week = week.clamp(@week, last_week) }
 }
 
-pub fn Trial.stop(edit self) {
+pub fn Trial.stop(edit self, decision: Decision) {
   claim @is_over() and @week == old @week
-  claim identical(self, Trial { ..old self, is_stopped: @week < last_week })
+  claim identical(self, Trial { ..old self, decision: @decision })
+  claim @decision == if old @is_over() { old @decision } else { some(decision) }
 
-  if not @is_over() { @is_stopped = true }
+  if not @is_over() { @decision = decision }
 }
 
-// Stopping early declares victory, and a trial that runs its course is judged at p < 0.05.
+// A trial that she stops ends as she decided, and one that runs its course is judged at p < 0.05.
 pub fn Trial.verdict(self) -> Verdict? {
   claim (result is none) == not @is_over()
   claim if result is some(verdict) {
     (verdict is :false_victory | :true_discovery)
-      == (@week < last_week or @study.scores[last_week - 1] >= 196)
+      == if @week < last_week { @decision == :victory } else { @study.scores[last_week - 1] >= 196 }
   }
 
   // Whatever she did, she's told the truth about the pill.
@@ -81,7 +87,7 @@ pub fn Trial.verdict(self) -> Verdict? {
   }
 
   if not @is_over() { return none }
-  verdict_on(@drug, @is_stopped or @score() >= usual_threshold)
+  verdict_on(@drug, if @is_stopped() { @decision == :victory } else { @score() >= usual_threshold })
 }
 
 table verdict_on(drug: Drug, is_crowned: Bool) -> Verdict {

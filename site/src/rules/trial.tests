@@ -13,15 +13,26 @@ test "a trial that runs its course is judged at the usual threshold" {
   trial.advance_to(39)
   expect trial.verdict() is none and trial.hindsight() is none
   trial.advance_to(99)
-  trial.stop()
-  expect trial.verdict() == verdict and not trial.is_stopped
+  trial.stop(each(Decision.all))
+  expect trial.verdict() == verdict and not trial.is_stopped()
 }
 
 test "stopping declares victory, whatever the score" {
   var trial = ending_at(0, :useless)
   trial.advance_to(12)
   trial.advance_to(5)
-  trial.stop()
+  trial.stop(:victory)
   trial.advance_to(20)
   expect trial.week == 12 and trial.verdict() == Verdict.false_victory
+}
+
+test "giving up is no victory, whatever the score, and can't be taken back" {
+  (drug, verdict) =
+    each((Drug.useless, Verdict.rightly_dropped), (Drug.working, Verdict.missed_effect))
+  var trial = Trial { study: Study { scores: List.filled(last_week, 400) }, drug }
+  trial.advance_to(12)
+  trial.stop(:giving_up)
+  trial.stop(:victory)
+  trial.advance_to(20)
+  expect trial.week == 12 and trial.verdict() == verdict and trial.hindsight() is not none
 }

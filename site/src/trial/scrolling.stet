@@ -19,13 +19,13 @@ pub view Track(children: view()) {
       <span id="week-{week}" class="mark" style.top="{offset_of(week)}px"></span>
     }
     <div class="pinned">children()</div>
-    if not desk.trial.is_stopped { <div style.height="{offset_of(last_week)}px"></div> }
+    if not desk.trial.is_stopped() { <div style.height="{offset_of(last_week)}px"></div> }
   </div>
 }
 
 // Puts the page where scrolling would have left it, after a button has changed the trial.
 pub fn keep_up() {
-  week = if desk.trial.is_stopped { 1 } else { desk.trial.week }
+  week = if desk.trial.is_stopped() { 1 } else { desk.trial.week }
   Window.scroll_to("week-{week}")
 }
 

@@ -39,7 +39,7 @@ test "scrolling to the end finishes the trial" {
 test "a stopped trial stays in view and stays stopped" {
   tab = open_at_week_two()
   scroll_weeks(tab, 18)
-  tab.click("Stop and declare victory")
+  tab.click(each("Stop and declare victory", "Give up on this pill"))
   wait(100ms)
   expect tab.bounding_box(css(".stage")).y.is_near(0.0, 1.0)
   expect tab.bounding_box(css("#track")).height == tab.bounding_box(css(".stage")).height

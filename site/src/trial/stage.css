@@ -46,13 +46,24 @@
 
 @media (height < 30rem) {
   .stage { --chart-height: calc(100svh - 7rem); }
+  .actions { grid-template-columns: auto auto; }
+  .actions button { padding-inline: 0.4rem; }
+  .stop { grid-column: 1 / -1; }
 }
 
 @media (width < 36rem) or ((width < 52rem) and (orientation: portrait)) {
-  .stage { grid-template-columns: minmax(0, 1fr); --chart-height: clamp(11rem, 100svh - 22rem, 34rem); }
+  .stage { grid-template-columns: minmax(0, 1fr); --chart-height: clamp(11rem, 100svh - 25.6rem, 34rem); }
   .gossip { min-height: 4.1em; font-size: 1.1rem; }
-  .actions { grid-template-columns: 1fr auto; }
+  .actions { grid-template-columns: 1fr 1fr; }
+  .stop { grid-column: 1 / -1; }
   .reveal h3 { font-size: 1.5rem; }
+}
+
+/* In a short window the buttons share one row, and wrap their words. */
+@media (width < 36rem) and (height < 37rem), (width < 52rem) and (orientation: portrait) and (height < 37rem) {
+  .stage { --chart-height: clamp(11rem, 100svh - 22rem, 34rem); }
+  .actions { grid-template-columns: 4fr 3fr 2fr; gap: 0.4rem; }
+  .actions button { grid-column: auto; height: auto; min-height: 3rem; padding-inline: 0.4rem; line-height: 1.15; white-space: normal; }
 }
 
 /* With no room for the panel beside the chart or below it, the gossip gives way to the evidence. */

@@ -3,7 +3,7 @@ import ../charts/chart { Bar, Chart, Dot }
 import ../charts/scale { path_through }
 import ../rules/plan { usual_threshold }
 import ../rules/study { last_week, patients_by }
-import ../rules/trial { Trial, Verdict }
+import ../rules/trial { Decision, Trial, Verdict }
 import ../wording { minutes_text, trial_p_text, z_text }
 import ./desk
 import ./scrolling { Track }
@@ -21,7 +21,7 @@ pub view TrialChapter() {
       <p>
         "The line you’ll see is the " <b>"z-score"</b>
         ", which is how far ahead the pill is, in standard errors. At 1.96 it’s “significant”, with p < 0.05. "
-        <b>"Stop whenever you’re convinced."</b>
+        <b>"Stop whenever you’re convinced, or give up if it looks hopeless."</b>
       </p>
     </header>
     <Track><Stage trial={desk.trial}/></Track>
@@ -33,8 +33,8 @@ fn next_week() {
   after_press()
 }
 
-fn stop() {
-  desk.stop()
+fn stop(decision: Decision) {
+  desk.stop(decision)
   after_press()
 }
 
@@ -74,10 +74,11 @@ view Stage(trial: Trial) {
           <button
             class="primary stop"
             class.tempting={trial.score() >= usual_threshold}
-            on.click={stop()}
+            on.click={stop(:victory)}
           >
             "Stop and declare victory"
           </button>
+          <button on.click={stop(:giving_up)}>"Give up on this pill"</button>
           <button id="next-week" on.click={next_week()}>"Next week"</button>
         </div>
         <p class="note hint">"↓ Scroll to let the weeks go by"</p>
@@ -109,15 +110,21 @@ view TrialChart(trial: Trial) {
 }
 
 view Reveal(trial: Trial, verdict: Verdict) {
+  has_given_up = trial.decision == :giving_up
+
   <div class="reveal {verdict.name}" id="verdict" tabindex="-1" role="status">
     <p class="kicker">
-      if trial.is_stopped { "Stopped in week {trial.week}" } else { "Ran all {last_week} weeks" }
+      match trial.decision {
+        some(:victory) => "Stopped in week {trial.week}"
+        some(:giving_up) => "Given up in week {trial.week}"
+        none => "Ran all {last_week} weeks"
+      }
     </p>
-    <h3>{story.headline(verdict)}</h3>
+    <h3>{story.headline(verdict, has_given_up)}</h3>
     <p>{story.truth(verdict)}</p>
-    if trial.is_stopped and trial.hindsight() is some(study) {
+    if trial.is_stopped() and trial.hindsight() is some(study) {
       <p class="hindsight">
-        "You stopped at z = {z_text(trial.score())}. The dotted line is what you’d have seen next, ending at z = {z_text(study.score(last_week))}."
+        "You {if has_given_up { "gave up" } else { "stopped" }} at z = {z_text(trial.score())}. The dotted line is what you’d have seen next, ending at z = {z_text(study.score(last_week))}."
       </p>
     }
   </div>

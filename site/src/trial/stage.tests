@@ -107,11 +107,11 @@ test "the trial can be read at 400% zoom" {
 }
 
 // The stage is pinned, so whatever doesn't fit can't be scrolled to without running the trial.
-test "in a window of any shape, the evidence and both buttons are in view and apart" {
+test "in a window of any shape, the evidence and all three buttons are in view and apart" {
   set_time_limit(120s)
   tab = open_tab("/")
-  width = each(320, 430, 520, 580, 700, 840, 1280)
-  for height in [256, 340, 400, 470, 490, 560, 800] {
+  width = each(320, 390, 430, 520, 580, 700, 840, 1280)
+  for height in [256, 340, 400, 470, 490, 560, 600, 800] {
     tab.resize(width, height)
     tab.click("Next week")
     (plot, panel) = (tab.bounding_box(css(".stage .plot")), tab.bounding_box(css(".panel")))
@@ -120,6 +120,8 @@ test "in a window of any shape, the evidence and both buttons are in view and ap
       expect box.y >= 0.0 and not box.overlaps(panel)
     }
 
+    expect tab.count(css(".actions button")) == 3
+      and not tab.overflows_horizontally(css(".actions button"))
     for box in tab.bounding_boxes(css(".actions button")) {
       expect box.y + box.height <= F64(height)
     }
@@ -139,4 +141,38 @@ test "a pill that's ahead is called significant just when its p-value reads as u
     is_called_significant = story.gossip(score).lower_ascii().contains("significant")
     expect reads_under_a_twentieth(trial_p_text(score)) == is_called_significant
   }
+}
+
+const give_up = "Give up on this pill"
+
+test "giving up while ahead is no victory, and shows the truth and the unseen weeks" {
+  tab = open_tab("/")
+  run_weeks(tab, 14)
+  tab.click(give_up)
+  expect tab.texts(css("#verdict h3")) == ["You gave up on a sugar pill."]
+  expect tab.is_visible("Given up in week 15") and tab.has_text(css("#verdict"), "no effect at all")
+  expect tab.has_text(css(".hindsight"), "You gave up at z = 2.78.")
+  expect tab.has_text(css(".hindsight"), "ending at z = 0.73.")
+  expect tab.count(css("path.unseen")) == 1 and tab.is_focused(css("#verdict"))
+  expect tab.count(css(".own")) == 0
+  tab.click("Run another trial")
+  tab.click("Stop and declare victory")
+  expect tab.texts(css(".record li"))[2..] == ["Rightly dropped 1", "Missed effects 0"]
+}
+
+test "each pill that she gives up is recorded as rightly dropped or as missed" {
+  tab = open_tab("/")
+  var sugar_pills = 0
+  for trial in 0..8 {
+    if trial > 0 { tab.click("Run another trial") }
+    tab.click(give_up)
+    is_sugar = tab.has_text(css("#verdict"), "no effect at all")
+    expect tab.texts(css("#verdict h3")) == [
+      if is_sugar { "You gave up on a sugar pill." } else { "You gave up on a pill that works." },
+    ]
+    sugar_pills += Int(is_sugar)
+  }
+
+  expect sugar_pills < 8
+  expect tab.texts(css(".record b")) == ["0", "0", "{sugar_pills}", "{8 - sugar_pills}"]
 }

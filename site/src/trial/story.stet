@@ -11,11 +11,13 @@ pub table gossip(score: Score) -> Str {
   else      => "Highly significant. The press office has a draft ready, and only needs your word."
 }
 
-pub table headline(verdict: Verdict) -> Str {
-  :false_victory   => "You crowned a sugar pill."
-  :true_discovery  => "It works, and you found it."
-  :rightly_dropped => "You held your nerve. It does nothing."
-  :missed_effect   => "It works, but the trial missed it."
+pub table headline(verdict: Verdict, has_given_up: Bool) -> Str {
+  :false_victory   | _ => "You crowned a sugar pill."
+  :true_discovery  | _ => "It works, and you found it."
+  :rightly_dropped | false => "You held your nerve. It does nothing."
+  :rightly_dropped | true => "You gave up on a sugar pill."
+  :missed_effect   | false => "It works, but the trial missed it."
+  :missed_effect   | true => "You gave up on a pill that works."
 }
 
 pub table truth(verdict: Verdict) -> Str {
