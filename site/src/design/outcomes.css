@@ -14,3 +14,5 @@ li { margin: 0; }
 
 /* The stripes set it apart from the missed effects beside it, for an eye that confuses their colors. */
 .given-up { --tone: repeating-linear-gradient(135deg, var(--floor) 0 4px, color-mix(in srgb, var(--floor) 60%, var(--paper)) 4px 6px); }
+
+.note { grid-column: 1 / -1; margin-top: -0.8rem; }

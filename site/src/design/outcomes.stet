@@ -6,6 +6,9 @@ pub view Outcomes(report: Report) {
   <div class="outcomes">
     <Split kind="useless" tally={report.useless} won="crowned" lost="dropped"/>
     <Split kind="working" tally={report.working} won="found" lost="missed"/>
+    <p class="note">
+      "These bars and the list of looks obey any floors. A working pill that’s given up is a missed effect."
+    </p>
   </div>
 }
 
