@@ -14,7 +14,8 @@ pub live is_first_trial = @earlier.is_empty()
 pub live verdicts: List<Verdict> = (@earlier + [@trial]).filter_map(one => one.verdict())
 
 // The evidence that was enough for her, the last time that she declared victory early.
-pub live convincing_score: Score? = (@earlier + [@trial]).last_where(one => one.decision == :victory)?.score()
+pub live convincing_score: Score? =
+  (@earlier + [@trial]).last_where(one => one.decision == :victory)?.score()
 
 pub fn advance_to(week: Int) { @trial.advance_to(week) }
 

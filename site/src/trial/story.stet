@@ -12,12 +12,12 @@ pub table gossip(score: Score) -> Str {
 }
 
 pub table headline(verdict: Verdict, has_given_up: Bool) -> Str {
-  :false_victory   | _ => "You crowned a sugar pill."
-  :true_discovery  | _ => "It works, and you found it."
+  :false_victory   | _     => "You crowned a sugar pill."
+  :true_discovery  | _     => "It works, and you found it."
   :rightly_dropped | false => "You held your nerve. It does nothing."
-  :rightly_dropped | true => "You gave up on a sugar pill."
+  :rightly_dropped | true  => "You gave up on a sugar pill."
   :missed_effect   | false => "It works, but the trial missed it."
-  :missed_effect   | true => "You gave up on a pill that works."
+  :missed_effect   | true  => "You gave up on a pill that works."
 }
 
 pub table truth(verdict: Verdict) -> Str {
