@@ -141,6 +141,8 @@ fn other_places(knob: Knob, left: Int, room: Area) -> List<Area> {
 }
 
 fn places_all_over(room: Area) -> List<Area> {
+  claim every place in result { place == label_at(place.left, place.top) }
+
   var places = List<Area>()
   for left in 0..room.right by label_width / 4 {
     for top in 0..room.bottom by label_height / 4 { places.push(label_at(left, top)) }
@@ -152,7 +154,7 @@ fn places_all_over(room: Area) -> List<Area> {
 // Of two places that are as near as each other, the earlier is taken.
 fn nearest_clear(places: [Area], knob: Knob, taken: [Area], room: Area) -> Area? {
   claim if result is some(label) {
-    label == label_at(label.left, label.top) and every area in taken { not overlap(label, area) }
+    places.has(label) and every area in taken { not overlap(label, area) }
   }
 
   places

@@ -98,6 +98,8 @@ pub fn tally(plan: Plan, studies: [Study]) -> Tally {
   claim result.final_wins == studies.count(study => outcome(plan, study) == :final_win)
   claim result.given_up == studies.count(study => outcome(plan, study) == :given_up)
   claim result.final_losses == studies.count(study => outcome(plan, study) == :final_loss)
+  claim result.wins() == studies.count(study => outcome(plan, study).is_win())
+  claim result.losses() == studies.count(study => not outcome(plan, study).is_win())
   claim result.weeks == studies.sum(study => weeks_run(plan, study))
 
   var counted = Tally { early_wins: 0, final_wins: 0, given_up: 0, final_losses: 0, weeks: 0 }
@@ -140,4 +142,29 @@ pub proof fn peeking_only_adds_wins(strict: Plan, lax: Plan, study: Study) {
 
   claim if outcome(strict, study).is_win() { outcome(lax, study).is_win() }
   claim if outcome(strict, study) != :given_up { weeks_run(lax, study) <= weeks_run(strict, study) }
+}
+
+// Obeying floors never adds a victory or lengthens a study. It changes only those that it gives up.
+pub proof fn floors_only_cut_studies_short(plan: Plan, study: Study) {
+  spec overruled = plan.without_floors()
+  claim weeks_run(plan, study) <= weeks_run(overruled, study)
+  claim if outcome(plan, study) != :given_up {
+    outcome(plan, study) == outcome(overruled, study)
+      and weeks_run(plan, study) == weeks_run(overruled, study)
+  }
+}
+
+// With no floors nothing is given up, and a study wins just if it reaches some look's threshold.
+pub proof fn thresholds_alone_decide(plan: Plan, study: Study) {
+  require not plan.has_floors()
+  claim outcome(plan, study) != :given_up
+  claim outcome(plan, study).is_win()
+    == any look in plan.looks { study.score(look.week) >= look.threshold }
+  claim (outcome(plan, study) == :early_win) == any look in plan.looks {
+    look.week < last_week and study.score(look.week) >= look.threshold
+  }
+
+  claim every look in plan.looks {
+    if study.score(look.week) >= look.threshold { weeks_run(plan, study) <= look.week }
+  }
 }

@@ -43,6 +43,11 @@ pub fn Look.with_floor(self, floor: Int) -> Look? {
 
 // A threshold that comes down pushes the floor ahead of it.
 fn Look.moved_to(self, week: Week, score: Int) -> Look {
+  proved require @floor is none or week < last_week
+  claim never panics
+  claim result.week == week and result.threshold == nearest_threshold(score)
+  claim keeps_its_floor(self, result)
+
   threshold = nearest_threshold(score)
   Look { week, threshold, floor: @floor.map(floor => nearest_floor(floor, threshold)) }
 }
@@ -99,6 +104,10 @@ pub fn Plan.regular(gap: Week, threshold: Threshold) -> Plan {
 
   var looks = List<Look>()
   for week in 1..=last_week {
+    invariant every look in looks { look.week < week }
+    invariant every i in 1..looks.size { looks[i - 1].week < looks[i].week }
+    invariant week <= last_week or (looks.size >= 1 and looks[looks.size - 1].week == last_week)
+
     if (last_week - week) % gap == 0 { looks.push(Look { week, threshold }) }
   }
 
@@ -202,6 +211,8 @@ pub fn Plan.suggested_look(self) -> Look {
 
 // Moves every threshold by the same amount, as far as its limits allow.
 pub fn Plan.raised_by(self, amount: Int) -> Plan {
+  require amount <= Int.max_value() - highest_threshold
+  claim never panics
   claim result.looks.size == @looks.size
   claim every i, look in @looks {
     result.looks[i].week == look.week
@@ -221,7 +232,21 @@ pub fn Plan.without_floors(self) -> Plan {
     result.looks[i] == Look { week: look.week, threshold: look.threshold, floor: none }
   }
 
+  claim if not @has_floors() { identical(result, self) }
+
   Plan { looks: @looks.map(look => Look { ..look, floor: none }) }
+}
+
+// The two plans have the same looks and thresholds, whatever floors each has.
+pub spec fn differ_only_in_floors(a: Plan, b: Plan) -> Bool {
+  a.looks.size == b.looks.size and every i, look in a.looks {
+    b.looks[i].week == look.week and b.looks[i].threshold == look.threshold
+  }
+}
+
+pub proof fn overruling_makes_them_one(a: Plan, b: Plan) {
+  require differ_only_in_floors(a, b)
+  claim identical(a.without_floors(), b.without_floors())
 }
 
 pub fn nearest_threshold(score: Int) -> Threshold {

@@ -1,14 +1,18 @@
 // How a plan did on a batch, in the terms of the trade that it makes.
 import ./batch { Batch, PracticeBatch }
 import ./estimate { Estimate, win_rate }
-import ./outcome { Tally, outcome, tally, weeks_run }
-import ./plan { Plan }
+import ./outcome { Tally, floors_only_cut_studies_short, outcome, tally, weeks_run }
+import ./plan { Plan, differ_only_in_floors, overruling_makes_them_one }
 
 // `useless` and `working` obey the floors. `overruled` is the useless drugs again, with every floor
 // overruled.
 pub data Report { useless: Tally, working: Tally, overruled: Tally }
 
 pub fn Report.of(plan: Plan, batch: Batch) -> Report {
+  claim result.useless == tally(plan, batch.useless)
+    and result.working == tally(plan, batch.working)
+  claim result.overruled == tally(plan.without_floors(), batch.useless)
+
   useless = tally(plan, batch.useless)
   overruled = if plan.has_floors() { tally(plan.without_floors(), batch.useless) } else { useless }
   Report { useless, working: tally(plan, batch.working), overruled }
@@ -73,4 +77,24 @@ pub proof fn time_on_useless_is_their_average(plan: Plan, batch: Batch) {
   spec report = Report.of(plan, batch)
   claim report.useless.weeks == batch.useless.sum(study => weeks_run(plan, study))
   claim report.time_on_useless() == F64(report.useless.weeks) / F64(batch.useless.size)
+}
+
+// No floor, added, moved or removed, changes the false alarms that a plan is judged by.
+pub proof fn floors_never_change_false_alarms(a: Plan, b: Plan, batch: Batch) {
+  require differ_only_in_floors(a, b)
+  claim Report.of(a, batch).false_alarms() == Report.of(b, batch).false_alarms()
+
+  overruling_makes_them_one(a, b)
+}
+
+// So a committee that obeys the floors is never worse off than the plan's figure says.
+pub proof fn obeying_floors_adds_no_false_alarm(plan: Plan, batch: Batch) {
+  spec report = Report.of(plan, batch)
+  claim report.false_alarms_if_obeyed().count <= report.false_alarms().count
+
+  prove every study in batch.useless {
+    if outcome(plan, study).is_win() { outcome(plan.without_floors(), study).is_win() }
+  } by {
+    floors_only_cut_studies_short(plan, study)
+  }
 }

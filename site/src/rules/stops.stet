@@ -34,6 +34,8 @@ pub fn stops_by_look(plan: Plan, practice: PracticeBatch) -> List<Stops> {
 
   proof looks_add_up(plan, practice.useless)
   proof looks_add_up(plan, practice.working)
+  proof floors_add_up(plan, practice.useless)
+  proof floors_add_up(plan, practice.working)
   plan.looks.map(look => Stops {
     look,
     crowned: practice.useless.count(study => winning_look(plan, study) == look),
@@ -126,5 +128,23 @@ proof fn last_study_adds_its_win(plan: Plan, studies: [Study]) {
   // The last study adds one win at the look where it stops, and none at any other.
   prove every look in plan.looks {
     wins_at(look, plan, studies) == wins_at(look, plan, earlier) + Int(stop == look)
+  }
+}
+
+// Likewise, a study that's given up is counted at just one look.
+proof fn floors_add_up(plan: Plan, studies: [Study]) {
+  claim plan.looks.sum(look => given_up_at(look, plan, studies))
+    == studies.count(study => outcome(plan, study) == :given_up)
+
+  if studies.size > 0 {
+    spec earlier = studies[..studies.size - 1]
+    spec stop = giving_up_look(plan, studies[studies.size - 1])
+    floors_add_up(plan, earlier)
+    prove every look in plan.looks {
+      given_up_at(look, plan, studies) == given_up_at(look, plan, earlier) + Int(stop == look)
+    }
+
+    prove plan.looks.sum(look => given_up_at(look, plan, studies))
+      == plan.looks.sum(look => given_up_at(look, plan, earlier)) + Int(stop is not none)
   }
 }

@@ -1,7 +1,9 @@
 // Fits a plan's thresholds to the practice batch. Its type keeps any other batch out.
 import ./batch { PracticeBatch, batch_size }
 import ./outcome { tally }
-import ./plan { Plan, highest_threshold, lowest_threshold }
+import ./plan {
+  Plan, differ_only_in_floors, highest_threshold, lowest_threshold, overruling_makes_them_one,
+}
 
 // One in 40, or 2.5%, which is what a single look at p < 0.05 allows in the drug's favor.
 const allowed_false_alarms = batch_size / 40
@@ -26,6 +28,25 @@ pub fn shift_needed(plan: Plan, practice: PracticeBatch) -> Int? {
     shift == -widest_shift or not is_safe(plan.raised_by(shift - 1), practice)
   }
 
+  bare = plan.without_floors()
+  found = search_by_halves(bare, practice)
+  proof floors_never_change_safety(plan, bare, widest_shift, practice)
+  if found is some(shift) {
+    proof floors_never_change_safety(plan, bare, shift, practice)
+    proof floors_never_change_safety(plan, bare, shift - 1, practice)
+  }
+
+  found
+}
+
+fn search_by_halves(plan: Plan, practice: PracticeBatch) -> Int? {
+  claim (result is none) == not is_safe(plan.raised_by(widest_shift), practice)
+  claim if result is some(shift) {
+    -widest_shift <= shift <= widest_shift
+      and is_safe(plan.raised_by(shift), practice)
+      and (shift == -widest_shift or not is_safe(plan.raised_by(shift - 1), practice))
+  }
+
   if not is_safe(plan.raised_by(widest_shift), practice) { return none }
   var too_low = -widest_shift - 1, enough = widest_shift
   while enough - too_low > 1 {
@@ -38,4 +59,22 @@ pub fn shift_needed(plan: Plan, practice: PracticeBatch) -> Int? {
   }
 
   enough
+}
+
+// No floor changes the thresholds that tuning gives.
+pub proof fn floors_never_change_tuning(a: Plan, b: Plan, practice: PracticeBatch) {
+  require differ_only_in_floors(a, b)
+  claim shift_needed(a, practice) == shift_needed(b, practice)
+  claim every shift in -widest_shift..=widest_shift {
+    differ_only_in_floors(a.raised_by(shift), b.raised_by(shift))
+  }
+
+  overruling_makes_them_one(a, b)
+}
+
+proof fn floors_never_change_safety(a: Plan, b: Plan, shift: Int, practice: PracticeBatch) {
+  require differ_only_in_floors(a, b) and shift.abs() <= widest_shift + 1
+  claim is_safe(a.raised_by(shift), practice) == is_safe(b.raised_by(shift), practice)
+
+  overruling_makes_them_one(a.raised_by(shift), b.raised_by(shift))
 }
