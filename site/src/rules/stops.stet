@@ -58,7 +58,7 @@ pub fn crowned_by_look(plan: Plan, practice: PracticeBatch) -> List<Crowned> {
   }
 
   // There are as many dots as false victories, and no study has two.
-  claim result.sum(crowned => crowned.indexes.size) == tally(plan, practice.useless).wins()
+  claim result.sum(dots => dots.indexes.size) == tally(plan, practice.useless).wins()
   claim every a in result {
     every b in result {
       every index in a.indexes {
@@ -67,9 +67,16 @@ pub fn crowned_by_look(plan: Plan, practice: PracticeBatch) -> List<Crowned> {
     }
   }
 
-  proof looks_add_up(plan, practice.useless)
   stops = practice.useless.map(study => winning_look(plan, study))
-  plan.looks.map(look => Crowned { week: look.week, indexes: places_of(look, stops) })
+  crowned = plan.looks.map(look => Crowned { week: look.week, indexes: places_of(look, stops) })
+
+  // Each look has a dot for each of its wins.
+  prove every i, look in plan.looks {
+    crowned[i].indexes.size == wins_at(look, plan, practice.useless)
+  }
+
+  proof looks_add_up(plan, practice.useless)
+  crowned
 }
 
 // For each useless pill in turn, the week in which it's crowned.

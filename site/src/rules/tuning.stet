@@ -50,8 +50,10 @@ fn search_by_halves(plan: Plan, practice: PracticeBatch) -> Int? {
   if not is_safe(plan.raised_by(widest_shift), practice) { return none }
   var too_low = -widest_shift - 1, enough = widest_shift
   while enough - too_low > 1 {
-    // The search closes in from both sides, with a safe plan above and an unsafe one below.
+    // The search closes in from both sides, with a safe plan above.
     invariant is_safe(plan.raised_by(enough), practice)
+
+    // Below is an unsafe one, once the search has found any.
     invariant too_low < -widest_shift or not is_safe(plan.raised_by(too_low), practice)
 
     middle = too_low + (enough - too_low) / 2
