@@ -251,6 +251,7 @@ test "the keys alone add a floor, move it and remove it, and a screen reader is 
   expect handles(tab)[2] == "−0.10 wk 17"
   tab.press_in("Look 2", "delete")
   expect handles(tab) == ["2.41 wk 8", "2.41 wk 24", "2.41 wk 32", "2.41 wk 40"]
+  expect tab.is_focused("Look 2")
 }
 
 test "the final look gets no floor" {
