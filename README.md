@@ -32,7 +32,9 @@ It's written in Stet, whose pages are experimental, and has been tried only in C
 - The reader's first trial is picked to be tempting, and the page says so when it ends. Later ones are random.
 - Only scrolling and "Next week" run a trial. A jump, as by a reload, a link or the Tab key, doesn't. The End key glides through the page, so it counts as scrolling.
 - A plan has up to ten looks, with thresholds from z = 1 to 5. Its last look is always in week 40.
-- A look's label is read whole, or not shown. It leans away from a close neighbor, or drops by up to two rows on a thin line, and is otherwise left out. A look that's held or has the focus always has its label.
+- A floor is added by the + under its look, by F on the look, or by typing it, and is removed by the ×, by Delete or by clearing its field. A new one starts at 0.00, and a new look has none.
+- A floor is dragged only up and down, so handling one can't change the false alarms. One that's pushed down stays down, except within a single drag of its look.
+- The label of a threshold or a floor is read whole, or not shown. It leans away from a close neighbor, or drops by up to two rows on a thin line, and is otherwise left out. On a look with a floor, a label may also go over or beside its knob, to keep it from being taken for the other knob's. A knob that's held or has the focus always has its label.
 - Plans are all judged on one sealed batch, so that they can be compared. A plan that's locked after that batch's results were seen keeps its figures, but is marked "After a peek" and has no verdict, until the reader opens a new batch for all of them. The button for that is then under the words "No verdict yet".
 - The plan on the board is kept in the page's address, so it outlasts a reload. Nothing else is saved: a reload forgets her trials, the judged plans and Undo.
 - Each sealed batch is drawn at random, since a link can bring a plan that was fitted to a batch in another browser. So all readers share the practice batch, but their sealed results differ a little.
@@ -44,17 +46,26 @@ The claims are in site/src/rules, which has no vars or views, and at the top of 
 ### Each simulated study stops at its first boundary crossing, and is counted in exactly one outcome
 
 It's proved, for every plan and study, that:
-- a study wins at the earliest look whose threshold it reaches, and has no win if there's none;
+- a study stops at the earliest look whose threshold it reaches or whose floor it's below. It wins at a threshold, is given up at a floor, and otherwise runs to the end without a win;
 - its results after that look change nothing;
-- a tally counts each study once, as an early win, a final win or no win;
-- the table of looks counts the studies that stop at each, and those counts add up to the tally's wins;
+- a tally counts each study once, as an early win, a final win, given up, or lost at the end;
+- the table of looks counts the studies that win or are given up at each, and those counts add up to the tally's;
 - the wall is given each false victory once, under the look that crowned it, and no other study;
-- the three rates, the time to an answer and the three goals each use the right studies, from the right half of the batch. A goal is met exactly up to its limit;
-- adding looks or lowering thresholds never takes a win away or delays it, and a faster pace in chapter 2 keeps a slower one's victories.
+- the four rates, the two average times and the four goals each use the right studies, from the right half of the batch. A goal is met exactly up to its limit;
+- adding looks or lowering thresholds never takes a win away or delays it, so long as no floor is added or raised, and a faster pace in chapter 2 keeps a slower one's victories.
 
-Each pace in chapter 2 is proved to look in its own weeks, at the threshold that it's given. Where a dot is drawn, how far a meter fills and the words "Just over" are only tested too.
+Each pace in chapter 2 is proved to look in its own weeks, at the threshold that it's given, with no floors. Where a dot is drawn, how far a meter fills and the words "Just over" are only tested too.
 
-The reader's own trial stops when she says. It's proved that it can't then go on, or ever go back, and that its verdict tells the truth about the pill. It's a victory just when she stopped early or the last z reached 1.96. It's also proved that her study is from the half of the batch that the verdict names, and that the trial's z is that week's. The minutes and the p-value are only tested.
+The reader's own trial stops when she says. It's proved that it can't then go on, or ever go back, and that its verdict tells the truth about the pill. It's a victory just when she declared one early, or it ran to the end and the last z reached 1.96, so giving up never is. It's also proved that her study is from the half of the batch that the verdict names, and that the trial's z is that week's. The minutes, the p-value, the headlines, her record and which trial chapter 2 goes by are only tested.
+
+### Floors don't bind
+
+It's proved, for every plan and batch, that:
+- two plans that differ only in their floors have the same false alarms to be judged by, and get the same thresholds from tuning;
+- obeying floors never adds a victory or lengthens a study, and changes nothing for a study that isn't given up. So the rate if every floor is obeyed is never above the one that's judged;
+- without floors, nothing is given up, and the thresholds alone decide each study.
+
+That plans without floors have just the figures that they had before there were floors is tested, against test/reference.py.
 
 ### Changing the stopping rule reuses the same studies
 
@@ -96,11 +107,13 @@ This is only tested, in both chapters' words and at every count. A test also wor
 
 It's proved that a plan's looks are in order and end in the last week, and that every such list of looks is accepted. A moved look gets the nearest week and threshold that fit, and adding, moving or removing a look leaves the others alone. The final look can't be removed.
 
+It's also proved that every floor is from −2.00 up to 0.50 under its threshold, and never on the final look. A look's type says so, and is checked at run time wherever the compiler can't prove it. A floor that's set gets the nearest value that fits and changes nothing else, and moving or tuning a look lowers its floor just as far as it must.
+
 The limit of ten looks is on `ShortPlan`, the type of the plan on the board, in its history, in a link and in the ledger. It's checked at run time wherever the compiler can't prove it, as when a look is added or removed. Links, presets, dragging and undo are only tested.
 
 ### A label on the board is read whole, or not shown
 
-It's proved that the layout gives no label a place that overlaps another label's or a knob's, and that it gives one to each look that's held or has the focus. The rest is only tested: measuring the board, the sizes of the knobs and the text, that no label is cut off, and that labels are shown where there's room, as all of a preset's are.
+It's proved that the layout gives no label a place that overlaps another label's or a knob's, and that it gives one to each threshold or floor that's held or has the focus. The rest is only tested: measuring the board, which side of its knob a label takes, the sizes of the knobs and the text, that no label is cut off, and that labels are shown where there's room, as all of a preset's are.
 
 ### The numbers themselves
 
@@ -110,4 +123,4 @@ The simulation, the intervals and the rounding are only tested. test/reference.p
 
 In site/src, `rules` has the statistics, the numbering of sealed batches and the layout of the board's labels, `charts` has what the charts share, and `trial`, `habit`, `design` and `judging` are the four chapters.
 
-The page uses Stet's look, data table, toasts, icons and undo. It leaves out widgets/range_slider, which has two thumbs on one axis, where a look moves on two. It also leaves out widgets/tooltips and widgets/tabs, so that every explanation and chapter stays in sight, even on a touch screen.
+The page uses Stet's look, data table, toasts, icons and undo. It leaves out widgets/range_slider, which has two thumbs on one axis, where a look moves on two, with or without a floor. It also leaves out widgets/tooltips and widgets/tabs, so that every explanation and chapter stays in sight, even on a touch screen.
