@@ -25,6 +25,15 @@ It's written in Stet, whose pages are experimental, and has been tried only in C
 - Plans that differ only in a floor are different plans. In a link, a floor follows its threshold after an "f", as in `8-456f-100_16-323f0_40-204`, and a link whose floor breaks a rule is refused.
 - Giving up on her own trial is never a victory, whatever its z. Chapter 2 goes by her last early victory alone, and has no floors.
 
+## Keeping and removing judged plans
+
+- The browser keeps the judged plans in order, their sealed batch, and which were locked after a peek. Its tabs share one table.
+- A reload never changes a judged plan, its place in the table, its figures or its verdict. If the plan on the board is in the table, its ruling is there at once.
+- If the browser won't save, judging and removing go on in that tab, with no warning, and a reload brings back the last table that was saved, if any. If any part of what was saved can't be read, she starts with no judged plans.
+- "Remove" takes a row out, and later rows are renumbered. It never changes the sealed batch, the board, or another plan's figures or verdict, and Undo doesn't cover it. The focus stays in chapter 4.
+- A removed plan is forgotten, but the batch has still been seen. So a plan that's marked "After a peek" stays so, and a removed plan that's locked again beside others is marked too.
+- When no row is left, the table and its batch go. The next plan is her first again, and gets a newly drawn batch and a verdict.
+
 ## Choices that the brief left open
 
 - A study has 400 patients over 40 weeks. Sleep is normal, with a known standard deviation of 60 minutes, and a working pill adds 20.
@@ -36,7 +45,7 @@ It's written in Stet, whose pages are experimental, and has been tried only in C
 - A floor is dragged only up and down, so handling one can't change the false alarms. One that's pushed down stays down, except within a single drag of its look.
 - The label of a threshold or a floor is read whole, or not shown. It leans away from a close neighbor, or drops by up to two rows on a thin line, and is otherwise left out. On a look with a floor, a label may also go over or beside its knob, to keep it from being taken for the other knob's. A knob that's held or has the focus always has its label.
 - Plans are all judged on one sealed batch, so that they can be compared. A plan that's locked after that batch's results were seen keeps its figures, but is marked "After a peek" and has no verdict, until the reader opens a new batch for all of them. The button for that is then under the words "No verdict yet".
-- The plan on the board is kept in the page's address, so it outlasts a reload. Nothing else is saved: a reload forgets her trials, the judged plans and Undo.
+- The plan on the board is kept in the page's address, so it outlasts a reload, and a link carries only that plan. A reload forgets her trials, Undo and how the table was sorted.
 - Each sealed batch is drawn at random, since a link can bring a plan that was fitted to a batch in another browser. So all readers share the practice batch, but their sealed results differ a little.
 
 ## The rules that it keeps
