@@ -3,6 +3,20 @@ import test_tabs { BrowserTab, css }
 // Each of the board's handles, as its threshold and its week.
 pub fn handles(tab: BrowserTab) -> List<Text> { tab.texts(css(".handle span")) }
 
+pub fn judge(tab: BrowserTab, preset: Str) {
+  tab.click(preset)
+  tab.click("Lock this plan and judge it")
+}
+
+// Leaves three plans with verdicts in the table, and the third on the board.
+pub fn judge_three(tab: BrowserTab) {
+  for preset in ["Five naive peeks", "Pocock", "O’Brien–Fleming with floors"] { judge(tab, preset) }
+  tab.click("Open a new sealed batch")
+}
+
+// The table of judged plans.
+pub fn rows(tab: BrowserTab) -> List<Text> { tab.texts(css(".scoreboard tbody tr:has(.name)")) }
+
 // How wide each part is, as a rounded percentage of the first element that `whole` matches.
 pub fn widths(tab: BrowserTab, parts: Str, whole: Str) -> List<Int> {
   full = tab.bounding_boxes(css(whole))[0].width

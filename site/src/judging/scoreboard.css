@@ -5,7 +5,7 @@ h3 { margin: 0 0 0.2rem; font-size: 1.2rem; }
 /* The columns fit only if their words can wrap. */
 .scoreboard :global(:is(th, th *, td)) { white-space: normal; }
 .scoreboard :global(th button) { height: auto; padding-block: 0.25rem; text-align: end; }
-.interval { white-space: nowrap; }
+.interval { display: block; white-space: nowrap; }
 
 .sketch { flex: none; width: 3.4rem; overflow: visible; fill: var(--gold); stroke: var(--gold); stroke-width: 2; }
 .floor { fill: var(--floor); stroke: var(--floor); }

@@ -1,14 +1,7 @@
-import test_tabs { BrowserTab, css, open_tab }
-import ../helpers { handles }
+import test_tabs { css, open_tab }
+import ../helpers { handles, judge, judge_three, rows }
 
 with test_tabs
-
-fn judge(tab: BrowserTab, preset: Str) {
-  tab.click(preset)
-  tab.click("Lock this plan and judge it")
-}
-
-fn rows(tab: BrowserTab) -> List<Text> { tab.texts(css(".scoreboard tbody tr:has(.name)")) }
 
 test "judged plans are listed on one batch, and a new batch judges them all again" {
   tab = open_tab("/")
@@ -70,5 +63,17 @@ test "a plan with floors has them in its sketch, and sorts first by the time on 
     button = tab.bounding_box("Edit plan 2")
     expect button.x + button.width <= F64(width - 8)
     expect not tab.overflows_horizontally(css(".scoreboard td"))
+  }
+}
+
+test "every interval is under its rate" {
+  tab = open_tab("/")
+  judge_three(tab)
+  for width in [390, 900, 1280, 1920] {
+    tab.resize(width, 800)
+    rates = tab.bounding_boxes(css(".scoreboard b:has(+ .interval)"))
+    intervals = tab.bounding_boxes(css(".scoreboard .interval"))
+    expect rates.size == 9
+    for i, rate in rates { expect intervals[i].y >= rate.y + rate.height }
   }
 }
