@@ -3,6 +3,7 @@ import ../design/draft
 import ../rules/batch { practice_number }
 import ../rules/goals { Promise }
 import ../rules/ledger { Entry, Ledger }
+import ../rules/plan { Plan }
 import ../rules/seal
 
 pub var ledger: Ledger? = none
@@ -17,6 +18,10 @@ pub fn judge_draft() {
   } else {
     @ledger = Ledger(draft.plan, seal.draw(practice_number))
   }
+}
+
+pub fn remove(plan: Plan) {
+  @ledger = @ledger.take()?.without(plan)
 }
 
 pub fn redraw() {

@@ -1,6 +1,7 @@
 // Chapter four, in which a plan is locked and tried on studies that it has never met.
 import icons { Icon }
 import ../design/draft
+import ../rules/plan { Plan }
 import ../wording { plan_text }
 import ./bench
 import ./ruling { Ruling }
@@ -50,7 +51,7 @@ pub view JudgingChapter() {
         />
       }
     </div>
-    if bench.ledger is some(ledger) { <Scoreboard entries={ledger.entries}/> }
+    if bench.ledger is some(ledger) { <Scoreboard entries={ledger.entries} on.remove={remove(value)}/> }
   </section>
 }
 
@@ -63,6 +64,12 @@ fn judge() {
 fn judge_afresh() {
   bench.redraw()
   Window.focus("ruling")
+}
+
+// The table takes the focus from a removed row, unless it has gone too.
+fn remove(plan: Plan) {
+  bench.remove(plan)
+  if bench.ledger is none { Window.focus("ruling") }
 }
 
 // A plan that's waiting for a verdict has the button beside it, in place of this one.

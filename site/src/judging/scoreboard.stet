@@ -6,11 +6,14 @@ import ../design/draft
 import ../rules/estimate { Estimate }
 import ../rules/ledger { Entry }
 import ../rules/plan { Plan, ShortPlan }
+import ../rules/plan_link
 import ../rules/presets { preset_of }
 import ../wording { length_text, plan_text }
 
-// The table sorts by these numbers, and its cells are drawn from the entry itself.
+// The table sorts by these numbers, and its cells are drawn from the entry itself. A row's id
+// comes from its plan, so the focus never passes from a removed plan's button to the next plan's.
 data Row {
+  id: Text,
   index: Int,
   name: Text,
   false_alarms: Int,
@@ -24,6 +27,7 @@ Row is fields.Fields
 
 fn row_for(index: Int, entry: Entry) -> Row {
   Row {
+    id: plan_link.write(entry.plan),
     index,
     name: "{index + 1}. {name_of(entry.plan)}",
     false_alarms: entry.report.false_alarms().count,
@@ -41,7 +45,7 @@ fn name_of(plan: Plan) -> Text {
   if floors == 0 { looks } else { "{looks}, {floors.with_noun("floor", "floors")}" }
 }
 
-pub view Scoreboard(entries: List<Entry>) {
+pub view Scoreboard(entries: List<Entry>, on.remove: Plan) {
   live rows = List.filled_by(entries.size, index => row_for(index, entries[index]))
   live columns = [
     data_table.column("name", "Plan", sortable: false, cell_class: "card-top"),
@@ -50,9 +54,9 @@ pub view Scoreboard(entries: List<Entry>) {
     data_table.column("early", "Early answers"),
     data_table.column("weeks", "Time to answer"),
     data_table.column("wasted", "Time on a useless pill"),
-    data_table.actions_column("Edit", width: 80),
+    data_table.actions_column("Edit or remove", width: 140),
   ]
-  live table = data_table.table(@rows, row => "{row.index}", @columns)
+  live table = data_table.table(@rows, row => row.id, @columns)
 
   <div class="scoreboard">
     <h3>"Your plans, on the same sealed batch"</h3>
@@ -65,7 +69,7 @@ pub view Scoreboard(entries: List<Entry>) {
     <data_table.Table table={@table} label="Judged plans">
       view cell(row, field) {
         if entries.get(row.index) is some(entry) {
-          <Cell entry={entry} row={row} field={field}/>
+          <Cell entry={entry} row={row} field={field} on.remove={on.remove(entry.plan)}/>
         }
       }
     </data_table.Table>
@@ -73,7 +77,7 @@ pub view Scoreboard(entries: List<Entry>) {
   </div>
 }
 
-view Cell(entry: Entry, row: Row, field: Str) {
+view Cell(entry: Entry, row: Row, field: Str, on.remove) {
   match field {
     "name" => <Name entry={entry} name={row.name}/>
     "false_alarms" => <Rate rate={entry.report.false_alarms()}/>
@@ -81,14 +85,15 @@ view Cell(entry: Entry, row: Row, field: Str) {
     "early" => <Rate rate={entry.report.early_answers()}/>
     "weeks" => "{length_text(row.weeks)}"
     "wasted" => "{length_text(row.wasted)}"
-    else => <button
-      class="small"
-      aria-label="Edit plan {row.index + 1}"
-      on.click={edit_plan(entry.plan)}
-    >
-      "Edit"
-    </button>
+    else => <Buttons number={row.index + 1} plan={entry.plan} on.remove={on.remove()}/>
   }
+}
+
+view Buttons(number: Int, plan: ShortPlan, on.remove) {
+  <div class="row-buttons">
+    <button class="small" aria-label="Edit plan {number}" on.click={edit_plan(plan)}>"Edit"</button>
+    <button class="small" aria-label="Remove plan {number}" on.click={on.remove()}>"Remove"</button>
+  </div>
 }
 
 fn edit_plan(plan: ShortPlan) {

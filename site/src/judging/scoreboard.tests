@@ -1,15 +1,19 @@
-import test_tabs { css, open_tab }
+import test_tabs { BrowserTab, css, open_tab, role }
 import ../helpers { handles, judge, judge_three, rows }
 
 with test_tabs
+
+const lock = "Lock this plan and judge it"
+
+fn names(tab: BrowserTab) -> List<Text> { tab.texts(css(".scoreboard .name")) }
 
 test "judged plans are listed on one batch, and a new batch judges them all again" {
   tab = open_tab("/")
   judge(tab, "Pocock")
   judge(tab, "O’Brien–Fleming")
   expect rows(tab) == [
-    "1. Pocock 2.5% (2.1 to 3.0%) 13.8% (12.9 to 14.8%) 76.8% (75.6 to 77.9%) 23.9 wk 39.5 wk Edit",
-    "2. O’Brien–Fleming After a peek 2.7% (2.3 to 3.2%) 8.7% (8.0 to 9.5%) 77.3% (76.1 to 78.5%) 28.7 wk 39.9 wk Edit",
+    "1. Pocock 2.5% (2.1 to 3.0%) 13.8% (12.9 to 14.8%) 76.8% (75.6 to 77.9%) 23.9 wk 39.5 wk Edit Remove",
+    "2. O’Brien–Fleming After a peek 2.7% (2.3 to 3.2%) 8.7% (8.0 to 9.5%) 77.3% (76.1 to 78.5%) 28.7 wk 39.9 wk Edit Remove",
   ]
   expect not tab.overflows_horizontally(css(".scoreboard td"))
   tab.click("Open a new sealed batch")
@@ -47,7 +51,7 @@ test "a plan with floors has them in its sketch, and sorts first by the time on 
   for preset in ["O’Brien–Fleming", "O’Brien–Fleming with floors"] { judge(tab, preset) }
   tab.click(css(".scoreboard th button", text: "Time on a useless pill"))
   expect rows(tab)[0]
-    == "2. O’Brien–Fleming with floors After a peek 2.7% (2.3 to 3.2%) 10.0% (9.2 to 10.9%) 77.2% (76.0 to 78.3%) 27.9 wk 22.0 wk Edit"
+    == "2. O’Brien–Fleming with floors After a peek 2.7% (2.3 to 3.2%) 10.0% (9.2 to 10.9%) 77.2% (76.0 to 78.3%) 27.9 wk 22.0 wk Edit Remove"
   (sketch, floors) =
     (tab.bounding_boxes(css(".sketch"))[0], tab.bounding_boxes(css(".sketch rect")))
   expect floors.size == 4
@@ -76,4 +80,83 @@ test "every interval is under its rate" {
     expect rates.size == 9
     for i, rate in rates { expect intervals[i].y >= rate.y + rate.height }
   }
+}
+
+test "each row's buttons are whole and side by side, and nothing scrolls sideways" {
+  set_time_limit(120s)
+  tab = open_tab("/")
+  judge_three(tab)
+  for width in [340, 390, 768, 769, 896, 1280] {
+    tab.resize(width, 800)
+    cells = tab.bounding_boxes(css(".scoreboard td:has(button)"))
+    expect cells.size == 3
+    for i, cell in cells {
+      (left, right) =
+        (tab.bounding_box("Edit plan {i + 1}"), tab.bounding_box("Remove plan {i + 1}"))
+      expect left.y == right.y and cell.x <= left.x and left.x + left.width < right.x
+      expect right.x + right.width <= cell.x + cell.width <= F64(width - 8)
+    }
+
+    for part in ["html", ".scoreboard [role=region]", ".scoreboard td", ".row-buttons button"] {
+      expect not tab.overflows_horizontally(css(part))
+    }
+  }
+}
+
+test "a plan is removed by the keys alone, and only the numbers of the others change" {
+  tab = open_tab("/")
+  judge_three(tab)
+  (before, board, envelope) = (rows(tab), handles(tab), tab.texts(css(".envelope")))
+  for _ in 0..20 {
+    if not tab.is_focused(role(:button, "Remove plan 1")) { tab.press("tab") }
+  }
+
+  // The second press mustn't reach the next plan's button.
+  key = each("enter", "space")
+  for _ in 0..2 { tab.press(key) }
+  expect names(tab) == ["1. Pocock", "2. O’Brien–Fleming with floors"]
+  expect rows(tab) == [before[1].replace("2. ", "1. "), before[2].replace("3. ", "2. ")]
+  expect handles(tab) == board and tab.texts(css(".envelope")) == envelope
+  expect envelope[0].contains("batch 1,118,999,270")
+    and tab.is_focused(css(".scoreboard [role=region]"))
+  tab.click("Undo")
+  expect handles(tab)[0] == "2.41 wk 8" and rows(tab).size == 2
+}
+
+test "a removed plan can be locked again, and is her first once the table has gone" {
+  tab = open_tab("/")
+  judge_three(tab)
+  board = handles(tab)
+  tab.click("Remove plan 3")
+  expect handles(tab) == board and tab.texts(css("#ruling")) == [lock]
+  for _ in 0..2 { tab.click("Remove plan 1") }
+  expect tab.count(css(".scoreboard, .freshness")) == 0 and tab.is_focused(css("#ruling"))
+  tab.click(lock)
+  expect names(tab) == ["1. O’Brien–Fleming with floors"]
+  expect tab.has_text(css(".freshness"), "was opened after every plan")
+  for seen in ["330,359,801", "1,118,999,270"] { expect not tab.has_text(css(".freshness"), seen) }
+}
+
+test "removing can't win a verdict from a batch that she has seen" {
+  tab = open_tab("/")
+  for preset in ["Pocock", "No peeking"] { judge(tab, preset) }
+  tab.click("Remove plan 1")
+  judge(tab, "Pocock")
+  expect names(tab) == ["1. No peeking After a peek", "2. Pocock After a peek"]
+  expect tab.has_text(css("#ruling"), "No verdict yet")
+}
+
+test "the right plan is removed from a sorted table" {
+  tab = open_tab("/")
+  judge_three(tab)
+  tab.click(css(".scoreboard th button", text: "False alarms"))
+  tab.click("Remove plan 1")
+  expect names(tab) == ["2. O’Brien–Fleming with floors", "1. Pocock"]
+}
+
+test "a double click removes one plan" {
+  tab = open_tab("/")
+  judge_three(tab)
+  tab.double_click("Remove plan 1")
+  expect names(tab) == ["1. Pocock", "2. O’Brien–Fleming with floors"]
 }

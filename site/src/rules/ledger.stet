@@ -58,6 +58,13 @@ pub fn Ledger.add(edit self, plan: ShortPlan) {
   if @entry_for(plan) is none { @entries.push(judge(plan, @batch, false)) }
 }
 
+// Gives none if no other plan is left. The batch has been seen, so it goes with its last plan.
+pub fn Ledger.without(take self, plan: Plan) -> Ledger? {
+  entries = @entries.filter(entry => entry.plan != plan)
+  if entries.is_empty() { return none }
+  Ledger { ..self, entries }
+}
+
 // Judges every plan again, on a batch that the reader hasn't seen.
 pub fn Ledger.redraw(edit self, number: SealedNumber) {
   proved require number > @batch.number

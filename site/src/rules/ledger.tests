@@ -13,3 +13,12 @@ test "plans are judged once each on one new batch, until another is drawn for al
   ledger.redraw(2)
   expect ledger.batch_number() == 2 and false_alarms(ledger) == [(123, true), (106, true)]
 }
+
+test "a removed plan leaves the others as they were, and the last takes the ledger with it" {
+  var ledger = Ledger(Preset.pocock.plan(), 1)
+  ledger.add(Preset.obrien_fleming.plan())
+  expect ledger.without(Preset.naive.plan())?.entries == ledger.entries
+  rest = ledger.without(Preset.pocock.plan()) else panic("one plan should be left")
+  expect rest.batch_number() == 1 and false_alarms(rest) == [(136, false)]
+  expect rest.without(Preset.obrien_fleming.plan()) is none
+}
