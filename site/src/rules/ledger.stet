@@ -1,4 +1,5 @@
 // The plans that have been locked, and how they did on a batch that none was tuned on.
+import json { Json }
 import ./batch { Batch, BatchNumber, SealedNumber, practice_number }
 import ./goals { Promise }
 import ./plan { Plan, ShortPlan }
@@ -11,6 +12,11 @@ pub type Ledger { batch: Batch, pub readonly entries: List<Entry> }
   // Nothing is judged on the practice batch, and all the plans are judged on the same studies.
   claim @batch.number > practice_number
   claim every entry in @entries { entry.report == Report.of(entry.plan, @batch) }
+  // There's always a plan, and none is there twice.
+  claim @entries.size >= 1
+  claim every later in 0..@entries.size {
+    every earlier in 0..later { @entries[earlier].plan != @entries[later].plan }
+  }
 
 // The first batch isn't drawn until there's a plan to judge.
 pub fn Ledger.new(first: ShortPlan, number: SealedNumber) -> Ledger {
@@ -80,6 +86,31 @@ pub fn Ledger.redraw(edit self, number: SealedNumber) {
   batch = Batch(number)
   @entries = @entries.map(entry => judge(entry.plan, batch, true))
   @batch = batch
+}
+
+// What's kept between visits. The studies and the figures follow from it, so they aren't kept.
+pub type SavedLedger { batch_number: SealedNumber, entries: List<SavedEntry> }
+  claim @entries.size >= 1
+  // allow(slow-guard): plans are locked by hand, and judging one costs far more than comparing it.
+  claim every later in 0..@entries.size {
+    every earlier in 0..later { @entries[earlier].plan != @entries[later].plan }
+  }
+
+data SavedEntry { plan: ShortPlan, is_blind: Bool }
+
+pub SavedLedger is Json
+
+pub fn Ledger.saved(self) -> SavedLedger {
+  SavedLedger {
+    batch_number: @batch.number,
+    entries: @entries.map(entry => SavedEntry { plan: entry.plan, is_blind: entry.is_blind }),
+  }
+}
+
+pub fn SavedLedger.reopen(self) -> Ledger {
+  batch = Batch(@batch_number)
+  entries = @entries.map(entry => judge(entry.plan, batch, entry.is_blind))
+  Ledger { batch, entries }
 }
 
 fn judge(plan: ShortPlan, batch: Batch, is_blind: Bool) -> Entry {

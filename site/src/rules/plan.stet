@@ -1,5 +1,6 @@
 // A stopping rule: the weeks in which to look at a study, the score that wins at each, and any
 // score below which the study is given up.
+import json { Json }
 import ./study { Week, last_week }
 
 pub const lowest_threshold = 100
@@ -67,6 +68,8 @@ pub type Plan { pub readonly looks: List<Look> }
   claim every later in 0..@looks.size {
     every earlier in 0..later { @looks[earlier].week < @looks[later].week }
   }
+
+pub Plan is Json
 
 // Any more would leave no room to take hold of one on a phone.
 pub const most_looks = 10
