@@ -310,9 +310,9 @@ def design_figures():
         yield "design/board", f'.{name} path:not([d*=L3])")) == {given_up}'
 
 
-def judged_rates(plan, floors):
-    """On the first sealed batch. False alarms ignore the floors, and the others obey them."""
-    return wins(plan, USELESS, FIRST_SEALED), *obeyed_rates(plan, floors, FIRST_SEALED)[1:]
+def judged_rates(plan, floors, batch=FIRST_SEALED):
+    """False alarms ignore the floors, and the others obey them."""
+    return wins(plan, USELESS, batch), *obeyed_rates(plan, floors, batch)[1:]
 
 
 def judging_figures():
@@ -349,9 +349,19 @@ def judging_figures():
         yield "judging/scoreboard", f"{name} {percent(wins(plan, USELESS, SECOND_SEALED))} "
 
 
+def kept_figures():
+    alarms, missed, _ = rates(NAIVE, FIRST_SEALED)
+    for count in [alarms, missed, wins(POCOCK, USELESS, SECOND_SEALED)]:
+        yield "judging/bench", f"estimated {percent(count)} {count} of"
+    for plan in [(NAIVE, {}), (POCOCK, {}), (OBRIEN_FLEMING, FLOORS)]:
+        cells = [f"{percent(count)} ({interval(count)})" for count in judged_rates(*plan, SECOND_SEALED)]
+        yield "judging/bench", " ".join(cells + lengths(*plan, SECOND_SEALED))
+    yield "judging/bench", overruled_and_obeyed(OBRIEN_FLEMING, FLOORS, SECOND_SEALED)
+
+
 def main():
     missing = 0
-    for figures in [rule_figures, trial_figures, habit_figures, design_figures, judging_figures]:
+    for figures in [rule_figures, trial_figures, habit_figures, design_figures, judging_figures, kept_figures]:
         for module, figure in figures():
             source = Path(f"site/src/{module}.tests").read_text(encoding="utf-8")
             is_quoted = figure in " ".join(source.split())

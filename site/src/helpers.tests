@@ -17,6 +17,8 @@ pub fn judge_three(tab: BrowserTab) {
 // The table of judged plans.
 pub fn rows(tab: BrowserTab) -> List<Text> { tab.texts(css(".scoreboard tbody tr:has(.name)")) }
 
+pub fn names(tab: BrowserTab) -> List<Text> { tab.texts(css(".scoreboard .name")) }
+
 // How wide each part is, as a rounded percentage of the first element that `whole` matches.
 pub fn widths(tab: BrowserTab, parts: Str, whole: Str) -> List<Int> {
   full = tab.bounding_boxes(css(whole))[0].width

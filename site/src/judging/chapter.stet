@@ -51,7 +51,9 @@ pub view JudgingChapter() {
         />
       }
     </div>
-    if bench.ledger is some(ledger) { <Scoreboard entries={ledger.entries} on.remove={remove(value)}/> }
+    if bench.ledger is some(ledger) {
+      <Scoreboard entries={ledger.entries} on.remove={remove(value)}/>
+    }
   </section>
 }
 

@@ -66,7 +66,7 @@ test "a second plan on the same batch is called a peek, until a new batch is ope
   expect tab.texts(css(".gauge .figure"))[0] == "2.6%"
 }
 
-test "no batch comes up again after a reload, in another tab or in another browser" {
+test "no batch is opened twice, after a reload, in another tab or in another browser" {
   set_time_limit(120s)
   is_storage_full = each(false, true)
   tabs = [open_tab("/"), open_tab("/"), open_tab("/", browser: "phone")]
@@ -75,14 +75,13 @@ test "no batch comes up again after a reload, in another tab or in another brows
     tab.set_storage_full(is_storage_full)
     tab.click(lock)
     opened.push(batch_number(tab))
-  }
-
-  for tab in tabs {
     tab.click(new_batch)
     opened.push(batch_number(tab))
     tab.reload()
+    if not is_storage_full { tab.click("Remove plan 1") }
     tab.click(lock)
     opened.push(batch_number(tab))
+    tab.click("Remove plan 1")
   }
 
   expect Set.of(opened).size == 9

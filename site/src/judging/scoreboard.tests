@@ -1,11 +1,9 @@
-import test_tabs { BrowserTab, css, open_tab, role }
-import ../helpers { handles, judge, judge_three, rows }
+import test_tabs { css, open_tab, role }
+import ../helpers { handles, judge, judge_three, names, rows }
 
 with test_tabs
 
 const lock = "Lock this plan and judge it"
-
-fn names(tab: BrowserTab) -> List<Text> { tab.texts(css(".scoreboard .name")) }
 
 test "judged plans are listed on one batch, and a new batch judges them all again" {
   tab = open_tab("/")

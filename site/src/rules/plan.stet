@@ -65,6 +65,7 @@ spec fn keeps_its_floor(before: Look, after: Look) -> Bool {
 pub type Plan { pub readonly looks: List<Look> }
   // There's always a final analysis, and the looks are in order with at most one in a week.
   claim @looks.size >= 1 and @looks[@looks.size - 1].week == last_week
+  // allow(slow-guard): there are only 40 weeks, so any longer list fails by its 41st look.
   claim every later in 0..@looks.size {
     every earlier in 0..later { @looks[earlier].week < @looks[later].week }
   }

@@ -1,0 +1,150 @@
+import test_tabs { BrowserTab, css, open_blank_tab, open_tab }
+import ../helpers { handles, judge, judge_three, names, rows }
+
+with test_tabs
+
+const lock = "Lock this plan and judge it"
+const storage_key = "judged-plans"
+
+fn chapter(tab: BrowserTab) -> Text { tab.texts(css("#judge"))[0] }
+
+fn ruling_says(tab: BrowserTab, words: Str) -> Bool { tab.texts(css("#ruling"))[0].contains(words) }
+
+test "a judged plan and its verdict outlast a reload, and the tab" {
+  tab = open_tab("/")
+  tab.click(lock)
+  before = chapter(tab)
+  tab.reload()
+  expect chapter(tab) == before and before.contains("Sealed batch 330,359,801 was opened")
+  expect ruling_says(tab, "This plan breaks the promise of 2.5% false alarms.")
+  expect ruling_says(tab, "False alarms, estimated 7.1% 354 of")
+  expect ruling_says(tab, "Missed effects, estimated 6.1% 306 of")
+  expect names(tab) == ["1. Five naive peeks"]
+  tab.close()
+  expect chapter(open_tab("/")) == before
+}
+
+test "a reload keeps the plans in order, on their newest batch" {
+  tab = open_tab("/")
+  judge_three(tab)
+  before = chapter(tab)
+  tab.reload()
+  expect chapter(tab) == before and before.contains("Sealed batch 1,118,999,270 was opened")
+  expect rows(tab) == [
+    "1. Five naive peeks 6.9% (6.3 to 7.7%) 6.5% (5.9 to 7.3%) 87.9% (87.0 to 88.8%) 19.6 wk 38.6 wk Edit Remove",
+    "2. Pocock 2.4% (2.0 to 2.9%) 14.5% (13.5 to 15.5%) 75.7% (74.5 to 76.9%) 24.4 wk 39.6 wk Edit Remove",
+    "3. O’Brien–Fleming with floors 2.3% (2.0 to 2.8%) 10.4% (9.6 to 11.3%) 76.3% (75.1 to 77.4%) 28.1 wk 21.8 wk Edit Remove",
+  ]
+  expect tab.count(css(".handle.floor")) == 4 and ruling_says(tab, "consistent with 2.5%")
+  expect ruling_says(tab, "overruled: 2.3% (117). They’re 2.2% (110) if every floor is obeyed.")
+}
+
+test "a reload doesn't forgive a peek" {
+  tab = open_tab("/")
+  for preset in ["Pocock", "No peeking"] {
+    judge(tab, preset)
+    tab.reload()
+  }
+
+  expect names(tab) == ["1. Pocock", "2. No peeking After a peek"]
+  expect ruling_says(tab, "No verdict yet")
+}
+
+test "a removed plan stays gone, and the others can still be edited" {
+  tab = open_tab("/")
+  judge_three(tab)
+  tab.press_in("Remove plan 1", "enter")
+  before = chapter(tab)
+  tab.reload()
+  expect chapter(tab) == before and names(tab) == ["1. Pocock", "2. O’Brien–Fleming with floors"]
+  tab.click("Edit plan 1")
+  expect handles(tab)[0] == "2.41 wk 8" and ruling_says(tab, "False alarms, estimated 2.4% 121 of")
+}
+
+test "a reload doesn't bring back a table that she has emptied" {
+  tab = open_tab("/")
+  judge_three(tab)
+  for number in [3, 2, 1] { tab.click("Remove plan {number}") }
+  tab.reload()
+  expect tab.count(css(".scoreboard, .freshness")) == 0 and tab.is_visible(lock)
+}
+
+test "a link decides what's on the board, and carries no table" {
+  tab = open_tab("/")
+  judge_three(tab)
+  for (browser, expected) in [("tab", rows(tab)), ("a friend's", [])] {
+    linked = open_tab("/?plan=20-280f0_40-198", browser)
+    expect handles(linked) == ["2.80 wk 20", "0.00 wk 20", "1.98 wk 40"]
+    expect linked.is_visible(lock) and rows(linked) == expected
+  }
+}
+
+test "two tabs lock, redraw and remove in one table, and keep their own boards" {
+  (first, second) = (open_tab("/"), open_tab("/"))
+  judge(first, "Pocock")
+  judge(second, "No peeking")
+  expect names(first) == ["1. Pocock", "2. No peeking After a peek"] and rows(second) == rows(first)
+  first.click("Open a new sealed batch")
+  expect names(second) == ["1. Pocock", "2. No peeking"] and rows(second) == rows(first)
+  second.click("Remove plan 1")
+  expect names(first) == ["1. No peeking"] and rows(second) == rows(first)
+  expect first.is_visible(lock) and handles(first)[0] == "2.41 wk 8"
+  first.click("Remove plan 1")
+  expect rows(second).is_empty() and second.is_visible(lock)
+}
+
+test "a tab that missed another's change doesn't save over it" {
+  set_time_limit(120s)
+  (control, expected) = each(
+    (lock, "1. Pocock, 2. No peeking After a peek, 3. Haybittle–Peto After a peek"),
+    ("Open a new sealed batch", "1. Pocock, 2. No peeking"),
+    ("Remove plan 1", "1. Pocock"),
+  )
+  tab = open_tab("/")
+  for preset in ["Pocock", "No peeking"] { judge(tab, preset) }
+  both = tab.stored(:local, storage_key)
+  tab.click("Remove plan 1")
+  tab.click("Haybittle–Peto")
+  tab.store(:local, storage_key, both, is_heard: false)
+  expect names(tab) == ["1. No peeking After a peek"]
+  tab.click(control)
+  expect names(tab).join(", ") == expected
+  tab.reload()
+  expect names(tab).join(", ") == expected
+}
+
+test "with storage full, plans are judged and removed just the same" {
+  tab = open_tab("/")
+  tab.set_storage_full(true)
+  tab.click(lock)
+  expect ruling_says(tab, "This plan breaks") and names(tab) == ["1. Five naive peeks"]
+  judge(tab, "Pocock")
+  tab.click("Remove plan 1")
+  expect names(tab) == ["1. Pocock After a peek"] and tab.stored(:local, storage_key) is none
+  tab.click("Remove plan 1")
+  expect rows(tab).is_empty() and tab.is_visible(lock)
+}
+
+test "plans that couldn't be saved stay in the tab, and are saved with the next change" {
+  tab = open_tab("/")
+  tab.click(lock)
+  tab.set_storage_full(true)
+  for preset in ["Pocock", "No peeking"] { judge(tab, preset) }
+  tab.hide()
+  tab.show()
+  tab.set_storage_full(false)
+  tab.click("Remove plan 1")
+  tab.reload()
+  expect names(tab) == ["1. Pocock After a peek", "2. No peeking After a peek"]
+}
+
+test "if what was saved can't be read, she starts again" {
+  on_practice_batch = `{"batch_number":0,"entries":[{"plan":{"looks":[{"week":40,"threshold":196}]},"is_blind":true}]}`
+  tab = open_blank_tab()
+  tab.store(:local, storage_key, each("nonsense", `{}`, on_practice_batch))
+  tab.visit("/")
+  expect tab.count(css(".scoreboard")) == 0
+  tab.click(lock)
+  tab.reload()
+  expect ruling_says(tab, "This plan breaks") and names(tab) == ["1. Five naive peeks"]
+}
