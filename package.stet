@@ -6,6 +6,8 @@ limits site
   // Studies come only in batches, and the only batches are the practice one and the ledger's.
   only site/src/rules/batch may use site/src/rules/study.Study.simulate
   only site/src/practice, site/src/rules/ledger may use site/src/rules/batch.Batch.new
+  // A batch that has been seen is reopened only from what this browser saved, and never by a link.
+  only site/src/judging/bench may use site/src/rules/ledger.SavedLedger.reopen
   // A plan's verdict comes only from the ledger, which knows when the plan was locked.
   only site/src/rules/ledger, site/src/habit/chapter may use site/src/rules/goals.Promise.given
 

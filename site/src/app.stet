@@ -12,7 +12,7 @@ import ./trial/stage { TrialChapter }
 // The built page works from any folder of a site.
 const config = site.Config { base: "./" }
 
-// No handler opens a sealed batch by any number but one that it has drawn.
+// No handler opens a new sealed batch by any number but one that it has drawn.
 claim before Ledger.new(_, number) { seal.draw returned number }
 claim before Ledger.redraw(_, number) { seal.draw returned number }
 

@@ -66,6 +66,11 @@ pub fn Ledger.add(edit self, plan: ShortPlan) {
 
 // Gives none if no other plan is left. The batch has been seen, so it goes with its last plan.
 pub fn Ledger.without(take self, plan: Plan) -> Ledger? {
+  claim (result is none) == every entry in @entries { entry.plan == plan }
+  claim if result is some(rest) {
+    rest.batch == @batch and rest.entries == @entries.filter(entry => entry.plan != plan)
+  }
+
   entries = @entries.filter(entry => entry.plan != plan)
   if entries.is_empty() { return none }
   Ledger { ..self, entries }
@@ -111,6 +116,25 @@ pub fn SavedLedger.reopen(self) -> Ledger {
   batch = Batch(@batch_number)
   entries = @entries.map(entry => judge(entry.plan, batch, entry.is_blind))
   Ledger { batch, entries }
+}
+
+// Removing a plan forgets it, and never changes another plan's figures or verdict.
+pub proof fn removing_spares_the_others(ledger: Ledger, removed: Plan, other: Plan) {
+  require other != removed
+
+  spec rest = ledger.without(removed)
+  claim rest?.entry_for(removed) is none
+  claim rest?.entry_for(other) == ledger.entry_for(other)
+  claim rest?.verdict_on(other) == ledger.verdict_on(other)
+}
+
+// A ledger that's saved as text comes back with its batch, and with each plan in its place, with
+// its figures and its mark of a peek.
+pub proof fn reopening_changes_nothing(ledger: Ledger) {
+  spec saved = ledger.saved()
+  claim json.try_decode<SavedLedger>(json.encode(saved)) == saved
+  claim saved.reopen().batch == ledger.batch
+  claim saved.reopen().entries == ledger.entries
 }
 
 fn judge(plan: ShortPlan, batch: Batch, is_blind: Bool) -> Entry {
