@@ -148,3 +148,14 @@ test "if what was saved can't be read, she starts again" {
   tab.reload()
   expect ruling_says(tab, "This plan breaks") and names(tab) == ["1. Five naive peeks"]
 }
+
+test "removing the only row on a long table's last page shows the page before" {
+  entry = `{"plan":{"looks":[{"week":40,"threshold":?}]},"is_blind":true}`
+  entries = List.filled_by(26, i => entry.replace("?", "{200 + i}")).join(",")
+  tab = open_blank_tab()
+  tab.store(:local, storage_key, `{"batch_number":1,"entries":[?]}`.replace("?", entries))
+  tab.visit("/")
+  tab.click("Next page")
+  tab.press_in("Remove plan 26", "enter")
+  expect rows(tab).size == 25 and tab.count(css("#judge :focus")) == 1
+}
