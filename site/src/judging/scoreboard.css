@@ -10,7 +10,7 @@ h3 { margin: 0 0 0.2rem; font-size: 1.2rem; }
 
 /* Just before the rows turn into cards, they fit only with less padding. */
 @media (width < 56rem) {
-  .scoreboard :global(:is(th, td):not(:first-child)) { padding-inline-start: 0; }
+  .scoreboard :global(:is(th, td):not(:last-child)) { padding-inline-end: 0; }
 }
 
 .sketch { flex: none; width: 3.4rem; overflow: visible; fill: var(--gold); stroke: var(--gold); stroke-width: 2; }

@@ -158,3 +158,13 @@ test "a double click removes one plan" {
   tab.double_click("Remove plan 1")
   expect names(tab) == ["1. Pocock", "2. O’Brien–Fleming with floors"]
 }
+
+test "a row that has become a card leaves room for each figure's label" {
+  tab = open_tab("/")
+  tab.click(lock)
+  for width in [390, 767, 768] {
+    tab.resize(width, 800)
+    rate = tab.bounding_boxes(css(".scoreboard b:has(+ .interval)"))[0]
+    expect rate.x > tab.bounding_box(css(".scoreboard")).x + 100.0
+  }
+}
