@@ -68,10 +68,11 @@ fn judge_afresh() {
   Window.focus("ruling")
 }
 
-// The table takes the focus from a removed row, unless it has gone too.
+// The table takes the focus from a removed row. But the table may go too, or be pulled up out of
+// sight as the plan's ruling goes.
 fn remove(plan: Plan) {
   bench.remove(plan)
-  if bench.ledger is none { Window.focus("ruling") }
+  if bench.ledger is none or plan == draft.plan { Window.focus("ruling") }
 }
 
 // A plan that's waiting for a verdict has the button beside it, in place of this one.

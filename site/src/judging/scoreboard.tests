@@ -1,4 +1,4 @@
-import test_tabs { css, open_tab, role }
+import test_tabs { css, open_tab, role, wait }
 import ../helpers { handles, judge, judge_three, names, rows }
 
 with test_tabs
@@ -133,6 +133,18 @@ test "a removed plan can be locked again, and is her first once the table has go
   expect names(tab) == ["1. O’Brien–Fleming with floors"]
   expect tab.has_text(css(".freshness"), "was opened after every plan")
   for seen in ["330,359,801", "1,118,999,270"] { expect not tab.has_text(css(".freshness"), seen) }
+}
+
+test "removing the plan that's on the board leaves its lock in sight, and next for the keys" {
+  tab = open_tab("/")
+  tab.resize(each(1280, 390), 800)
+  judge_three(tab)
+  tab.press_in("Remove plan 3", "enter")
+  wait(1s)
+  button = tab.bounding_box(lock)
+  expect button.y >= 0.0 and button.y + button.height <= 800.0
+  tab.press("tab")
+  expect tab.is_focused(lock)
 }
 
 test "removing can't win a verdict from a batch that she has seen" {
