@@ -5,7 +5,7 @@ A web page that shows new investigators why early looks at a trial have to be pl
 1. **Peek.** Scroll through an invented trial of a sleeping pill, and stop it whenever you're convinced, or give up on it. Then learn the truth.
 2. **Repeat.** The same habit is applied to 5,000 studies of pills that do nothing, and the false victories are counted. Any study can be followed from its dot, by the pointer or the arrow keys.
 3. **Plan.** Drag looks along a timeline and raise their thresholds, trading false alarms against missed effects and early answers. Give them floors, to drop a hopeless pill sooner. Looks and floors can also be moved by the arrow keys, or typed. A link shares a plan.
-4. **Judge.** Lock the plan, and try it on a sealed batch of studies that it wasn't tuned on.
+4. **Judge.** Lock the plan, and try it on a sealed batch of studies that it wasn't tuned on. The browser keeps a table of the judged plans, and any can be removed.
 
 It's written in Stet, whose pages are experimental, and has been tried only in Chromium. There's no server.
 
@@ -30,7 +30,7 @@ It's written in Stet, whose pages are experimental, and has been tried only in C
 - The browser keeps the judged plans in order, their sealed batch, and which were locked after a peek. Its tabs share one table.
 - A reload never changes a judged plan, its place in the table, its figures or its verdict. If the plan on the board is in the table, its ruling is there at once.
 - If the browser won't save, judging and removing go on in that tab, with no warning, and a reload brings back the last table that was saved, if any. If any part of what was saved can't be read, she starts with no judged plans.
-- "Remove" takes a row out, and later rows are renumbered. It never changes the sealed batch, the board, or another plan's figures or verdict, and Undo doesn't cover it. The focus stays in chapter 4.
+- "Remove" takes a row out, and later rows are renumbered. It never changes the sealed batch, the board, or another plan's figures or verdict, and Undo doesn't cover it. The focus goes to the table, or to the ruling's place if the plan was on the board or was the last.
 - A removed plan is forgotten, but the batch has still been seen. So a plan that's marked "After a peek" stays so, and a removed plan that's locked again beside others is marked too.
 - When no row is left, the table and its batch go. The next plan is her first again, and gets a newly drawn batch and a verdict.
 
@@ -89,10 +89,22 @@ Tuning accepts only the practice batch, by its type. It's proved that:
 - a plan that's added to an open batch is never recorded as locked beforehand;
 - a batch has a verdict for each plan that was locked before it was opened, and for no other. Locking a plan changes no plan's verdict, and a verdict goes by that plan's own false alarms on that batch. The compiler lets chapter 4 reach the rule for verdicts only through the ledger. The rule's ranges, and the words that are shown, are only tested;
 - "Open a new sealed batch" always goes to a higher number;
-- the page opens only numbers that it has drawn at random from a billion. This relies on Stet's experimental model of a page;
+- a new batch is opened only by a number that the page has drawn at random from a billion. This relies on Stet's experimental model of a page. A saved batch is reopened by its saved number, and the page trusts that and the marks of a peek, though she could edit them by hand;
 - the shift which tuning finds meets the goal for false alarms on the practice batch, and 0.01 less wouldn't, unless the thresholds can go no lower. That the button applies that shift is only tested.
 
 So the chance that a newly opened batch is one that was seen before, in any tab or browser, is at most one in a billion for each pair. A plan that's marked "After a peek" has its figures from a batch whose results may have shaped it.
+
+### A reload never changes a judged plan, its place in the table or its figures
+
+It's proved that any table which is written as text and reopened has the same batch, and the same plans in the same order, each with its figures and its mark of a peek. No plan is in a table twice.
+
+That the page saves each change, reads it back, and copes with other tabs, full storage and damaged text is only tested. A browser has no lock on its storage, so if two tabs save within a few milliseconds, the later one wins.
+
+The figures aren't saved, but worked out again from the batch's number. So a release that changed the simulation would change a kept table, which the checksum below guards against.
+
+### Removing a plan never changes another plan's figures
+
+It's proved that a removed plan can no longer be found, that the batch stays the same, and that every other plan keeps its order, its figures and its verdict, or its lack of one. The table goes just when no other plan is left. That a button removes its own row's plan, the renumbering and the focus are only tested.
 
 ### The resulting rates are labeled as estimates
 
@@ -130,6 +142,6 @@ The simulation, the intervals and the rounding are only tested. test/reference.p
 
 ## The code
 
-In site/src, `rules` has the statistics, the numbering of sealed batches and the layout of the board's labels, `charts` has what the charts share, and `trial`, `habit`, `design` and `judging` are the four chapters.
+In site/src, `rules` has the statistics, the numbering of sealed batches, the ledger of judged plans and the layout of the board's labels, `charts` has what the charts share, and `trial`, `habit`, `design` and `judging` are the four chapters. judging/bench.stet saves the ledger, and saved/ records the types that it's saved as, so run `stet accept` after changing one.
 
 The page uses Stet's look, data table, toasts, icons and undo. It leaves out widgets/range_slider, which has two thumbs on one axis, where a look moves on two, with or without a floor. It also leaves out widgets/tooltips and widgets/tabs, so that every explanation and chapter stays in sight, even on a touch screen.
