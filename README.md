@@ -50,22 +50,22 @@ It's written in Stet, whose pages are experimental, and has been tried only in C
 
 ## The rules that it keeps
 
-The claims are in site/src/rules, which has no vars or views, and at the top of site/src/app.stet. **The proofs stop at the views.** That the page passes a rule the plan on the screen, and draws the answer in the right place, is only tested.
+**The proofs cover the calculations, and not the page around them.** That each button makes the right change to the right plan, that the change is saved, and that the right figures and words are shown in the right places is only tested. So is the simulation that makes the studies. The claims are in site/src/rules, and at the top of site/src/app.stet.
 
 ### Each simulated study stops at its first boundary crossing, and is counted in exactly one outcome
 
 It's proved, for every plan and study, that:
 - a study stops at the earliest look whose threshold it reaches or whose floor it's below. It wins at a threshold, is given up at a floor, and otherwise runs to the end without a win;
 - its results after that look change nothing;
-- a tally counts each study once, as an early win, a final win, given up, or lost at the end;
-- the table of looks counts the studies that win or are given up at each, and those counts add up to the tally's;
-- the wall is given each false victory once, under the look that crowned it, and no other study;
-- the four rates, the two average times and the four goals each use the right studies, from the right half of the batch. A goal is met exactly up to its limit;
-- adding looks or lowering thresholds never takes a win away or delays it, so long as no floor is added or raised, and a faster pace in chapter 2 keeps a slower one's victories.
+- the totals count each study once, as an early win, a final win, given up, or lost at the end;
+- chapter 3's list of looks counts the studies that win or are given up at each look, and adds up to those totals;
+- the studies to mark on chapter 2's wall of dots are just the false victories, each once, with the week in which it won;
+- the four rates, the two average times and the four goals each count the right studies, of useless pills or of working ones. A figure that's exactly at a goal's limit meets it;
+- adding looks or lowering thresholds never takes a win away or delays it, so long as no floor is added or raised.
 
-Each pace in chapter 2 is proved to look in its own weeks, at the threshold that it's given, with no floors. Where a dot is drawn, how far a meter fills and the words "Just over" are only tested too.
+In chapter 2, it's proved that a choice such as "Every 5 weeks" looks in just those weeks, at one threshold and with no floors, and that a more frequent choice keeps all of a less frequent one's victories.
 
-The reader's own trial stops when she says. It's proved that it can't then go on, or ever go back, and that its verdict tells the truth about the pill. It's a victory just when she declared one early, or it ran to the end and the last z reached 1.96, so giving up never is. It's also proved that her study is from the half of the batch that the verdict names, and that the trial's z is that week's. The minutes, the p-value, the headlines, her record and which trial chapter 2 goes by are only tested.
+The reader's own trial stops when she says. It's proved that it can't then go on, or ever go back, and that its verdict tells the truth about the pill. It's a victory if she declared one early, or if it ran to the end and the last z reached 1.96, and never otherwise. The z that she decides on is that week's, and no later one's. The minutes, the p-value, the headlines, her record and which trial chapter 2 goes by are only tested.
 
 ### Floors don't bind
 
@@ -78,33 +78,36 @@ That plans without floors have just the figures that they had before there were 
 
 ### Changing the stopping rule reuses the same studies
 
-It's proved that a batch's studies follow from its number alone, so there's only one practice batch. The rates, the wall and the table of looks in chapters 2 and 3 come from rules that accept no other batch, by their types. The compiler also lets nothing make a batch but practice.stet and the ledger of judged plans (see package.stet). Which studies the charts draw as lines is only tested.
+It's proved that a batch's studies follow from its number alone, so there's only one practice batch. The rates, the wall and the list of looks in chapters 2 and 3 can't be worked out from any other. The only other batches that the compiler lets the page make are chapter 4's sealed ones (see package.stet). Which studies the charts draw as lines is only tested.
 
 In chapter 4, it's proved that judging another plan leaves the sealed batch as it was, that every judged plan's results come from that batch, and that looking up a plan gives its own results.
 
 ### Thresholds tuned on one batch are judged on a separate batch
 
-Tuning accepts only the practice batch, by its type. It's proved that:
+Tuning can use only the practice batch. It's proved that:
 - the sealed batch never has the practice batch's number, and different numbers are simulated from different seeds. That different seeds give different studies is only tested;
-- a plan that's added to an open batch is never recorded as locked beforehand;
-- a batch has a verdict for each plan that was locked before it was opened, and for no other. Locking a plan changes no plan's verdict, and a verdict goes by that plan's own false alarms on that batch. The compiler lets chapter 4 reach the rule for verdicts only through the ledger. The rule's ranges, and the words that are shown, are only tested;
+- a plan has a verdict if it was locked before the batch was opened. One that's locked afterward is marked "After a peek", has no verdict, and changes no other plan's;
+- a verdict goes by that plan's own false alarms on that batch. Which counts get which verdict is only tested;
 - "Open a new sealed batch" always goes to a higher number;
-- a new batch is opened only by a number that the page has drawn at random from a billion. This relies on Stet's experimental model of a page. A saved batch is reopened by its saved number, and the page trusts that and the marks of a peek, though she could edit them by hand;
-- the shift which tuning finds meets the goal for false alarms on the practice batch, and 0.01 less wouldn't, unless the thresholds can go no lower. That the button applies that shift is only tested.
+- a new batch is opened only by a number that the page has drawn at random from a billion. This relies on Stet's experimental model of a page;
+- the amount by which tuning moves the thresholds meets the goal for false alarms on the practice batch. An amount that's 0.01 lower wouldn't, unless the thresholds can go no lower.
 
-So the chance that a newly opened batch is one that was seen before, in any tab or browser, is at most one in a billion for each pair. A plan that's marked "After a peek" has its figures from a batch whose results may have shaped it.
+So a new batch has at most one chance in a billion of being any given batch that was seen before, in any tab or browser. But a plan that's marked "After a peek" has its figures from a batch whose results may have shaped it. And the page trusts the batch's number and the marks that it saved, though she could edit them by hand.
 
 ### A reload never changes a judged plan, its place in the table or its figures
 
 It's proved that any table which is written as text and reopened has the same batch, and the same plans in the same order, each with its figures and its mark of a peek. No plan is in a table twice.
 
-That the page saves each change, reads it back, and copes with other tabs, full storage and damaged text is only tested. A browser has no lock on its storage, so if two tabs save within a few milliseconds, the later one wins.
+Saving that text in the browser, reading it back and sharing it between tabs are only tested. In these cases, a reload can lose plans or bring back an older table, with no warning:
+- The browser wouldn't save, or crashed within about a minute of the change.
+- Two tabs save within a few milliseconds, and the later one wins.
+- A tab whose last save failed misses what other tabs save, and its next save overwrites that. This is an open bug, which REVIEWS.md describes.
 
 The figures aren't saved, but worked out again from the batch's number. So a release that changed the simulation would change a kept table, which the checksum below guards against.
 
 ### Removing a plan never changes another plan's figures
 
-It's proved that a removed plan can no longer be found, that the batch stays the same, and that every other plan keeps its order, its figures and its verdict, or its lack of one. The table goes just when no other plan is left. That a button removes its own row's plan, the renumbering and the focus are only tested.
+It's proved that a removed plan can no longer be found, that the batch stays the same, and that every other plan keeps its order, its figures and its verdict, or its lack of one. The table goes when its last plan is removed, and not before. The renumbering and the focus are only tested.
 
 ### The resulting rates are labeled as estimates
 
@@ -128,9 +131,9 @@ This is only tested, in both chapters' words and at every count. A test also wor
 
 It's proved that a plan's looks are in order and end in the last week, and that every such list of looks is accepted. A moved look gets the nearest week and threshold that fit, and adding, moving or removing a look leaves the others alone. The final look can't be removed.
 
-It's also proved that every floor is from −2.00 up to 0.50 under its threshold, and never on the final look. A look's type says so, and is checked at run time wherever the compiler can't prove it. A floor that's set gets the nearest value that fits and changes nothing else, and moving or tuning a look lowers its floor just as far as it must.
+It's also proved that every floor is from −2.00 up to 0.50 under its threshold, and never on the final look. Where the compiler can't prove that a new look keeps to this, it's checked as the page runs. A floor that's set gets the nearest value that fits and changes nothing else, and moving or tuning a look lowers its floor just as far as it must.
 
-The limit of ten looks is on `ShortPlan`, the type of the plan on the board, in its history, in a link and in the ledger. It's checked at run time wherever the compiler can't prove it, as when a look is added or removed. Links, presets, dragging and undo are only tested.
+No plan on the board, in Undo, in a link or in the table of judged plans has more than ten looks. That's partly proved, and otherwise checked as the page runs, as when a look is added. Links, presets, dragging and undo are only tested.
 
 ### A label on the board is read whole, or not shown
 
