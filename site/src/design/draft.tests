@@ -1,0 +1,50 @@
+import random
+import test_tabs { BrowserTab, css, open_tab }
+
+with test_tabs
+
+type Step = preset | raise | tune | undo | reload | open_link | go_to_chapter_and_back
+
+const links: List<Text> = ["/", "/?plan=20-280f0_40-198", "/?plan=40-250#plan", "/?plan=nonsense"]
+
+fn board(tab: BrowserTab) -> Text { tab.texts(css(".envelope .plan"))[0] }
+
+test "whatever she does, Undo takes back just the changes that she made since the page opened" {
+  set_time_limit(120s)
+  seed = each(0..4)
+  var rng = random.new(seed), steps = Step.all.list() + Step.all, before_each_change = List<Text>()
+  rng.shuffle(edit steps)
+  tab = open_tab(links[seed])
+  for step in steps {
+    expect tab.is_disabled("Undo") == before_each_change.is_empty()
+    before = board(tab)
+    match step {
+      :preset => tab.click(["Five naive peeks", "Pocock", "No peeking"][rng.below(3)])
+      :raise => tab.press_in("Look 1", "up")
+      :tune => tab.press_in("Tune to 2.5%", "enter")
+      :undo => if before_each_change.pop() is some(earlier) {
+        tab.press_in("Undo", "enter")
+        expect board(tab) == earlier
+      }
+      :reload => tab.reload()
+      :open_link => tab.visit(links[rng.below(links.size)])
+      :go_to_chapter_and_back => {
+        tab.click("Judge the plan")
+        tab.back()
+      }
+    }
+
+    match step {
+      :preset | :raise | :tune => if board(tab) != before { before_each_change.push(before) }
+      :reload | :open_link => before_each_change.clear()
+      :undo | :go_to_chapter_and_back => {}
+    }
+  }
+
+  for earlier in reverse before_each_change {
+    tab.press_in("Undo", "enter")
+    expect board(tab) == earlier
+  }
+
+  expect tab.is_disabled("Undo")
+}
