@@ -45,7 +45,8 @@ It's written in Stet, whose pages are experimental, and has been tried only in C
 - A floor is dragged only up and down, so handling one can't change the false alarms. One that's pushed down stays down, except within a single drag of its look.
 - The label of a threshold or a floor is read whole, or not shown. It leans away from a close neighbor, or drops by up to two rows on a thin line, and is otherwise left out. On a look with a floor, a label may also go over or beside its knob, to keep it from being taken for the other knob's. A knob that's held or has the focus always has its label.
 - Plans are all judged on one sealed batch, so that they can be compared. A plan that's locked after that batch's results were seen keeps its figures, but is marked "After a peek" and has no verdict, until the reader opens a new batch for all of them. The button for that is then under the words "No verdict yet".
-- The plan on the board is kept in the page's address, so it outlasts a reload, and a link carries only that plan. A reload forgets her trials, Undo and how the table was sorted.
+- The plan on the board is kept in the page's address, so it outlasts a reload, and a link carries only that plan. A reload forgets her trials and how the table was sorted.
+- Undo takes back only changes that she has made since the page was opened. After a reload, or on opening a link, there's nothing to undo.
 - Each sealed batch is drawn at random, since a link can bring a plan that was fitted to a batch in another browser. So all readers share the practice batch, but their sealed results differ a little.
 
 ## The rules that it keeps
@@ -133,7 +134,11 @@ It's proved that a plan's looks are in order and end in the last week, and that 
 
 It's also proved that every floor is from −2.00 up to 0.50 under its threshold, and never on the final look. Where the compiler can't prove that a new look keeps to this, it's checked as the page runs. A floor that's set gets the nearest value that fits and changes nothing else, and moving or tuning a look lowers its floor just as far as it must.
 
-No plan on the board, in Undo, in a link or in the table of judged plans has more than ten looks. That's partly proved, and otherwise checked as the page runs, as when a look is added. Links, presets, dragging and undo are only tested.
+No plan on the board, in Undo, in a link or in the table of judged plans has more than ten looks. That's partly proved, and otherwise checked as the page runs, as when a look is added. Links, presets and dragging are only tested.
+
+### Undo only takes back a change that she made since the page was opened
+
+This is only tested, on drawn runs of edits, Undos, reloads, links and Back.
 
 ### A label on the board is read whole, or not shown
 

@@ -23,6 +23,9 @@ pub live report = Report.in_practice(@plan, practice.batch)
 pub live can_undo = @history.can_undo()
 pub live is_full = @plan.looks.size >= most_looks
 
+// The plan that the page opens with is no change of hers, so Undo stops there.
+pub fn open_with(take first: ShortPlan) { @plan = first }
+
 // Every change but a drag comes through here, as one step that can be undone.
 pub fn adopt(take next: ShortPlan) {
   let_go()

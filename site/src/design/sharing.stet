@@ -9,7 +9,7 @@ import ./draft
 task open_shared_plan {
   text = router.query("plan") else return
   if plan_link.read(text) is some(plan) {
-    draft.adopt(plan)
+    draft.open_with(plan)
   } else {
     toasts.show("The plan in this link couldn’t be read.", kind: :warning)
   }
