@@ -136,3 +136,63 @@ test "after a reload on the track, scrolling runs the whole trial from its start
   scroll_weeks(tab, 39)
   expect week(tab) == "40 of 40" and tab.bounding_box(css(".stage")).y.is_near(0.0, 1.0)
 }
+
+fn scroll(tab: BrowserTab, pixels: Int) {
+  tab.scroll_by(css(".stage"), 0.0, F64(pixels))
+  wait(100ms)
+}
+
+fn resize(tab: BrowserTab, width: Int, height: Int) {
+  tab.resize(width, height)
+  wait(100ms)
+}
+
+fn is_pinned(tab: BrowserTab) -> Bool { tab.bounding_box(css(".stage")).y.is_near(0.0, 1.0) }
+
+fn start_and_scroll_to(tab: BrowserTab, wanted: Int) {
+  tab.click("Start your trial ↓")
+  wait(100ms)
+  scroll(tab, tab.bounding_box(css("#track")).y.round().to_int_clamped())
+  scroll_weeks(tab, wanted - 1)
+  expect week(tab) == "{min(wanted, 40)} of 40"
+}
+
+test "turning a phone runs no week, and scrolling then goes on from where she was" {
+  tab = open_tab("/")
+  resize(tab, 390, 844)
+  start_and_scroll_to(tab, 35)
+  resize(tab, 844, 390)
+  scroll(tab, -5)
+  expect week(tab) == "35 of 40"
+  resize(tab, 390, 844)
+  expect week(tab) == "35 of 40"
+  for next in 36..=40 {
+    for _ in 0..3 { scroll(tab, pixels_per_week / 3) }
+    expect week(tab) == "{next} of 40" and is_pinned(tab)
+  }
+}
+
+test "shrinking a window runs no week" {
+  tab = open_tab("/")
+  start_and_scroll_to(tab, 20)
+  resize(tab, 1024, 640)
+  scroll(tab, -5)
+  expect week(tab) == "20 of 40"
+}
+
+test "Forward doesn't run a new trial, and scrolling can still finish it" {
+  tab = open_tab("/")
+  start_and_scroll_to(tab, 27)
+  tab.back()
+  for control in ["Give up on this pill", "Run another trial"] {
+    wait(1s)
+    tab.click(control)
+  }
+
+  wait(100ms)
+  tab.forward()
+  wait(100ms)
+  expect week(tab) == "1 of 40"
+  scroll_weeks(tab, 39)
+  expect week(tab) == "40 of 40" and is_pinned(tab)
+}
