@@ -1,3 +1,4 @@
+import random
 import test_tabs { BrowserTab, becomes_true, css, open_tab, wait }
 
 with test_tabs
@@ -149,12 +150,16 @@ fn resize(tab: BrowserTab, width: Int, height: Int) {
 
 fn is_pinned(tab: BrowserTab) -> Bool { tab.bounding_box(css(".stage")).y.is_near(0.0, 1.0) }
 
+fn distance_to_track(tab: BrowserTab) -> Int {
+  tab.bounding_box(css("#track")).y.round().to_int_clamped()
+}
+
 fn start_and_scroll_to(tab: BrowserTab, wanted: Int) {
   tab.click("Start your trial ↓")
   wait(100ms)
-  scroll(tab, tab.bounding_box(css("#track")).y.round().to_int_clamped())
+  scroll(tab, distance_to_track(tab))
   scroll_weeks(tab, wanted - 1)
-  expect week(tab) == "{min(wanted, 40)} of 40"
+  expect week(tab) == "{wanted} of 40"
 }
 
 test "turning a phone runs no week, and scrolling then goes on from where she was" {
@@ -195,4 +200,88 @@ test "Forward doesn't run a new trial, and scrolling can still finish it" {
   expect week(tab) == "1 of 40"
   scroll_weeks(tab, 39)
   expect week(tab) == "40 of 40" and is_pinned(tab)
+}
+
+const windows: List<(Int, Int)> = [
+  (390, 844), (844, 390), (1280, 800), (1024, 640), (320, 568), (1080, 1800), (1280, 500),
+]
+
+type Upset = new_window | new_window_while_away | forward_to_a_new_trial
+
+test "whatever else moves the page, the trial waits for her, and then goes on at its usual pace" {
+  set_time_limit(120s)
+  seed = each(0..windows.size)
+  var rng = random.new(seed), upsets = Upset.all.list() + Upset.all, expected = 1 + rng.below(34)
+  rng.shuffle(edit upsets)
+  tab = open_tab("/")
+  resize(tab, windows[seed].0, windows[seed].1)
+  start_and_scroll_to(tab, expected)
+  for upset in upsets {
+    (width, height) = windows[rng.below(windows.size)]
+    if upset != :new_window { tab.back() }
+    if upset == :forward_to_a_new_trial {
+      for control in ["Give up on this pill", "Run another trial"] {
+        tab.press_in(control, "enter")
+      }
+
+      expected = 1
+    } else {
+      tab.resize(width, height)
+    }
+
+    wait(100ms)
+    if upset != :new_window { tab.forward() }
+    wait(100ms)
+    scroll(tab, -5)
+    expect week(tab) == "{expected} of 40"
+
+    // Forward may have left her above the trial or below it, from where a button brings her back.
+    if upset == :new_window_while_away and not is_pinned(tab) {
+      tab.press_in("Next week", "enter")
+      wait(100ms)
+      expected += 1
+    }
+
+    weeks = rng.below(max(1, 34 - expected)) + 1
+    scroll_weeks(tab, weeks)
+    expected += weeks
+    expect week(tab) == "{expected} of 40" and is_pinned(tab)
+  }
+
+  scroll_weeks(tab, 40 - expected)
+  expect week(tab) == "40 of 40"
+}
+
+test "in any window, tabbing into the trial and out of it runs no week" {
+  set_time_limit(120s)
+  (width, height) = windows[each(0..windows.size)]
+  tab = open_tab("/")
+  resize(tab, width, height)
+  tab.click("Start your trial ↓")
+  wait(100ms)
+  scroll(tab, distance_to_track(tab) - 2 * pixels_per_week)
+  for _ in 0..3 {
+    tab.press("tab")
+    wait(100ms)
+  }
+
+  expect tab.is_focused("Next week") and week(tab) == "1 of 40"
+  scroll(tab, distance_to_track(tab))
+  scroll_weeks(tab, 38)
+  tab.press("tab")
+  wait(1s)
+  expect week(tab) == "39 of 40"
+}
+
+test "Forward to just past the end of the last trial leaves the new one ready to scroll" {
+  tab = open_tab("/")
+  start_and_scroll_to(tab, 40)
+  scroll_weeks(tab, 2)
+  tab.back()
+  tab.press_in("Run another trial", "enter")
+  wait(100ms)
+  tab.forward()
+  wait(100ms)
+  scroll_weeks(tab, 3)
+  expect week(tab) == "4 of 40" and is_pinned(tab)
 }
