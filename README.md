@@ -39,7 +39,7 @@ It's written in Stet, whose pages are experimental, and has been tried only in C
 - A study has 400 patients over 40 weeks. Sleep is normal, with a known standard deviation of 60 minutes, and a working pill adds 20.
 - A study wins only for benefit, so the false-alarm rate to keep is a one-sided 2.5%. The p-values shown are two-sided. At z = 1.96 a trial's reads "< 0.05", though a threshold's rounds to 0.050.
 - The reader's first trial is picked to be tempting, and the page says so when it ends. Later ones are random.
-- Only scrolling and "Next week" run a trial. A jump, as by a reload, a link or the Tab key, doesn't. The End key glides through the page, so it counts as scrolling.
+- Only scrolling down and "Next week" run a trial. A jump, as by a reload, a link, Back, Forward or the Tab key, doesn't, and nor does a change in the window's size. If one of those leaves her at the trial, scrolling goes on from its own week. The End key glides through the page, so it counts as scrolling.
 - A plan has up to ten looks, with thresholds from z = 1 to 5. Its last look is always in week 40.
 - A floor is added by the + under its look, by F on the look, or by typing it, and is removed by the ×, by Delete or by clearing its field. A new one starts at 0.00, and a new look has none.
 - A floor is dragged only up and down, so handling one can't change the false alarms. One that's pushed down stays down, except within a single drag of its look.
@@ -67,6 +67,10 @@ It's proved, for every plan and study, that:
 In chapter 2, it's proved that a choice such as "Every 5 weeks" looks in just those weeks, at one threshold and with no floors, and that a more frequent choice keeps all of a less frequent one's victories.
 
 The reader's own trial stops when she says. It's proved that it can't then go on, or ever go back, and that its verdict tells the truth about the pill. It's a victory if she declared one early, or if it ran to the end and the last z reached 1.96, and never otherwise. The z that she decides on is that week's, and no later one's. The minutes, the p-value, the headlines, her record and which trial chapter 2 goes by are only tested.
+
+### Only her scrolling down and "Next week" run her trial
+
+This is only tested, in windows of seven sizes, with the Tab key and with drawn runs of resizing, Back and Forward. A browser doesn't tell a page of a search for text, so one that moves the page down by less than a window counts as scrolling.
 
 ### Floors don't bind
 
