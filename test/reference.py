@@ -351,7 +351,7 @@ def judging_figures():
 
 def kept_figures():
     alarms, missed, _ = rates(NAIVE, FIRST_SEALED)
-    for count in [alarms, missed, wins(POCOCK, USELESS, SECOND_SEALED)]:
+    for count in [alarms, missed, *(wins(plan, USELESS, SECOND_SEALED) for plan in [POCOCK, HAYBITTLE_PETO])]:
         yield "judging/bench", f"estimated {percent(count)} {count} of"
     for plan in [(NAIVE, {}), (POCOCK, {}), (OBRIEN_FLEMING, FLOORS)]:
         cells = [f"{percent(count)} ({interval(count)})" for count in judged_rates(*plan, SECOND_SEALED)]

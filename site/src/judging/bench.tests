@@ -8,6 +8,12 @@ const storage_key = "judged-plans"
 
 fn chapter(tab: BrowserTab) -> Text { tab.texts(css("#judge"))[0] }
 
+fn has_warning(tab: BrowserTab) -> Bool {
+  chapter(tab).contains(
+    "This browser wouldn’t save your latest changes, so a reload or another tab may undo them."
+  )
+}
+
 fn ruling_says(tab: BrowserTab, words: Str) -> Bool { tab.texts(css("#ruling"))[0].contains(words) }
 
 test "a judged plan and its verdict outlast a reload, and the tab" {
@@ -136,6 +142,47 @@ test "plans that couldn't be saved stay in the tab, and are saved with the next 
   tab.click("Remove plan 1")
   tab.reload()
   expect names(tab) == ["1. Pocock After a peek", "2. No peeking After a peek"]
+}
+
+test "a tab whose save failed takes the table that another saves, and doesn't erase it" {
+  first = open_tab("/")
+  judge(first, "Pocock")
+  first.set_storage_full(true)
+  judge(first, "No peeking")
+  expect names(first) == ["1. Pocock", "2. No peeking After a peek"]
+  had_warning = has_warning(first)
+  first.set_storage_full(false)
+  second = open_tab("/")
+  judge(second, "Haybittle–Peto")
+  for tab in [first, second] {
+    expect names(tab) == ["1. Pocock", "2. Haybittle–Peto After a peek"] and not has_warning(tab)
+  }
+
+  expect had_warning
+  first.click("Open a new sealed batch")
+  expect chapter(first).contains("Sealed batch 1,118,999,270 was opened")
+  for tab in [first, second] {
+    tab.reload()
+    expect names(tab) == ["1. Pocock", "2. Haybittle–Peto"]
+    tab.click("Edit plan 1")
+    expect ruling_says(tab, "False alarms, estimated 2.4% 121 of")
+    tab.click("Edit plan 2")
+    expect ruling_says(tab, "False alarms, estimated 2.4% 119 of")
+  }
+}
+
+test "she's warned that a removal wasn't saved, until it is" {
+  tab = open_tab("/")
+  for preset in ["Pocock", "No peeking"] { judge(tab, preset) }
+  expect not has_warning(tab)
+  tab.set_storage_full(true)
+  tab.click("Remove plan 1")
+  expect names(tab) == ["1. No peeking After a peek"] and has_warning(tab)
+  tab.set_storage_full(false)
+  tab.click("Open a new sealed batch")
+  expect not has_warning(tab)
+  tab.reload()
+  expect names(tab) == ["1. No peeking"]
 }
 
 test "if what was saved can't be read, she starts again" {
