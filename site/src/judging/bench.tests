@@ -1,3 +1,4 @@
+import random
 import test_tabs { BrowserTab, css, open_blank_tab, open_tab }
 import ../helpers { handles, judge, judge_three, names, rows }
 
@@ -99,7 +100,7 @@ test "two tabs lock, redraw and remove in one table, and keep their own boards" 
   expect rows(second).is_empty() and second.is_visible(lock)
 }
 
-test "a tab that missed another's change doesn't save over it" {
+test "a tab that missed another's change doesn't save over it, even if its own save failed" {
   set_time_limit(120s)
   (control, expected) = each(
     (lock, "1. Pocock, 2. No peeking After a peek, 3. Haybittle–Peto After a peek"),
@@ -110,9 +111,17 @@ test "a tab that missed another's change doesn't save over it" {
   for preset in ["Pocock", "No peeking"] { judge(tab, preset) }
   both = tab.stored(:local, storage_key)
   tab.click("Remove plan 1")
+  expect names(tab) == ["1. No peeking After a peek"]
+  if each(false, true) {
+    tab.set_storage_full(true)
+    tab.click("Open a new sealed batch")
+    tab.set_storage_full(false)
+  }
+
+  before = names(tab)
   tab.click("Haybittle–Peto")
   tab.store(:local, storage_key, both, is_heard: false)
-  expect names(tab) == ["1. No peeking After a peek"]
+  expect names(tab) == before
   tab.click(control)
   expect names(tab).join(", ") == expected
   tab.reload()
@@ -183,6 +192,48 @@ test "she's warned that a removal wasn't saved, until it is" {
   expect not has_warning(tab)
   tab.reload()
   expect names(tab) == ["1. No peeking"]
+}
+
+// The table's rows and its batch, whatever is on the board.
+fn table_in(tab: BrowserTab) -> List<Text> { rows(tab) + tab.texts(css(".freshness p")) }
+
+// Locks or removes one of a few plans, or opens a new batch.
+fn change_table(tab: BrowserTab, choice: Int) {
+  before = names(tab)
+  preset = ["Pocock", "No peeking", "Haybittle–Peto"][choice % 3]
+  if choice == 3 and not before.is_empty() {
+    tab.press_in("Open a new sealed batch", "enter")
+    expect names(tab) == before.map(name => name.replace(" After a peek", ""))
+  } else if before.find_where(name => name.contains(preset)) is some(index) {
+    tab.press_in("Remove plan {index + 1}", "enter")
+    expect names(tab).size == before.size - 1
+  } else {
+    judge(tab, preset)
+    expect names(tab)[..before.size] == before and names(tab).size == before.size + 1
+  }
+}
+
+test "whichever saves fail, a tab has the last saved table, or warns of its own changes since" {
+  set_time_limit(120s)
+  var rng = random.new(each(0..4)), saved = List<Text>(), shown = [copy saved, copy saved]
+  tabs = [open_tab("/"), open_tab("/")]
+  for _ in 0..14 {
+    (actor, is_full) = (rng.below(2), rng.below(2) == 0)
+    tabs[actor].set_storage_full(is_full)
+    change_table(tabs[actor], rng.below(4))
+    shown[actor] = table_in(tabs[actor])
+    if not is_full and shown[actor] != saved {
+      saved = shown[actor]
+      shown[1 - actor] = saved
+    }
+
+    for i, tab in tabs {
+      expect table_in(tab) == shown[i] and has_warning(tab) == (shown[i] != saved)
+    }
+  }
+
+  tabs[0].reload()
+  expect table_in(tabs[0]) == saved and not has_warning(tabs[0])
 }
 
 test "if what was saved can't be read, she starts again" {
