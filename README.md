@@ -29,7 +29,9 @@ It's written in Stet, whose pages are experimental, and has been tried only in C
 
 - The browser keeps the judged plans in order, their sealed batch, and which were locked after a peek. Its tabs share one table.
 - A reload never changes a judged plan, its place in the table, its figures or its verdict. If the plan on the board is in the table, its ruling is there at once.
-- If the browser won't save, judging and removing go on in that tab, with no warning, and a reload brings back the last table that was saved, if any. If any part of what was saved can't be read, she starts with no judged plans.
+- **When another tab saves, this tab shows that table, and drops any change that it couldn't save.** Until then, its unsaved changes stay, and are saved with its next change.
+- If the browser won't save, judging and removing go on in that tab. While its table differs from the saved one, chapter 4 says "This browser wouldn’t save your latest changes, so a reload or another tab may undo them." A reload brings back the last table that was saved, if any.
+- If any part of what was saved can't be read, she starts with no judged plans.
 - "Remove" takes a row out, and later rows are renumbered. It never changes the sealed batch, the board, or another plan's figures or verdict, and Undo doesn't cover it. The focus goes to the table, or to the ruling's place if the plan was on the board or was the last.
 - A removed plan is forgotten, but the batch has still been seen. So a plan that's marked "After a peek" stays so, and a removed plan that's locked again beside others is marked too.
 - When no row is left, the table and its batch go. The next plan is her first again, and gets a newly drawn batch and a verdict.
@@ -104,11 +106,14 @@ So a new batch has at most one chance in a billion of being any given batch that
 It's proved that any table which is written as text and reopened has the same batch, and the same plans in the same order, each with its figures and its mark of a peek. No plan is in a table twice.
 
 Saving that text in the browser, reading it back and sharing it between tabs are only tested. In these cases, a reload can lose plans or bring back an older table, with no warning:
-- The browser wouldn't save, or crashed within about a minute of the change.
+- The browser crashed within about a minute of the change.
 - Two tabs save within a few milliseconds, and the later one wins.
-- A tab whose last save failed misses what other tabs save, and its next save overwrites that. This is an open bug, which REVIEWS.md describes.
 
 The figures aren't saved, but worked out again from the batch's number. So a release that changed the simulation would change a kept table, which the checksum below guards against.
+
+### A tab whose save failed never undoes what another tab has saved since
+
+This is only tested, along with the warning, on drawn runs of changes and failed saves in two tabs, and in a tab that missed the other's save.
 
 ### Removing a plan never changes another plan's figures
 

@@ -1,4 +1,5 @@
 // The plans that the reader has sent to be judged, which her browser keeps for all its tabs.
+import browser
 import storage
 import ../design/draft
 import ../rules/batch { practice_number }
@@ -7,19 +8,34 @@ import ../rules/ledger { Entry, Ledger, SavedLedger }
 import ../rules/plan { Plan }
 import ../rules/seal
 
-live slot = storage.slot<SavedLedger?>(
-  "judged-plans",
-  none,
-  shows_notice: false,
-  on.outside_change: @ledger = reopened(),
-)
+const storage_key = "judged-plans"
+
+// A slot whose save has failed stops hearing other tabs. So one slot does the saving, and another,
+// which never saves, always has what the browser holds.
+live saver = storage.slot<SavedLedger?>(storage_key, none, shows_notice: false)
+live stored = storage.slot<SavedLedger?>(storage_key, none, on.outside_change: show_stored())
 
 // This isn't a live value of the slot, since every change would then judge all the plans again.
 pub var ledger: Ledger? = reopened()
 
+pub live has_unsaved_changes = @ledger?.saved() != @stored.value
+
 // How the plan on the board did, if it has been judged.
 pub live current: Entry? = @ledger?.entry_for(draft.plan)
 pub live verdict: Promise? = @ledger?.verdict_on(draft.plan)
+
+// A slot doesn't report saves that leave the table as it was, as when another tab locks a plan and
+// removes it while this one is asleep.
+task hear_every_save {
+  window.on_storage(event => {
+    if event.key == storage_key {
+      @stored.read_again()
+      show_stored()
+    }
+  })
+
+  await sleep(forever)
+}
 
 pub fn judge_draft() {
   change_and_save(() => {
@@ -43,9 +59,15 @@ pub fn redraw() {
 
 fn change_and_save(change: fn()) {
   // A tab that was asleep may have missed another's change, and mustn't save over it.
-  @slot.read_again()
+  @stored.read_again()
   change()
-  @slot.set(@ledger?.saved())
+  @saver.set(@ledger?.saved())
+  @stored.read_again()
 }
 
-fn reopened() -> Ledger? { @slot.value?.reopen() }
+// Whichever tab saved it, the stored table takes the place of any changes that weren't saved.
+fn show_stored() {
+  if @has_unsaved_changes { @ledger = reopened() }
+}
+
+fn reopened() -> Ledger? { @stored.value?.reopen() }

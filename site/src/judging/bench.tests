@@ -5,7 +5,6 @@ import ../helpers { handles, judge, judge_three, names, rows }
 with test_tabs
 
 const lock = "Lock this plan and judge it"
-const storage_key = "judged-plans"
 
 fn chapter(tab: BrowserTab) -> Text { tab.texts(css("#judge"))[0] }
 
@@ -192,6 +191,20 @@ test "she's warned that a removal wasn't saved, until it is" {
   expect not has_warning(tab)
   tab.reload()
   expect names(tab) == ["1. No peeking"]
+}
+
+test "a tab that wakes to find another's plan locked and removed again drops its own copy" {
+  tab = open_tab("/")
+  judge(tab, "Pocock")
+  tab.set_storage_full(true)
+  judge(tab, "No peeking")
+  tab.set_storage_full(false)
+  tab.store(:local, "another-key", "It isn't the table.")
+  expect names(tab).size == 2 and has_warning(tab)
+  saved = tab.stored(:local, storage_key)
+  tab.store(:local, storage_key, "null", is_heard: false)
+  tab.store(:local, storage_key, saved)
+  expect names(tab) == ["1. Pocock"] and not has_warning(tab)
 }
 
 // The table's rows and its batch, whatever is on the board.

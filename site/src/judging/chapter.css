@@ -12,6 +12,8 @@
 #ruling { outline: none; }
 .lock { min-height: 3rem; padding-inline: 1.5rem; font-weight: 600; }
 
+.alert { margin-bottom: 1.5rem; }
+
 .freshness { display: flex; flex-wrap: wrap; align-items: center; gap: 0.6rem 1.5rem; color: var(--muted-foreground); font-size: 0.9rem; }
 .freshness p { flex: 1 1 20rem; margin: 0; }
 .freshness.stale button { background: var(--sheet); }

@@ -51,6 +51,11 @@ pub view JudgingChapter() {
         />
       }
     </div>
+    if bench.has_unsaved_changes {
+      <p class="alert warning" role="alert">
+        "This browser wouldn’t save your latest changes, so a reload or another tab may undo them."
+      </p>
+    }
     if bench.ledger is some(ledger) {
       <Scoreboard entries={ledger.entries} on.remove={remove(value)}/>
     }
