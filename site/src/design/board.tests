@@ -339,3 +339,43 @@ test "in any crowd of floors, what's shown can be read, and the knob with the fo
     }
   }
 }
+
+fn scores(tab: BrowserTab, ids: [Str]) -> List<Int> {
+  ids.map(id => tab.attribute(css("#{id}"), "aria-valuenow")?.to_int() else panic("it's a slider"))
+}
+
+fn drag_knob(tab: BrowserTab, week: Int, score: Int, pixels_down: F64) {
+  (x, y) = spot(tab, week, score)
+  tab.finger_down(css("#board"), x, y)
+  tab.finger_move(css("#board"), x, y + pixels_down)
+  tab.finger_up()
+}
+
+test "on a phone, each of two close looks is dragged by its own center" {
+  tab = open_tab("/?plan=20-280_22-241_40-241")
+  tab.resize(390, 844)
+  drag_knob(tab, 20, 280, -40.0)
+  expect scores(tab, ["look-0", "look-1"]) == [397, 241]
+  tab.click("Undo")
+  drag_knob(tab, 22, 241, -40.0)
+  expect scores(tab, ["look-0", "look-1"]) == [280, 358]
+}
+
+test "on a phone, a floor is dragged by its own center, and not its neighbor's" {
+  tab = open_tab("/?plan=20-280f0_22-280f20_40-241")
+  tab.resize(390, 844)
+  drag_knob(tab, 20, 0, 30.0)
+  expect scores(tab, ["floor-0", "floor-1"]) == [-87, 20]
+}
+
+test "the mouse takes each of two looks a week apart, even when the other has the focus" {
+  tab = open_plan("20-241_21-241_40-241", 1280)
+  for index in [0, 1] {
+    tab.focus("Look {2 - index}")
+    point_at(tab, 20 + index, 241)
+    tab.pointer_down()
+    expect tab.attribute(css(".held"), "id") == "look-{index}"
+      and tab.is_focused("Look {index + 1}")
+    tab.pointer_up()
+  }
+}
