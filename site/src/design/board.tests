@@ -379,3 +379,69 @@ test "the mouse takes each of two looks a week apart, even when the other has th
     tab.pointer_up()
   }
 }
+
+// The knobs that a press is within reach of, which is 18 pixels across and 22 up or down, each with
+// its distance and the nearest first. `slack` is added to the reach.
+fn knobs_in_reach(knobs: [(Text, (F64, F64))], x: F64, y: F64, slack: F64) -> List<(F64, Text)> {
+  var found = List<(F64, Text)>()
+  for (id, center) in knobs {
+    (dx, dy) = ((center.0 - x).abs(), (center.1 - y).abs())
+    if dx <= 18.0 + slack and dy <= 22.0 + slack { found.push(((dx * dx + dy * dy).sqrt(), id)) }
+  }
+
+  found.sort_with((a, b) => a.0 < b.0)
+  found
+}
+
+test "in any crowd, a press takes the nearest knob that it's within reach of, wherever the focus is" {
+  set_time_limit(120s)
+  seed = each(0..6)
+  var rng = random.new(seed), plan = Plan.of(crowded_looks(seed)) else panic("they're in order")
+  for index in 0..9 { plan.set_floor(index, rng.below(700) - 200) }
+  tab = open_plan(plan_link.write(plan), [320, 390, 1280][seed / 2])
+  knobs = marks_of(plan).map(
+    mark => (
+      "{if mark.hold.part == :floor { "floor" } else { "look" }}-{mark.hold.index}",
+      spot(tab, mark.look.week, mark.score),
+    )
+  )
+
+  var presses = 0
+  while presses < 16 {
+    (near, center) = knobs[rng.below(knobs.size)]
+    (x, y) = (center.0 + 34.0 * rng.float() - 17.0, center.1 + 42.0 * rng.float() - 21.0)
+    (found, surely) = (knobs_in_reach(knobs, x, y, 1.0), knobs_in_reach(knobs, x, y, -1.0))
+
+    // A press that's within a pixel of a tie, or of the edge of a reach, may go either way.
+    if found[0] != surely[0] or (found.size > 1 and found[1].0 - found[0].0 < 1.0) { continue }
+    presses += 1
+    tab.focus(css("#{if rng.below(2) == 0 { near } else { found[found.size - 1].1 }}"))
+    if presses % 2 == 0 {
+      tab.finger_down(css("#board"), x, y)
+      expect tab.attribute(css(".held"), "id") == found[0].1
+      tab.finger_up()
+    } else {
+      tab.point_at(css("#board"), x, y)
+      tab.pointer_down()
+      expect tab.attribute(css(".held"), "id") == found[0].1
+      tab.pointer_up()
+    }
+
+    expect tab.is_focused(css("#{found[0].1}"))
+  }
+
+  expect tab.is_disabled("Undo")
+}
+
+test "a lone knob is caught at each corner of its reach" {
+  tab = open_plan("20-280f0_40-198", 390)
+  for (score, id) in [(280, "look-0"), (0, "floor-0")] {
+    (x, y) = spot(tab, 20, score)
+    for (dx, dy) in [(-17.0, -21.0), (17.0, -21.0), (-17.0, 21.0), (17.0, 21.0)] {
+      tab.point_at(css("#board"), x + dx, y + dy)
+      tab.pointer_down()
+      expect tab.attribute(css(".held"), "id") == id
+      tab.pointer_up()
+    }
+  }
+}
