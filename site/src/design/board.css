@@ -5,8 +5,8 @@
 
 /* The handle is larger than its knob, to be easy to catch. */
 .handle { position: absolute; display: grid; place-content: center; width: 2.25rem; height: 2.75rem; translate: -50% -50%; cursor: grab; touch-action: none; outline: none; }
-.handle.held { cursor: grabbing; }
-.handle:is(:hover, :focus, .held) { z-index: 1; }
+#board:has(.held) .handle { cursor: grabbing; }
+.handle:is(.pointed-at, :focus, .held) { z-index: 1; }
 
 .handle::before {
   content: "";
@@ -22,9 +22,5 @@
 
 .handle.floor::before { width: 1.1rem; border-color: var(--floor); border-radius: 2px; }
 
-/* A handle that's cut short by its twin keeps its full reach on the other side. */
-.handle::after { content: ""; position: absolute; inset: calc(50% - 1.375rem) 0 50%; }
-.handle.floor::after { inset: 50% 0 calc(50% - 1.375rem); }
-
-.handle:is(:hover, .held)::before { scale: 1.25; }
+.handle:is(.pointed-at, .held)::before { scale: 1.25; }
 .handle:focus-visible::before { outline: 2px solid var(--ink); outline-offset: 2px; }

@@ -1,5 +1,6 @@
 // The timeline on which looks and floors are dragged, over a sample of the studies that they act
 // on.
+import page
 import widgets/toasts
 import ../charts/chart { Chart }
 import ../charts/crowd { CrowdLines, CrowdWins }
@@ -13,7 +14,7 @@ import ../wording { z_text }
 import ./draft
 import ./floor_buttons { FloorButtons }
 import ./labels { Label, Leaders }
-import ./mark { Mark, marks_of }
+import ./mark { Handhold, Mark, marks_of }
 
 pub const studies_drawn = 60
 
@@ -23,13 +24,25 @@ const key_step = 5
 // A new floor gives up a pill that's behind the placebo, and fits under any threshold.
 const new_floor = 0
 
+// The knob that a press would take. It comes to the top, and so takes the pointer from another
+// handle, which is why the board clears this and the handles don't.
+var pointed_at: Handhold? = none
+
 pub view Board() {
+  // A tap that goes down on one handle and comes up on another is a click on the chart too.
+  var was_pressed_on_knob = false
+
   <Chart
     label="Your looks, over {studies_drawn} studies of each kind of pill"
     id="board"
     role="presentation"
-    on.click={if event.target_is_self { add_look_at(event) }}
-    on.pointermove={drag(event)}
+    on.mousedown={@was_pressed_on_knob = not event.target_is_self}
+    on.click={if event.target_is_self and not @was_pressed_on_knob { add_look_at(event) }}
+    on.pointermove={
+      if event.target_is_self { @pointed_at = none }
+      drag(event)
+    }
+    on.pointerleave={@pointed_at = none}
     on.pointerup={if is_gripping(event) { draft.let_go() }}
     on.pointercancel={if is_gripping(event) { draft.cancel_drag() }}
   >
@@ -73,11 +86,11 @@ view Handle(mark: Mark) {
   (hold, look, is_floor) = (mark.hold, mark.look, mark.hold.part == :floor)
 
   // An element with both of the pointer's handlers keeps the pointer when it strays off the chart.
-  // A handle is no taller than the gap to its twin, so that neither covers the other.
   <div
-    id={if is_floor { "floor-{hold.index}" } else { "look-{hold.index}" }}
+    id={hold.id()}
     class="handle {hold.part.name}"
     class.held={draft.grip?.hold == hold}
+    class.pointed-at={@pointed_at == hold}
     role="slider"
     tabindex="0"
     aria-label={if is_floor { "Look {hold.index + 1}’s floor" } else { "Look {hold.index + 1}" }}
@@ -88,19 +101,44 @@ view Handle(mark: Mark) {
     aria-valuetext="Week {look.week}, {if is_floor { "give up if z is below" } else { "z ≥" }} {z_text(mark.score)}"
     style.left="{percent_across(look.week)}%"
     style.top="{percent_down(mark.score)}%"
-    style.max-height="{mark.twin.map(twin => (percent_down(twin) - percent_down(mark.score)).abs()) else 100.0}%"
     on.pointerdown={
       if event.button == 0 {
-        draft.take_hold(hold, event.id, event.client_x, event.client_y)
+        draft.take_hold(knob_for(event, hold), event.id, event.client_x, event.client_y)
       }
     }
-    on.pointermove={}
+    on.mousedown={focus_pressed_knob(event, hold)}
+    on.pointermove={@pointed_at = knob_for(event, hold)}
     on.keydown={if is_floor { press_floor(hold.index, event) } else { press(hold.index, event) }}
     on.focus={labels.note_focus(hold)}
     on.blur={labels.note_focus(none)}
   >
     <Label mark={mark}/>
   </div>
+}
+
+// Close knobs' handles overlap, and the browser tells only the one that's on top. Of all those that
+// the pointer is over, it means the one whose center is nearest. A drag keeps to its own knob.
+fn knob_for(event: PointerEvent, on_top: Handhold) -> Handhold {
+  if draft.grip is some(grip) { return grip.hold }
+  var in_reach = List<(Handhold, F64)>()
+  for mark in marks_of(draft.plan) {
+    box = page.rect("#{mark.hold.id()}") else continue
+    across = (event.client_x - box.x - box.width / 2.0).abs()
+    down = (event.client_y - box.y - box.height / 2.0).abs()
+    if mark.hold == on_top or (across <= box.width / 2.0 and down <= box.height / 2.0) {
+      in_reach.push((mark.hold, across * across + down * down))
+    }
+  }
+
+  in_reach.min_by(knob => knob.1)?.0 else on_top
+}
+
+// A click or a tap would otherwise give the focus to the handle that's on top.
+fn focus_pressed_knob(event: PointerEvent, on_top: Handhold) {
+  pressed = knob_for(event, on_top)
+  if pressed == on_top { return }
+  event.prevent_default()
+  Window.focus(pressed.id())
 }
 
 fn is_gripping(event: PointerEvent) -> Bool { draft.grip?.pointer == event.id }

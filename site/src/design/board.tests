@@ -422,12 +422,16 @@ test "in any crowd, a press takes the nearest knob that it's within reach of, wh
       tab.finger_up()
     } else {
       tab.point_at(css("#board"), x, y)
+      expect tab.attribute(css(".pointed-at"), "id") == found[0].1
       tab.pointer_down()
       expect tab.attribute(css(".held"), "id") == found[0].1
       tab.pointer_up()
     }
 
     expect tab.is_focused(css("#{found[0].1}"))
+
+    // The chart under the knobs would say this, if it had taken the press for a click of its own.
+    expect not tab.is_visible("A plan here has room for 10 looks.")
   }
 
   expect tab.is_disabled("Undo")
@@ -443,5 +447,9 @@ test "a lone knob is caught at each corner of its reach" {
       expect tab.attribute(css(".held"), "id") == id
       tab.pointer_up()
     }
+
+    expect tab.attribute(css(".pointed-at"), "id") == id
+    tab.point_at(css("#board"), x + 20.0, y)
+    expect tab.count(css(".pointed-at")) == 0
   }
 }

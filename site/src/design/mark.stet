@@ -6,6 +6,11 @@ pub type Part = threshold | floor
 
 pub data Handhold { index: Int, part: Part }
 
+// The id of its handle on the page.
+pub fn Handhold.id(self) -> HtmlName {
+  if @part == :floor { "floor-{@index}" } else { "look-{@index}" }
+}
+
 // A look with a floor has two marks, and each one's `twin` is the other's score.
 pub data Mark { key hold: Handhold, look: Look, score: Score, twin: Score? }
 
