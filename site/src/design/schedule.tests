@@ -1,4 +1,4 @@
-import test_tabs { BrowserTab, css, open_tab }
+import test_tabs { BrowserTab, css, open_blank_tab, open_tab }
 import ../helpers { handles }
 
 with test_tabs
@@ -116,4 +116,63 @@ test "no column is cut off, in a window of any width" {
       expect box.x + box.width <= F64(width - 8)
     }
   }
+}
+
+test "published thresholds can be typed with their three decimals" {
+  tab = open_schedule()
+  for i, z in ["4.562", "3.226", "2.634", "2.281", "2.040"] {
+    enter(tab, "Threshold of look {i + 1}", z)
+  }
+
+  expect handles(tab) == ["4.56 wk 8", "3.23 wk 16", "2.63 wk 24", "2.28 wk 32", "2.04 wk 40"]
+  expect [1, 2, 3, 4, 5].map(look => tab.value("Threshold of look {look}"))
+    == ["4.56", "3.23", "2.63", "2.28", "2.04"]
+  expect tab.texts(css(".presets [aria-pressed=true]")) == ["O’Brien–Fleming"]
+  expect column(tab, 6).sum(count => count.to_int() else panic("it's a count")) == 125
+}
+
+const threshold_1 = "Threshold of look 1"
+const floor_1 = "Floor of look 1"
+
+fn open_in(language: Str) -> BrowserTab {
+  tab = open_blank_tab()
+  tab.set_language(language)
+  tab.visit("/?plan=20-280_40-198")
+  tab.click("List or type the looks")
+  tab
+}
+
+test "in English or German, a point or a comma is the decimal mark, and never marks thousands" {
+  tab = open_in(each("en-US", "de-DE"))
+  for (field, typed, shown, plan) in [
+    (threshold_1, "2,576", "2.58", "258"),
+    (threshold_1, "2.576", "2.58", "258"),
+    (threshold_1, "2,5", "2.50", "250"),
+    (threshold_1, "2.575", "2.58", "258"),
+    (threshold_1, "5.678", "5.00", "500"),
+    (floor_1, "1,000", "1.00", "500f100"),
+    (floor_1, "−0.125", "-0.13", "500f-13"),
+    (floor_1, "-0.004", "0.00", "500f0"),
+  ] {
+    enter(tab, field, typed)
+    expect tab.address() == "/?plan=20-{plan}_40-198" and tab.value(field) == shown
+  }
+}
+
+test "what isn't a number changes nothing, and gets an example of what to type" {
+  tab = open_in(each("en-US", "de-DE"))
+  enter(tab, floor_1, "0.5")
+  for (field, message) in [
+    (threshold_1, "Type the threshold as a number, such as 2.576."),
+    (floor_1, "Type the floor as a number, such as −0.5, or clear it to have none."),
+  ] {
+    expect not tab.is_visible(message)
+    for typed in ["1,000.5", "high"] {
+      enter(tab, field, typed)
+      expect tab.address() == "/?plan=20-280f50_40-198" and tab.is_visible(message)
+    }
+  }
+
+  enter(tab, threshold_1, "")
+  expect [tab.value(threshold_1), tab.value(floor_1)] == ["2.80", "0.50"]
 }
