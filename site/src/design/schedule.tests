@@ -1,3 +1,4 @@
+import random
 import test_tabs { BrowserTab, css, open_blank_tab, open_tab }
 import ../helpers { handles }
 
@@ -175,4 +176,34 @@ test "what isn't a number changes nothing, and gets an example of what to type" 
 
   enter(tab, threshold_1, "")
   expect [tab.value(threshold_1), tab.value(floor_1)] == ["2.80", "0.50"]
+}
+
+// Of two hundredths that are as near as each other, this finds the one that's further from zero.
+fn nearest_in(low: Int, high: Int, units: Int, units_in_one: Int) -> Int {
+  List
+      .filled_by(high - low + 1, i => low + i)
+      .min_by(score => ((score * units_in_one - units * 100).abs(), -score.abs()))
+    else panic("some value fits")
+}
+
+test "in any language, a number with any decimals goes to the nearest hundredth that fits" {
+  set_time_limit(120s)
+  seed = each(0..4)
+  var rng = random.new(seed)
+  tab = open_in(["en-US", "de-DE", "fr-FR", "ar-EG"][seed])
+  for places in reverse 1..=8 {
+    one = 10.pow(places)
+    for (field, id, low) in [(threshold_1, "#look-0", 100), (floor_1, "#floor-0", -200)] {
+      // Half of them are rounded down to a multiple of 0.005, so that many are ties.
+      grain = if rng.below(2) == 0 { max(1, one / 200) } else { 1 }
+      units = (rng.below(6 * one) + (low - 100) * one / 100) / grain * grain
+      sign = if units < 0 { ["-", "−"][rng.below(2)] } else { "" }
+      mark = [".", ","][rng.below(2)]
+      enter(tab, field, "{sign}{units.abs() / one}{mark}{(units.abs() % one).zero_pad(places)}")
+      high = tab.attribute(css(id), "aria-valuemax")?.to_int() else panic("it's a slider")
+      nearest = nearest_in(low, high, units, one)
+      expect tab.attribute(css(id), "aria-valuenow") == "{nearest}"
+      expect tab.value(field) == (F64(nearest) / 100.0).to_fixed(2)
+    }
+  }
 }
