@@ -45,6 +45,7 @@ It's written in Stet, whose pages are experimental, and has been tried only in C
 - A plan has up to ten looks, with thresholds from z = 1 to 5. Its last look is always in week 40.
 - A floor is added by the + under its look, by F on the look, or by typing it, and is removed by the ×, by Delete or by clearing its field. A new one starts at 0.00, and a new look has none.
 - A press that's within reach of several knobs takes the one whose center is nearest, whichever has the focus. That's also the knob that grows under the pointer.
+- A typed threshold or floor may have any number of decimals. It's rounded to the nearest hundredth, with halves going away from zero, and then goes to the nearest value that fits. A point or a comma is the decimal mark in every language, and never marks thousands. Anything else, even "1e0" or an empty threshold, changes nothing: the field goes back to its value, and a message gives an example.
 - A floor is dragged only up and down, so handling one can't change the false alarms. One that's pushed down stays down, except within a single drag of its look.
 - The label of a threshold or a floor is read whole, or not shown. It leans away from a close neighbor, or drops by up to two rows on a thin line, and is otherwise left out. On a look with a floor, a label may also go over or beside its knob, to keep it from being taken for the other knob's. A knob that's held or has the focus always has its label.
 - Plans are all judged on one sealed batch, so that they can be compared. A plan that's locked after that batch's results were seen keeps its figures, but is marked "After a peek" and has no verdict, until the reader opens a new batch for all of them. The button for that is then under the words "No verdict yet".
@@ -144,7 +145,7 @@ It's proved that a plan's looks are in order and end in the last week, and that 
 
 It's also proved that every floor is from −2.00 up to 0.50 under its threshold, and never on the final look. Where the compiler can't prove that a new look keeps to this, it's checked as the page runs. A floor that's set gets the nearest value that fits and changes nothing else, and moving or tuning a look lowers its floor just as far as it must.
 
-No plan on the board, in Undo, in a link or in the table of judged plans has more than ten looks. That's partly proved, and otherwise checked as the page runs, as when a look is added. Links, presets, dragging and which knob a press takes are only tested.
+No plan on the board, in Undo, in a link or in the table of judged plans has more than ten looks. That's partly proved, and otherwise checked as the page runs, as when a look is added. Links, presets, reading a typed number, dragging and which knob a press takes are only tested.
 
 ### Undo only takes back a change that she made since the page was opened
 
@@ -160,6 +161,6 @@ The simulation, the intervals and the rounding are only tested. test/reference.p
 
 ## The code
 
-In site/src, `rules` has the statistics, the numbering of sealed batches, the ledger of judged plans and the layout of the board's labels, `charts` has what the charts share, and `trial`, `habit`, `design` and `judging` are the four chapters. judging/bench.stet saves the ledger, and saved/ records the types that it's saved as, so run `stet accept` after changing one.
+In site/src, `rules` has the statistics, the numbering of sealed batches, the ledger of judged plans, the reading of typed scores and the layout of the board's labels, `charts` has what the charts share, and `trial`, `habit`, `design` and `judging` are the four chapters. judging/bench.stet saves the ledger, and saved/ records the types that it's saved as, so run `stet accept` after changing one.
 
 The page uses Stet's look, data table, toasts, icons and undo. It leaves out widgets/range_slider, which has two thumbs on one axis, where a look moves on two, with or without a floor. It also leaves out widgets/tooltips and widgets/tabs, so that every explanation and chapter stays in sight, even on a touch screen.

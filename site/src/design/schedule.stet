@@ -1,10 +1,13 @@
 // The plan as a table, where looks can be typed exactly, with the studies that stop at each.
 import fields
 import icons { Icon }
+import unicode
 import extra/data_table
+import widgets/toasts
 import ../practice
 import ../rules/stops { Stops, stops_by_look }
 import ../rules/study { last_week, patients_by }
+import ../rules/typed_score
 import ../wording { p_text }
 import ./draft
 
@@ -102,13 +105,23 @@ view WeekField(row: Row) {
   />
 }
 
+// This and the floor's field hold text, since a number's field would read it by the browser's
+// language, and refuse a third decimal.
 view ThresholdField(row: Row) {
   <input
     inputmode="decimal"
     aria-label="Threshold of look {row.number}"
-    value={Z.units(row.threshold)}
-    on.change={draft.move_look(row.number - 1, row.week, value.units)}
+    value={Z.units(row.threshold).text()}
+    on.change={enter_threshold(row, value)}
   />
+}
+
+fn enter_threshold(row: Row, typed: Str) {
+  if typed_score.read(typed) is some(threshold) {
+    draft.move_look(row.number - 1, row.week, threshold)
+  } else {
+    toasts.show("Type the threshold as a number, such as 2.576.", kind: :warning)
+  }
 }
 
 // It has no inputmode, since a phone's keypad for decimals may have no minus sign.
@@ -116,9 +129,21 @@ view FloorField(row: Row) {
   <input
     aria-label="Floor of look {row.number}"
     placeholder="none"
-    value={row.floor.map(floor => Z.units(floor))}
-    on.change={draft.set_floor(row.number - 1, value?.units)}
+    value={row.floor.map(floor => Z.units(floor).text()) else ""}
+    on.change={enter_floor(row, value)}
   />
+}
+
+fn enter_floor(row: Row, typed: Str) {
+  floor = typed_score.read(typed)
+  if floor is not none or unicode.trim(typed).is_empty() {
+    draft.set_floor(row.number - 1, floor)
+  } else {
+    toasts.show(
+      "Type the floor as a number, such as −0.5, or clear it to have none.",
+      kind: :warning,
+    )
+  }
 }
 
 view Remove(row: Row) {
