@@ -1,5 +1,7 @@
 # Reviews
 
+The four bugs below have since been fixed. So have two of the points for the owner: the silent failed save, and typing three decimals.
+
 ## 2027-01-09, at cba67d2
 
 One bug was found. The built page was tried in Chromium, with mouse, touch and key events.

@@ -30,7 +30,7 @@ pub view Track(children: view()) {
   </div>
 }
 
-// Puts the page where scrolling would have left it, after a button has changed the trial.
+// Puts the page where scrolling to the trial's week would have left it.
 pub fn keep_up() {
   week = if desk.trial.is_stopped() { 1 } else { desk.trial.week }
   Window.scroll_to("week-{week}")
@@ -59,6 +59,7 @@ action wait_out_move() {
   follow()
 }
 
+// Runs the trial if it was she who moved the page, and otherwise keeps the page in step with it.
 fn follow() {
   track = page.rect("#track") else return
   body = page.rect("body") else return
