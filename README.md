@@ -7,7 +7,7 @@ A web page that shows new investigators why early looks at a trial have to be pl
 3. **Plan.** Drag looks along a timeline and raise their thresholds, trading false alarms against missed effects and early answers. Give them floors, to drop a hopeless pill sooner. Looks and floors can also be moved by the arrow keys, or typed. A link shares a plan.
 4. **Judge.** Lock the plan, and try it on a sealed batch of studies that it wasn't tuned on. The browser keeps a table of the judged plans, and any can be removed.
 
-It's written in Stet, whose pages are experimental, and has been tried only in Chromium. There's no server.
+It's written in Stet, whose pages are experimental. There's no server.
 
     stet run --watch    # serves it at http://127.0.0.1:8080, with Node 22.15 or later
     stet prove          # proves the claims
@@ -74,7 +74,7 @@ The reader's own trial stops when she says. It's proved that it can't then go on
 
 ### Only her scrolling down and "Next week" run her trial
 
-This is only tested, in windows of seven sizes, with the Tab key and with drawn runs of resizing, Back and Forward. A browser doesn't tell a page of a search for text, so one that moves the page down by less than a window counts as scrolling.
+This is only tested, in windows of seven sizes, with the Tab key and with drawn runs of resizing, Back and Forward.
 
 ### Floors don't bind
 
@@ -101,17 +101,13 @@ Tuning can use only the practice batch. It's proved that:
 - a new batch is opened only by a number that the page has drawn at random from a billion. This relies on Stet's experimental model of a page;
 - the amount by which tuning moves the thresholds meets the goal for false alarms on the practice batch. An amount that's 0.01 lower wouldn't, unless the thresholds can go no lower.
 
-So a new batch has at most one chance in a billion of being any given batch that was seen before, in any tab or browser. But a plan that's marked "After a peek" has its figures from a batch whose results may have shaped it. And the page trusts the batch's number and the marks that it saved, though she could edit them by hand.
+So a new batch has at most one chance in a billion of being any given batch that was seen before, in any tab or browser. But a plan that's marked "After a peek" has its figures from a batch whose results may have shaped it.
 
 ### A reload never changes a judged plan, its place in the table or its figures
 
 It's proved that any table which is written as text and reopened has the same batch, and the same plans in the same order, each with its figures and its mark of a peek. No plan is in a table twice.
 
-Saving that text in the browser, reading it back and sharing it between tabs are only tested. In these cases, a reload can lose plans or bring back an older table, with no warning:
-- The browser crashed within about a minute of the change.
-- Two tabs save within a few milliseconds, and the later one wins.
-
-The figures aren't saved, but worked out again from the batch's number. So a release that changed the simulation would change a kept table, which the checksum below guards against.
+Saving that text in the browser, reading it back and sharing it between tabs are only tested.
 
 ### A tab whose save failed never undoes what another tab has saved since
 
@@ -158,6 +154,19 @@ It's proved that the layout gives no label a place that overlaps another label's
 ### The numbers themselves
 
 The simulation, the intervals and the rounding are only tested. test/reference.py is a separate version of the simulation, which works out the counts and rates that the tests expect, and fails if a test file doesn't quote them. A checksum compares every score of batches 0, 1 and 2 with it. The rates are also compared with Armitage's table and the published boundaries, and the intervals with Newcombe's examples. Page tests read back the figures and drawings, and try scrolling, jumps, small windows, crowded labels, interrupted drags, bad entries, damaged links and reloads.
+
+## Known limits
+
+- The page has been tried only in Chromium, and with no real phone or screen reader.
+- A browser doesn't tell a page of a search for text, so one that moves the page down by less than a window counts as scrolling.
+- After a stopped trial, a reload in chapter 4 comes back higher up, in chapter 2.
+- A double click on a look's × in the list can remove two looks. Undo brings them back.
+- With forced colors, chapter 3's meters, bars and swatches vanish, though the figures stay.
+- A browser that crashes can lose about a minute of changes to the table, with no warning.
+- If two tabs save within a few milliseconds, the later one wins, with no warning.
+- A tab that's told of none of another's saves can't notice them if they leave the table exactly as it was. It then saves its own changes as usual.
+- The page trusts the batch's number and the marks of a peek that it saved, though she could edit them by hand.
+- The table's figures aren't saved, but are worked out again from the batch's number. So a release that changed the simulation would change a kept table, which a test of the simulation's checksum guards against.
 
 ## The code
 
