@@ -1,4 +1,5 @@
 import test_tabs { css, open_tab, wait }
+import ./helpers { declare_victory, list_looks, lock, readout }
 
 with test_tabs
 
@@ -15,7 +16,7 @@ test "skipping to a later chapter and scrolling back leaves the trial unplayed" 
   wait(100ms)
   tab.scroll_by(css("#repeat h2"), 0.0, -900.0)
   wait(100ms)
-  expect tab.texts(css(".readout dd"))[0] == "1 of 40"
+  expect readout(tab)[0] == "1 of 40"
 }
 
 test "a shared link opens at the plan" {
@@ -28,9 +29,9 @@ test "the page fits a small phone, with everything open" {
   tab = open_tab("/")
   tab.resize(340, 640)
   tab.click(each("Five naive peeks", "O’Brien–Fleming with floors"))
-  tab.click("Stop and declare victory")
-  tab.click("List or type the looks")
-  tab.click("Lock this plan and judge it")
+  tab.click(declare_victory)
+  tab.click(list_looks)
+  tab.click(lock)
   expect not tab.overflows_horizontally(css("html"))
 }
 
@@ -39,9 +40,9 @@ test "every rate is labeled as an estimate" {
   tab = open_tab("/")
   for control in [
     each("Five naive peeks", "O’Brien–Fleming with floors"),
-    "Stop and declare victory",
-    "List or type the looks",
-    "Lock this plan and judge it",
+    declare_victory,
+    list_looks,
+    lock,
   ] {
     tab.click(control)
   }

@@ -1,7 +1,7 @@
 import random
 import test_tabs { BoundingBox, BrowserTab, css, open_tab }
 import ../charts/scale { score_span }
-import ../helpers { handles }
+import ../helpers { center, handles, list_looks, score_of }
 import ../rules/plan { Plan }
 import ../rules/plan_link
 import ../rules/presets { Preset }
@@ -28,7 +28,7 @@ fn click_at(tab: BrowserTab, week: Int, score: Int) {
 
 // A pixel is about two hundredths, so a threshold that's pointed at is only that exact.
 fn is_at(tab: BrowserTab, index: Int, week: Int, score: Int) -> Bool {
-  threshold = (tab.attribute(css("#look-{index}"), "aria-valuenow") else "").to_int() else 0
+  threshold = score_of(tab, "look-{index}")
   handles(tab)[index].ends_with("wk {week}") and (threshold - score).abs() <= 2
 }
 
@@ -130,7 +130,7 @@ fn label_of(tab: BrowserTab, index: Int) -> List<Text> { tab.texts(css("#look-{i
 
 // A knob is drawn in the middle of its handle, and is 26 pixels across when it's pointed at.
 fn knob_in(handle: BoundingBox) -> BoundingBox {
-  (x, y) = (handle.x + handle.width / 2.0, handle.y + handle.height / 2.0)
+  (x, y) = center(handle)
   BoundingBox { x: x - 13.0, y: y - 13.0, width: 26.0, height: 26.0 }
 }
 
@@ -227,7 +227,7 @@ test "a look that's held and another with the focus both get back the labels tha
 test "a look whose label is left out is still listed, and told to a screen reader" {
   tab = open_plan(two_bunches, 390)
   expect handles(tab).size < 10
-  tab.click("List or type the looks")
+  tab.click(list_looks)
   for index, week in [1, 2, 3, 4, 5, 36, 37, 38, 39, 40] {
     expect tab.attribute("Look {index + 1}", "aria-valuetext") == "Week {week}, z ≥ 1.00"
     expect tab.value("Threshold of look {index + 1}") == "1.00"
@@ -303,7 +303,7 @@ test "the line of a study that's given up ends at its floor, and has no win" {
 }
 
 fn distance(label: BoundingBox, handle: BoundingBox) -> F64 {
-  (x, y) = (handle.x + handle.width / 2.0, handle.y + handle.height / 2.0)
+  (x, y) = center(handle)
   (dx, dy) =
     (x - x.clamp(label.x, label.x + label.width), y - y.clamp(label.y, label.y + label.height))
   (dx * dx + dy * dy).sqrt()
@@ -340,10 +340,6 @@ test "in any crowd of floors, what's shown can be read, and the knob with the fo
   }
 }
 
-fn scores(tab: BrowserTab, ids: [Str]) -> List<Int> {
-  ids.map(id => tab.attribute(css("#{id}"), "aria-valuenow")?.to_int() else panic("it's a slider"))
-}
-
 fn drag_knob(tab: BrowserTab, week: Int, score: Int, pixels_down: F64) {
   (x, y) = spot(tab, week, score)
   tab.finger_down(css("#board"), x, y)
@@ -355,17 +351,17 @@ test "on a phone, each of two close looks is dragged by its own center" {
   tab = open_tab("/?plan=20-280_22-241_40-241")
   tab.resize(390, 844)
   drag_knob(tab, 20, 280, -40.0)
-  expect scores(tab, ["look-0", "look-1"]) == [397, 241]
+  expect ["look-0", "look-1"].map(id => score_of(tab, id)) == [397, 241]
   tab.click("Undo")
   drag_knob(tab, 22, 241, -40.0)
-  expect scores(tab, ["look-0", "look-1"]) == [280, 358]
+  expect ["look-0", "look-1"].map(id => score_of(tab, id)) == [280, 358]
 }
 
 test "on a phone, a floor is dragged by its own center, and not its neighbor's" {
   tab = open_tab("/?plan=20-280f0_22-280f20_40-241")
   tab.resize(390, 844)
   drag_knob(tab, 20, 0, 30.0)
-  expect scores(tab, ["floor-0", "floor-1"]) == [-87, 20]
+  expect ["floor-0", "floor-1"].map(id => score_of(tab, id)) == [-87, 20]
 }
 
 test "the mouse takes each of two looks a week apart, even when the other has the focus" {
@@ -384,8 +380,8 @@ test "the mouse takes each of two looks a week apart, even when the other has th
 // its distance and the nearest first. `slack` is added to the reach.
 fn knobs_in_reach(knobs: [(Text, (F64, F64))], x: F64, y: F64, slack: F64) -> List<(F64, Text)> {
   var found = List<(F64, Text)>()
-  for (id, center) in knobs {
-    (dx, dy) = ((center.0 - x).abs(), (center.1 - y).abs())
+  for (id, middle) in knobs {
+    (dx, dy) = ((middle.0 - x).abs(), (middle.1 - y).abs())
     if dx <= 18.0 + slack and dy <= 22.0 + slack { found.push(((dx * dx + dy * dy).sqrt(), id)) }
   }
 
@@ -408,8 +404,8 @@ test "in any crowd, a press takes the nearest knob that it's within reach of, wh
 
   var presses = 0
   while presses < 16 {
-    (near, center) = knobs[rng.below(knobs.size)]
-    (x, y) = (center.0 + 34.0 * rng.float() - 17.0, center.1 + 42.0 * rng.float() - 21.0)
+    (near, middle) = knobs[rng.below(knobs.size)]
+    (x, y) = (middle.0 + 34.0 * rng.float() - 17.0, middle.1 + 42.0 * rng.float() - 21.0)
     (found, surely) = (knobs_in_reach(knobs, x, y, 1.0), knobs_in_reach(knobs, x, y, -1.0))
 
     // A press that's within a pixel of a tie, or of the edge of a reach, may go either way.

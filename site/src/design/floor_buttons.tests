@@ -1,5 +1,5 @@
 import test_tabs { css, open_tab }
-import ../helpers { handles }
+import ../helpers { center, handles }
 
 with test_tabs
 
@@ -23,9 +23,7 @@ test "each button is under its look" {
   (buttons, looks) =
     (tab.bounding_boxes(css(".floor-buttons button")), tab.bounding_boxes(css(".handle")))
   expect buttons.size == 4
-  for i, button in buttons {
-    expect (button.x + button.width / 2.0).is_near(looks[i].x + looks[i].width / 2.0, 1.0)
-  }
+  for i, button in buttons { expect center(button).0.is_near(center(looks[i]).0, 1.0) }
 }
 
 test "looks that are a week apart on a small phone each have a button that can be pressed" {

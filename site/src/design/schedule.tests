@@ -1,22 +1,23 @@
 import random
-import test_tabs { BrowserTab, css, open_blank_tab, open_tab }
-import ../helpers { handles }
+import test_tabs { BrowserTab, css, open_blank_tab }
+import ../helpers { enter, handles, list_looks, score_of }
 
 with test_tabs
 
-fn open_schedule(address: Str = "/") -> BrowserTab {
-  tab = open_tab(address)
-  tab.click("List or type the looks")
+const two_looks = "/?plan=20-280_40-198"
+const threshold_1 = "Threshold of look 1"
+const floor_1 = "Floor of look 1"
+
+fn open_schedule(address: Str = "/", language: Str = "en-US") -> BrowserTab {
+  tab = open_blank_tab()
+  tab.set_language(language)
+  tab.visit(address)
+  tab.click(list_looks)
   tab
 }
 
 fn column(tab: BrowserTab, number: Int) -> List<Text> {
   tab.texts(css(".schedule tbody td:nth-child({number})"))
-}
-
-fn enter(tab: BrowserTab, field: Str, text: Str) {
-  tab.type(field, text)
-  tab.press("enter")
 }
 
 test "the table says how many studies stop at each look" {
@@ -75,28 +76,28 @@ fn first_given_up(tab: BrowserTab) -> List<Text> { [column(tab, 9)[0], column(ta
 test "a typed floor goes to the nearest that fits, and never changes the false alarms" {
   tab = open_schedule(address: "/?plan=20-280f0_40-198")
   expect first_given_up(tab) == ["2,530", "43"]
-  enter(tab, "Floor of look 1", "0.01")
+  enter(tab, floor_1, "0.01")
   expect first_given_up(tab) == ["2,547", "44"]
   for (typed, kept) in [
     ("4", "2.30"), ("−3", "-2.00"), ("9", "2.30"), ("8", "2.30"), ("-3", "-2.00"),
   ] {
-    enter(tab, "Floor of look 1", typed)
-    expect tab.value("Floor of look 1") == kept
+    enter(tab, floor_1, typed)
+    expect tab.value(floor_1) == kept
     expect tab.has_text(css(".trade"), "overruled: 2.5% (125).")
   }
 }
 
 test "a floor is added by typing and removed by clearing, but not by nonsense, and Undo covers it" {
-  tab = open_schedule(address: "/?plan=20-280_40-198")
-  expect tab.value("Floor of look 1") == ""
-  enter(tab, "Floor of look 1", "-0.5")
-  enter(tab, "Floor of look 1", "low")
+  tab = open_schedule(address: two_looks)
+  expect tab.value(floor_1) == ""
+  enter(tab, floor_1, "-0.5")
+  enter(tab, floor_1, "low")
   tab.focus("Week of look 1")
   expect tab.address() == "/?plan=20-280f-50_40-198"
-  enter(tab, "Floor of look 1", "")
+  enter(tab, floor_1, "")
   expect tab.address() == "/?plan=20-280_40-198"
   tab.click("Undo")
-  expect tab.value("Floor of look 1") == "-0.50"
+  expect tab.value(floor_1) == "-0.50"
 }
 
 test "tuning ignores a floor, and pushes it down if it must, in one step to undo" {
@@ -132,19 +133,8 @@ test "published thresholds can be typed with their three decimals" {
   expect column(tab, 6).sum(count => count.to_int() else panic("it's a count")) == 125
 }
 
-const threshold_1 = "Threshold of look 1"
-const floor_1 = "Floor of look 1"
-
-fn open_in(language: Str) -> BrowserTab {
-  tab = open_blank_tab()
-  tab.set_language(language)
-  tab.visit("/?plan=20-280_40-198")
-  tab.click("List or type the looks")
-  tab
-}
-
 test "in English or German, a point or a comma is the decimal mark, and never marks thousands" {
-  tab = open_in(each("en-US", "de-DE"))
+  tab = open_schedule(address: two_looks, language: each("en-US", "de-DE"))
   for (field, typed, shown, plan) in [
     (threshold_1, "2,576", "2.58", "258"),
     (threshold_1, "2.576", "2.58", "258"),
@@ -161,7 +151,7 @@ test "in English or German, a point or a comma is the decimal mark, and never ma
 }
 
 test "what isn't a number changes nothing, and gets an example of what to type" {
-  tab = open_in(each("en-US", "de-DE"))
+  tab = open_schedule(address: two_looks, language: each("en-US", "de-DE"))
   enter(tab, floor_1, "0.5")
   for (field, message) in [
     (threshold_1, "Type the threshold as a number, such as 2.576."),
@@ -190,19 +180,19 @@ test "in any language, a number with any decimals goes to the nearest hundredth 
   set_time_limit(120s)
   seed = each(0..4)
   var rng = random.new(seed)
-  tab = open_in(["en-US", "de-DE", "fr-FR", "ar-EG"][seed])
+  tab = open_schedule(address: two_looks, language: ["en-US", "de-DE", "fr-FR", "ar-EG"][seed])
   for places in reverse 1..=8 {
     one = 10.pow(places)
-    for (field, id, low) in [(threshold_1, "#look-0", 100), (floor_1, "#floor-0", -200)] {
+    for (field, id, low) in [(threshold_1, "look-0", 100), (floor_1, "floor-0", -200)] {
       // Half of them are rounded down to a multiple of 0.005, so that many are ties.
       grain = if rng.below(2) == 0 { max(1, one / 200) } else { 1 }
       units = (rng.below(6 * one) + (low - 100) * one / 100) / grain * grain
       sign = if units < 0 { ["-", "−"][rng.below(2)] } else { "" }
       mark = [".", ","][rng.below(2)]
       enter(tab, field, "{sign}{units.abs() / one}{mark}{(units.abs() % one).zero_pad(places)}")
-      high = tab.attribute(css(id), "aria-valuemax")?.to_int() else panic("it's a slider")
+      high = tab.attribute(css("#{id}"), "aria-valuemax")?.to_int() else panic("it's a slider")
       nearest = nearest_in(low, high, units, one)
-      expect tab.attribute(css(id), "aria-valuenow") == "{nearest}"
+      expect score_of(tab, id) == nearest
       expect tab.value(field) == (F64(nearest) / 100.0).to_fixed(2)
     }
   }

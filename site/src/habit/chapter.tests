@@ -1,9 +1,7 @@
-import test_tabs { BrowserTab, css, open_tab }
-import ../helpers { call_for, call_in }
+import test_tabs { css, open_tab }
+import ../helpers { call_for, call_in, center, choose, declare_victory, give_up, run_weeks }
 
 with test_tabs
-
-fn choose(tab: BrowserTab, pace: Pace) { tab.click(css("input[value={pace.name}]")) }
 
 test "more looks crown more of the same useless pills" {
   tab = open_tab("/")
@@ -32,8 +30,8 @@ test "a study's line ends where it was stopped" {
 test "the evidence that convinced the reader is tried as a habit" {
   tab = open_tab("/")
   expect tab.count(css(".own")) == 0
-  for _ in 1..14 { tab.click("Next week") }
-  tab.click("Stop and declare victory")
+  run_weeks(tab, 13)
+  tab.click(declare_victory)
   expect tab.has_text(css(".own"), "stopping at z ≥ 2.29 would crown an estimated 8.1% of")
   expect tab.has_text(css(".own"), "That breaks the promise")
   tab.click("Use my threshold")
@@ -44,14 +42,14 @@ test "the evidence that convinced the reader is tried as a habit" {
 
 test "stopping while behind is tried with the lowest threshold there is" {
   tab = open_tab("/")
-  tab.click("Stop and declare victory")
+  tab.click(declare_victory)
   expect tab.has_text(css(".own"), "z = −1.00. Looking every week and stopping at z ≥ 1.00 would")
 }
 
 test "a reader who waited for strong evidence is told that her bar was high enough" {
   tab = open_tab("/")
-  for _ in 1..20 { tab.click("Next week") }
-  tab.click("Stop and declare victory")
+  run_weeks(tab, 19)
+  tab.click(declare_victory)
   expect tab.has_text(css(".own"), "That keeps the promise")
 }
 
@@ -63,8 +61,8 @@ test "her habit is only probably right or wrong where luck could explain its cou
     (20, 76, "That keeps the promise of 2.5%, but only if"),
   )
   tab = open_tab("/")
-  for _ in 1..week { tab.click("Next week") }
-  tab.click("Stop and declare victory")
+  run_weeks(tab, week - 1)
+  tab.click(declare_victory)
   expect tab.has_text(css(".own"), words) and not tab.has_text(css(".own"), "By luck alone")
   tab.click("Use my threshold")
   expect tab.texts(css(".count b")) == ["{count}"]
@@ -73,8 +71,8 @@ test "her habit is only probably right or wrong where luck could explain its cou
 // That's 141 false victories, with an interval of 2.4 to 3.3%.
 test "a habit that's within chance of 2.5% isn't said to break the promise" {
   tab = open_tab("/")
-  for _ in 1..16 { tab.click("Next week") }
-  tab.click("Stop and declare victory")
+  run_weeks(tab, 15)
+  tab.click(declare_victory)
   expect tab.has_text(css(".own"), "z ≥ 2.70 would crown an estimated 2.8%")
   expect tab.has_text(css(".own"), "That’s too close to 2.5% to tell")
 }
@@ -90,10 +88,10 @@ test "the bars are in proportion to the rates" {
 
 test "her habit is taken from the latest trial that she stopped" {
   tab = open_tab("/")
-  tab.click("Stop and declare victory")
+  tab.click(declare_victory)
   tab.click("Run another trial")
   expect tab.has_text(css(".own"), "You stopped at z = −1.00.")
-  tab.click("Stop and declare victory")
+  tab.click(declare_victory)
   latest = tab.texts(css(".hindsight"))[0].cut_text(" The dotted").0
   expect latest != "You stopped at z = −1.00." and tab.has_text(css(".own"), latest)
 }
@@ -102,8 +100,8 @@ test "her habit is taken from the latest trial that she stopped" {
 test "a victory's dot is where its study stopped" {
   tab = open_tab("/")
   (plot, dot) = (tab.bounding_box(css("#repeat .plot")), tab.bounding_boxes(css("#repeat .win"))[3])
-  expect (dot.x + dot.width / 2.0).is_near(plot.x + plot.width * 2.0 / 40.0, 1.5)
-  expect (dot.y + dot.height / 2.0).is_near(plot.y + plot.height * (5.3 - 2.23) / 8.3, 1.5)
+  expect center(dot).0.is_near(plot.x + plot.width * 2.0 / 40.0, 1.5)
+  expect center(dot).1.is_near(plot.y + plot.height * (5.3 - 2.23) / 8.3, 1.5)
 }
 
 // A true rate of 2.5% gives 125 in 5,000, with a standard deviation of 11.04, so 95% of batches
@@ -123,9 +121,9 @@ test "a finding is as sure as chapter 4’s verdict on the same count" {
 
 test "giving up on a later trial leaves her habit as her last victory set it" {
   tab = open_tab("/")
-  for _ in 1..21 { tab.click("Next week") }
-  tab.click("Stop and declare victory")
+  run_weeks(tab, 20)
+  tab.click(declare_victory)
   tab.click("Run another trial")
-  tab.click("Give up on this pill")
+  tab.click(give_up)
   expect tab.has_text(css(".own"), "You stopped at z = 2.69.")
 }

@@ -1,4 +1,5 @@
 import test_tabs { BrowserTab, css, open_tab }
+import ../helpers { choose, declare_victory }
 
 with test_tabs
 
@@ -20,14 +21,14 @@ test "each false victory is one dot, which stays red when looks are added" {
   weekly = red_dots(tab)
   expect weekly.size == 774 and Set.of(weekly).size == 774
   expect weekly.has("0.5 0.5h0") and weekly.has("61.5 24.5h0") and not weekly.has("1.5 0.5h0")
-  tab.click(css("input[value=once]"))
+  choose(tab, :once)
   once = red_dots(tab)
   expect once.size == 130 and once.all(dot => weekly.has(dot))
 }
 
 test "each look lights up its own victories, which add up to the count" {
   tab = open_tab("/")
-  tab.click(css("input[value=quarterly]"))
+  choose(tab, :quarterly)
   paths =
     [10, 20, 30, 40].map(week => tab.attribute(css(".wall [data-week='{week}']"), "d") else "")
   expect paths.map(path => path.bytes.count(byte => byte == 'M')) == [139, 85, 58, 44]
@@ -45,7 +46,7 @@ test "a study can be followed from its dot, through a change of habit" {
   tab.pointer_up()
   tab.point_at(css(".wall"), 2.5, 1.5)
   expect tab.texts(css(".picked")) == ["Study 128 ran to the end without a win, at z = 0.88."]
-  tab.click(css("input[value=once]"))
+  choose(tab, :once)
   expect tab.texts(css(".picked")) == ["Study 3,062 ran to the end without a win, at z = 0.73."]
 }
 
@@ -60,7 +61,7 @@ test "the button steps through the false victories" {
 test "the reader's first trial isn't given away until it's over" {
   tab = open_tab("/")
   expect tab.count(css(".first-trial")) == 0
-  tab.click("Stop and declare victory")
+  tab.click(declare_victory)
   expect tab.attribute(css(".first-trial"), "cx") == "61.5"
 }
 

@@ -1,10 +1,10 @@
 import random
-import test_tabs { BrowserTab, css, open_blank_tab, open_tab }
-import ../helpers { handles, judge, judge_three, names, rows }
+import test_tabs { BrowserTab, css, open_tab }
+import ../helpers {
+  handles, judge, judge_three, lock, names, new_batch, open_with_saved, rows, table_key,
+}
 
 with test_tabs
-
-const lock = "Lock this plan and judge it"
 
 fn chapter(tab: BrowserTab) -> Text { tab.texts(css("#judge"))[0] }
 
@@ -90,7 +90,7 @@ test "two tabs lock, redraw and remove in one table, and keep their own boards" 
   judge(first, "Pocock")
   judge(second, "No peeking")
   expect names(first) == ["1. Pocock", "2. No peeking After a peek"] and rows(second) == rows(first)
-  first.click("Open a new sealed batch")
+  first.click(new_batch)
   expect names(second) == ["1. Pocock", "2. No peeking"] and rows(second) == rows(first)
   second.click("Remove plan 1")
   expect names(first) == ["1. No peeking"] and rows(second) == rows(first)
@@ -103,23 +103,23 @@ test "a tab that missed another's change doesn't save over it, even if its own s
   set_time_limit(120s)
   (control, expected) = each(
     (lock, "1. Pocock, 2. No peeking After a peek, 3. Haybittle–Peto After a peek"),
-    ("Open a new sealed batch", "1. Pocock, 2. No peeking"),
+    (new_batch, "1. Pocock, 2. No peeking"),
     ("Remove plan 1", "1. Pocock"),
   )
   tab = open_tab("/")
   for preset in ["Pocock", "No peeking"] { judge(tab, preset) }
-  both = tab.stored(:local, storage_key)
+  both = tab.stored(:local, table_key)
   tab.click("Remove plan 1")
   expect names(tab) == ["1. No peeking After a peek"]
   if each(false, true) {
     tab.set_storage_full(true)
-    tab.click("Open a new sealed batch")
+    tab.click(new_batch)
     tab.set_storage_full(false)
   }
 
   before = names(tab)
   tab.click("Haybittle–Peto")
-  tab.store(:local, storage_key, both, is_heard: false)
+  tab.store(:local, table_key, both, is_heard: false)
   expect names(tab) == before
   tab.click(control)
   expect names(tab).join(", ") == expected
@@ -134,7 +134,7 @@ test "with storage full, plans are judged and removed just the same" {
   expect ruling_says(tab, "This plan breaks") and names(tab) == ["1. Five naive peeks"]
   judge(tab, "Pocock")
   tab.click("Remove plan 1")
-  expect names(tab) == ["1. Pocock After a peek"] and tab.stored(:local, storage_key) is none
+  expect names(tab) == ["1. Pocock After a peek"] and tab.stored(:local, table_key) is none
   tab.click("Remove plan 1")
   expect rows(tab).is_empty() and tab.is_visible(lock)
 }
@@ -167,7 +167,7 @@ test "a tab whose save failed takes the table that another saves, and doesn't er
   }
 
   expect had_warning
-  first.click("Open a new sealed batch")
+  first.click(new_batch)
   expect chapter(first).contains("Sealed batch 1,118,999,270 was opened")
   for tab in [first, second] {
     tab.reload()
@@ -187,7 +187,7 @@ test "she's warned that a removal wasn't saved, until it is" {
   tab.click("Remove plan 1")
   expect names(tab) == ["1. No peeking After a peek"] and has_warning(tab)
   tab.set_storage_full(false)
-  tab.click("Open a new sealed batch")
+  tab.click(new_batch)
   expect not has_warning(tab)
   tab.reload()
   expect names(tab) == ["1. No peeking"]
@@ -201,9 +201,9 @@ test "a tab that wakes to find another's plan locked and removed again drops its
   tab.set_storage_full(false)
   tab.store(:local, "another-key", "It isn't the table.")
   expect names(tab).size == 2 and has_warning(tab)
-  saved = tab.stored(:local, storage_key)
-  tab.store(:local, storage_key, "null", is_heard: false)
-  tab.store(:local, storage_key, saved)
+  saved = tab.stored(:local, table_key)
+  tab.store(:local, table_key, "null", is_heard: false)
+  tab.store(:local, table_key, saved)
   expect names(tab) == ["1. Pocock"] and not has_warning(tab)
 }
 
@@ -215,7 +215,7 @@ fn change_table(tab: BrowserTab, choice: Int) {
   before = names(tab)
   preset = ["Pocock", "No peeking", "Haybittle–Peto"][choice % 3]
   if choice == 3 and not before.is_empty() {
-    tab.press_in("Open a new sealed batch", "enter")
+    tab.press_in(new_batch, "enter")
     expect names(tab) == before.map(name => name.replace(" After a peek", ""))
   } else if before.find_where(name => name.contains(preset)) is some(index) {
     tab.press_in("Remove plan {index + 1}", "enter")
@@ -251,9 +251,7 @@ test "whichever saves fail, a tab has the last saved table, or warns of its own 
 
 test "if what was saved can't be read, she starts again" {
   on_practice_batch = `{"batch_number":0,"entries":[{"plan":{"looks":[{"week":40,"threshold":196}]},"is_blind":true}]}`
-  tab = open_blank_tab()
-  tab.store(:local, storage_key, each("nonsense", `{}`, on_practice_batch))
-  tab.visit("/")
+  tab = open_with_saved(each("nonsense", `{}`, on_practice_batch))
   expect tab.count(css(".scoreboard")) == 0
   tab.click(lock)
   tab.reload()
@@ -263,9 +261,7 @@ test "if what was saved can't be read, she starts again" {
 test "removing the only row on a long table's last page shows the page before" {
   entry = `{"plan":{"looks":[{"week":40,"threshold":?}]},"is_blind":true}`
   entries = List.filled_by(26, i => entry.replace("?", "{200 + i}")).join(",")
-  tab = open_blank_tab()
-  tab.store(:local, storage_key, `{"batch_number":1,"entries":[?]}`.replace("?", entries))
-  tab.visit("/")
+  tab = open_with_saved(`{"batch_number":1,"entries":[?]}`.replace("?", entries))
   tab.click("Next page")
   tab.press_in("Remove plan 26", "enter")
   expect rows(tab).size == 25 and tab.count(css("#judge :focus")) == 1

@@ -1,9 +1,8 @@
 import test_tabs { BrowserTab, css, open_tab, wait }
+import ../helpers { enter, is_in_window, list_looks, lock, names, new_batch }
 
 with test_tabs
 
-const lock = "Lock this plan and judge it"
-const new_batch = "Open a new sealed batch"
 const no_verdict = "No verdict yet: you had seen this batch before you locked this plan."
 const breaks = "This plan breaks the promise of 2.5% false alarms."
 
@@ -16,11 +15,6 @@ fn heading(tab: BrowserTab) -> Text { tab.texts(css(".ruling h3"))[0] }
 
 fn shows_false_alarms(tab: BrowserTab, count: Int) -> Bool {
   tab.texts(css(".ruling .false-alarm .note"))[0].starts_with("{count} of 5,000")
-}
-
-fn is_in_window(tab: BrowserTab, target: Str, height: Int) -> Bool {
-  box = tab.bounding_box(target)
-  box.y >= 0.0 and box.y + box.height <= F64(height)
 }
 
 fn batch_number(tab: BrowserTab) -> Int {
@@ -105,12 +99,8 @@ test "a plan that's fitted to the open batch gets its verdict from the next one"
   tab.resize(each(1280, 390), 800)
   tab.click(lock)
   expect shows_false_alarms(tab, 354) and tab.texts(css(".finding")) == [breaks]
-  tab.click("List or type the looks")
-  for look in 1..=5 {
-    tab.type("Threshold of look {look}", "2.35")
-    tab.press("enter")
-  }
-
+  tab.click(list_looks)
+  for look in 1..=5 { enter(tab, "Threshold of look {look}", "2.35") }
   tab.click(lock)
   expect figures(tab)[0] == "2.9%" and shows_false_alarms(tab, 145)
   expect heading(tab) == no_verdict
@@ -191,8 +181,7 @@ test "floors don't help a verdict, and a plan with one floor fewer is another pl
   expect figures(tab).is_empty()
   tab.click(lock)
   expect shows_false_alarms(tab, 183) and heading(tab) == no_verdict
-  expect tab.texts(css(".scoreboard .name"))
-    == ["1. 5 looks, 4 floors", "2. 5 looks, 3 floors After a peek"]
+  expect names(tab) == ["1. 5 looks, 4 floors", "2. 5 looks, 3 floors After a peek"]
   tab.click("Edit plan 1")
   expect heading(tab) == breaks and tab.count(css(".handle.floor")) == 4
 }

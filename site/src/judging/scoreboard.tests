@@ -1,9 +1,9 @@
 import test_tabs { css, open_tab, role, wait }
-import ../helpers { handles, judge, judge_three, names, rows }
+import ../helpers {
+  center, handles, is_in_window, judge, judge_three, lock, names, new_batch, rows,
+}
 
 with test_tabs
-
-const lock = "Lock this plan and judge it"
 
 test "judged plans are listed on one batch, and a new batch judges them all again" {
   tab = open_tab("/")
@@ -14,7 +14,7 @@ test "judged plans are listed on one batch, and a new batch judges them all agai
     "2. O’Brien–Fleming After a peek 2.7% (2.3 to 3.2%) 8.7% (8.0 to 9.5%) 77.3% (76.1 to 78.5%) 28.7 wk 39.9 wk Edit Remove",
   ]
   expect not tab.overflows_horizontally(css(".scoreboard td"))
-  tab.click("Open a new sealed batch")
+  tab.click(new_batch)
   expect rows(tab)[0].starts_with("1. Pocock 2.4% ")
   expect rows(tab)[1].starts_with("2. O’Brien–Fleming 2.3% ")
 }
@@ -54,10 +54,7 @@ test "a plan with floors has them in its sketch, and sorts first by the time on 
     (tab.bounding_boxes(css(".sketch"))[0], tab.bounding_boxes(css(".sketch rect")))
   expect floors.size == 4
   for i, z in [-1.0, 0.0, 0.5, 1.0] {
-    expect (floors[i].y + floors[i].height / 2.0).is_near(
-      sketch.y + sketch.height * (5.3 - z) / 8.3,
-      1.0,
-    )
+    expect center(floors[i]).1.is_near(sketch.y + sketch.height * (5.3 - z) / 8.3, 1.0)
   }
 
   for width in [340, 769, 900, 1152, 1280] {
@@ -141,8 +138,7 @@ test "removing the plan that's on the board leaves its lock in sight, and next f
   judge_three(tab)
   tab.press_in("Remove plan 3", "enter")
   wait(1s)
-  button = tab.bounding_box(lock)
-  expect button.y >= 0.0 and button.y + button.height <= 800.0
+  expect is_in_window(tab, lock, 800)
   tab.press("tab")
   expect tab.is_focused(lock)
 }

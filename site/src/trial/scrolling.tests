@@ -1,13 +1,35 @@
 import random
 import test_tabs { BrowserTab, becomes_true, css, open_tab, wait }
+import ../helpers { declare_victory, give_up, readout }
 
 with test_tabs
 
-fn week(tab: BrowserTab) -> Text { tab.texts(css(".readout dd"))[0] }
+fn week(tab: BrowserTab) -> Text { readout(tab)[0] }
 
-fn scroll_weeks(tab: BrowserTab, weeks: Int) {
-  tab.scroll_by(css(".stage"), 0.0, F64(weeks * pixels_per_week))
+fn scroll(tab: BrowserTab, pixels: Int) {
+  tab.scroll_by(css(".stage"), 0.0, F64(pixels))
   wait(100ms)
+}
+
+fn scroll_weeks(tab: BrowserTab, weeks: Int) { scroll(tab, weeks * pixels_per_week) }
+
+fn resize(tab: BrowserTab, width: Int, height: Int) {
+  tab.resize(width, height)
+  wait(100ms)
+}
+
+fn is_pinned(tab: BrowserTab) -> Bool { tab.bounding_box(css(".stage")).y.is_near(0.0, 1.0) }
+
+fn distance_to_track(tab: BrowserTab) -> Int {
+  tab.bounding_box(css("#track")).y.round().to_int_clamped()
+}
+
+fn start_and_scroll_to(tab: BrowserTab, wanted: Int) {
+  tab.click("Start your trial ↓")
+  wait(100ms)
+  scroll(tab, distance_to_track(tab))
+  scroll_weeks(tab, wanted - 1)
+  expect week(tab) == "{wanted} of 40"
 }
 
 // The button leaves the page at week 2's place on the track.
@@ -28,7 +50,7 @@ test "scrolling runs the trial, and scrolling back doesn't rewind it" {
   tab.click("Next week")
   scroll_weeks(tab, 2)
   expect week(tab) == "15 of 40"
-  expect tab.bounding_box(css(".stage")).y.is_near(0.0, 1.0)
+  expect is_pinned(tab)
 }
 
 test "scrolling to the end finishes the trial" {
@@ -40,9 +62,9 @@ test "scrolling to the end finishes the trial" {
 test "a stopped trial stays in view and stays stopped" {
   tab = open_at_week_two()
   scroll_weeks(tab, 18)
-  tab.click(each("Stop and declare victory", "Give up on this pill"))
+  tab.click(each(declare_victory, give_up))
   wait(100ms)
-  expect tab.bounding_box(css(".stage")).y.is_near(0.0, 1.0)
+  expect is_pinned(tab)
   expect tab.bounding_box(css("#track")).height == tab.bounding_box(css(".stage")).height
   scroll_weeks(tab, 3)
   expect week(tab) == "20 of 40"
@@ -60,26 +82,26 @@ test "another trial starts from the top of the track" {
 
 test "a double click on Stop doesn't skip the verdict" {
   tab = open_at_week_two()
-  tab.double_click("Stop and declare victory")
+  tab.double_click(declare_victory)
   expect tab.is_visible("Stopped in week 2")
 }
 
 test "a double click on Run another trial doesn't stop the new one" {
   tab = open_at_week_two()
-  stop = tab.bounding_box("Stop and declare victory")
-  tab.click("Stop and declare victory")
+  stop = tab.bounding_box(declare_victory)
+  tab.click(declare_victory)
   wait(100ms)
 
   // This brings the button to where Stop will come back.
   tab.scroll_by(css(".stage"), 0.0, tab.bounding_box("Run another trial").y - stop.y)
   wait(100ms)
   tab.double_click("Run another trial")
-  expect tab.is_visible("Stop and declare victory")
+  expect tab.is_visible(declare_victory)
 }
 
 test "reloading in a later chapter doesn't run the first trial" {
   tab = open_at_week_two()
-  tab.click("Stop and declare victory")
+  tab.click(declare_victory)
   wait(100ms)
   tab.scroll_by(css(".stage"), 0.0, tab.bounding_box(css("#judge")).y)
   wait(100ms)
@@ -135,31 +157,7 @@ test "after a reload on the track, scrolling runs the whole trial from its start
   tab.reload()
   expect becomes_true(2s, () => tab.bounding_box(css("#track")).y.is_near(0.0, 1.0))
   scroll_weeks(tab, 39)
-  expect week(tab) == "40 of 40" and tab.bounding_box(css(".stage")).y.is_near(0.0, 1.0)
-}
-
-fn scroll(tab: BrowserTab, pixels: Int) {
-  tab.scroll_by(css(".stage"), 0.0, F64(pixels))
-  wait(100ms)
-}
-
-fn resize(tab: BrowserTab, width: Int, height: Int) {
-  tab.resize(width, height)
-  wait(100ms)
-}
-
-fn is_pinned(tab: BrowserTab) -> Bool { tab.bounding_box(css(".stage")).y.is_near(0.0, 1.0) }
-
-fn distance_to_track(tab: BrowserTab) -> Int {
-  tab.bounding_box(css("#track")).y.round().to_int_clamped()
-}
-
-fn start_and_scroll_to(tab: BrowserTab, wanted: Int) {
-  tab.click("Start your trial ↓")
-  wait(100ms)
-  scroll(tab, distance_to_track(tab))
-  scroll_weeks(tab, wanted - 1)
-  expect week(tab) == "{wanted} of 40"
+  expect week(tab) == "40 of 40" and is_pinned(tab)
 }
 
 test "turning a phone runs no week, and scrolling then goes on from where she was" {
@@ -189,7 +187,7 @@ test "Forward doesn't run a new trial, and scrolling can still finish it" {
   tab = open_tab("/")
   start_and_scroll_to(tab, 27)
   tab.back()
-  for control in ["Give up on this pill", "Run another trial"] {
+  for control in [give_up, "Run another trial"] {
     wait(1s)
     tab.click(control)
   }
@@ -220,9 +218,7 @@ test "whatever else moves the page, the trial waits for her, and then goes on at
     (width, height) = windows[rng.below(windows.size)]
     if upset != :new_window { tab.back() }
     if upset == :forward_to_a_new_trial {
-      for control in ["Give up on this pill", "Run another trial"] {
-        tab.press_in(control, "enter")
-      }
+      for control in [give_up, "Run another trial"] { tab.press_in(control, "enter") }
 
       expected = 1
     } else {

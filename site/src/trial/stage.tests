@@ -1,12 +1,7 @@
-import test_tabs { BrowserTab, css, open_tab }
+import test_tabs { css, open_tab }
+import ../helpers { center, declare_victory, give_up, readout, run_weeks }
 
 with test_tabs
-
-fn readout(tab: BrowserTab) -> List<Text> { tab.texts(css(".readout dd")) }
-
-fn run_weeks(tab: BrowserTab, weeks: Int) {
-  for _ in 0..weeks { tab.click("Next week") }
-}
 
 test "the trial shows the weeks so far, and nothing later" {
   tab = open_tab("/")
@@ -22,7 +17,7 @@ test "stopping while ahead reveals a false victory, and the weeks that she cut s
   run_weeks(tab, 13)
   expect readout(tab) == ["14 of 40", "140", "+23 min", "0.022"]
   expect tab.has_text(css(".gossip"), "Significant!")
-  tab.click("Stop and declare victory")
+  tab.click(declare_victory)
   expect tab.texts(css("#verdict h3")) == ["You crowned a sugar pill."]
   expect tab.has_text(css(".hindsight"), "You stopped at z = 2.29.")
   expect tab.has_text(css(".hindsight"), "ending at z = 0.73.")
@@ -50,13 +45,13 @@ test "waiting to the end drops the useless pill" {
 
 test "later trials start afresh, have both kinds of pill, and are each recorded once" {
   tab = open_tab("/")
-  tab.click("Stop and declare victory")
+  tab.click(declare_victory)
   expect tab.has_text(css(".panel"), "We picked this first trial")
   var sugar_pills = 1
   for _ in 1..12 {
     tab.click("Run another trial")
     expect readout(tab)[0] == "1 of 40" and tab.count(css("path.unseen")) == 0
-    tab.click("Stop and declare victory")
+    tab.click(declare_victory)
     if tab.has_text(css("#verdict"), "no effect at all") { sugar_pills += 1 }
   }
 
@@ -74,8 +69,8 @@ test "the marker and the threshold sit where the axes say" {
   tab = open_tab("/")
   run_weeks(tab, 9)
   (plot, dot) = (tab.bounding_box(css(".stage .plot")), tab.bounding_box(css(".stage .now")))
-  expect (dot.x + dot.width / 2.0).is_near(plot.x + plot.width / 4.0, 1.5)
-  expect (dot.y + dot.height / 2.0).is_near(plot.y + plot.height * (5.3 - 1.73) / 8.3, 1.5)
+  expect center(dot).0.is_near(plot.x + plot.width / 4.0, 1.5)
+  expect center(dot).1.is_near(plot.y + plot.height * (5.3 - 1.73) / 8.3, 1.5)
   expect tab.bounding_box(css(".stage .bar")).height.is_near(plot.height * (5.3 - 1.96) / 8.3, 1.5)
   expect tab.bounding_box(css(".stage .zero")).y.is_near(plot.y + plot.height * 5.3 / 8.3, 1.5)
 }
@@ -84,7 +79,7 @@ test "a pill that's said to work is given a working pill's study" {
   tab = open_tab("/")
   var useless = List<Int>(), working = List<Int>()
   for _ in 0..20 {
-    tab.click("Stop and declare victory")
+    tab.click(declare_victory)
     path = tab.attribute(css("path.unseen"), "d") else ""
     final_score = -(path.cut_last(' ').1?.to_int() else panic("a path ends with a number"))
     if tab.has_text(css("#verdict"), "no effect") {
@@ -143,8 +138,6 @@ test "a pill that's ahead is called significant just when its p-value reads as u
   }
 }
 
-const give_up = "Give up on this pill"
-
 test "giving up while ahead is no victory, and shows the truth and the unseen weeks" {
   tab = open_tab("/")
   run_weeks(tab, 14)
@@ -156,7 +149,7 @@ test "giving up while ahead is no victory, and shows the truth and the unseen we
   expect tab.count(css("path.unseen")) == 1 and tab.is_focused(css("#verdict"))
   expect tab.count(css(".own")) == 0
   tab.click("Run another trial")
-  tab.click("Stop and declare victory")
+  tab.click(declare_victory)
   expect tab.texts(css(".record li"))[2..] == ["Rightly dropped 1", "Missed effects 0"]
 }
 
