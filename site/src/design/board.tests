@@ -105,6 +105,17 @@ test "a preset replaces the plan, and is marked only while it's unchanged" {
   expect tab.count(css(".presets [aria-pressed=true]")) == 0
 }
 
+test "a preset is explained only while it's on the board" {
+  about = "Haybittle–Peto: stop early only for p ≈ 0.001, and leave the final look as it was."
+  tab = open_tab("/")
+  tab.click("Haybittle–Peto")
+  expect tab.texts(css(".about")) == [about]
+  tab.press_in("Look 1", "up")
+  expect tab.count(css(".about")) == 0
+  tab.press("down")
+  expect tab.texts(css(".about")) == [about]
+}
+
 test "the sample of studies follows the plan" {
   tab = open_tab("/")
   expect (tab.count(css("#board .useless .won")), tab.count(css("#board .working .won"))) == (6, 59)
@@ -254,6 +265,23 @@ test "the keys alone add a floor, move it and remove it, and a screen reader is 
   expect tab.is_focused("Look 2")
 }
 
+test "a key with Ctrl or Alt changes nothing, and Backspace removes a floor and then its look" {
+  tab = open_tab("/?plan=20-280f0_40-198")
+  for knob in ["Look 1", "Look 1’s floor"] {
+    for key in ["ctrl+up", "alt+up", "ctrl+delete"] {
+      tab.press_in(knob, key)
+      expect tab.address() == "/?plan=20-280f0_40-198" and tab.is_disabled("Undo")
+    }
+  }
+
+  tab.press("right")
+  expect handles(tab) == ["2.80 wk 20", "0.05 wk 20", "1.98 wk 40"]
+  tab.press("backspace")
+  expect tab.address() == "/?plan=20-280_40-198" and tab.is_focused("Look 1")
+  tab.press("backspace")
+  expect tab.address() == "/?plan=40-198"
+}
+
 test "the final look gets no floor" {
   tab = open_tab("/")
   tab.press_in("Look 5", "f")
@@ -271,6 +299,19 @@ test "a floor is dragged up and down between its limits, in one step to undo" {
   expect handles(tab) == ["2.80 wk 20", "2.30 wk 20", "1.98 wk 40"]
   tab.click("Undo")
   expect handles(tab) == ["2.80 wk 20", "0.00 wk 20", "1.98 wk 40"]
+}
+
+test "Escape puts a dragged floor back, and the rest of that drag does nothing" {
+  tab = open_plan("20-280f0_40-198", 1280)
+  (x, y) = spot(tab, 20, 0)
+  tab.point_at(css("#board"), x, y)
+  tab.pointer_down()
+  tab.point_at(css("#board"), x, y + 40.0)
+  expect score_of(tab, "floor-0") < 0
+  tab.press("escape")
+  tab.point_at(css("#board"), x, y + 80.0)
+  tab.pointer_up()
+  expect handles(tab) == ["2.80 wk 20", "0.00 wk 20", "1.98 wk 40"] and tab.is_disabled("Undo")
 }
 
 test "a dragged look takes its floor along, and pushes it down only as far as it ends up needing" {

@@ -1,7 +1,17 @@
 import random
 import test_tabs { BrowserTab, css, open_tab }
+import ../helpers { handles }
 
 with test_tabs
+
+test "tuning says so when a threshold can't go the whole way" {
+  tab = open_tab("/?plan=8-480_40-150")
+  tab.click("Tune to 2.5%")
+  expect handles(tab) == ["5.00 wk 8", "1.97 wk 40"]
+  expect tab.is_visible("Raised the thresholds by 0.47, or as far as they go.")
+  tab.click("Undo")
+  expect handles(tab) == ["4.80 wk 8", "1.50 wk 40"]
+}
 
 type Step = preset | raise | tune | undo | reload | open_link | go_to_chapter_and_back
 

@@ -58,6 +58,20 @@ test "the button steps through the false victories" {
   expect tab.has_text(css(".picked"), "Study 5 was crowned in week 22")
 }
 
+test "from the last dot, the button goes round to the first false victory" {
+  tab = open_tab("/")
+  tab.point_at(css(".wall"), 124.5, 39.5)
+  tab.pointer_down()
+  tab.pointer_up()
+  expect tab.texts(css(".picked")) == ["Study 5,000 ran to the end without a win, at z = −0.64."]
+  tab.click("Follow the next false victory")
+  expect tab.texts(css(".picked"))
+    == ["Study 1 was crowned in week 19, at z = 2.01. Left to run, it would have ended at 1.17."]
+  choose(tab, :once)
+  tab.click("Follow the next false victory")
+  expect tab.texts(css(".picked")) == ["Study 12 was crowned in week 40, at z = 2.35."]
+}
+
 test "the reader's first trial isn't given away until it's over" {
   tab = open_tab("/")
   expect tab.count(css(".first-trial")) == 0

@@ -36,6 +36,20 @@ test "the table sorts by the time to an answer" {
   expect tab.texts(css(".name b")) == ["2. Pocock", "3. O’Brien–Fleming", "1. No peeking"]
 }
 
+test "her own plans are named by their looks, and sort by early answers until a reload" {
+  tab = open_tab("/?plan=20-280f0_40-198")
+  tab.click(lock)
+  tab.visit("/?plan=40-200")
+  expect tab.is_visible("Look once, and declare victory if z reaches 2.00 in week 40.")
+  tab.click(lock)
+  judge(tab, "Pocock")
+  tab.click(css(".scoreboard th button", text: "Early answers"))
+  expect tab.texts(css(".name b")) == ["2. 1 look", "1. 2 looks, 1 floor", "3. Pocock"]
+  expect tab.texts(css(".scoreboard td:nth-child(4) b")) == ["0.0%", "34.1%", "76.8%"]
+  tab.reload()
+  expect tab.texts(css(".name b")) == ["1. 2 looks, 1 floor", "2. 1 look", "3. Pocock"]
+}
+
 test "a plan's sketch has its looks" {
   tab = open_tab("/")
   judge(tab, "O’Brien–Fleming")

@@ -183,6 +183,30 @@ test "shrinking a window runs no week" {
   expect week(tab) == "20 of 40"
 }
 
+test "a change in only the window's height runs no week, and leaves the pace as it was" {
+  tab = open_tab("/")
+  resize(tab, 390, 844)
+  start_and_scroll_to(tab, 20)
+  for (height, before) in [(760, 20), (844, 21)] {
+    resize(tab, 390, height)
+    expect week(tab) == "{before} of 40"
+    scroll(tab, 72)
+    expect week(tab) == "{before + 1} of 40" and is_pinned(tab)
+  }
+}
+
+test "shrinking a window in a later chapter doesn't pull the page back to the trial" {
+  tab = open_tab("/")
+  resize(tab, 1280, 800)
+  tab.click("Judge the plan")
+  wait(1s)
+  resize(tab, 1024, 640)
+  wait(1s)
+
+  // The reflow may shift the page, but chapter 4 hasn't dropped below the window.
+  expect tab.bounding_box(css("#judge")).y < 640.0 and week(tab) == "1 of 40"
+}
+
 test "Forward doesn't run a new trial, and scrolling can still finish it" {
   tab = open_tab("/")
   start_and_scroll_to(tab, 27)
