@@ -249,7 +249,7 @@ def habit_figures():
     useless, weeks = studies(0, USELESS), stops(WEEKLY, USELESS)
     counts = [wins(every(gap), USELESS) for gap in [40, 20, 10, 5, 1]]
     once, often, weekly = counts[0], counts[3], counts[4]
-    yield "app", f"{wins(WEEKLY, USELESS, first=100)} were declared a success."
+    yield "opening", f"{wins(WEEKLY, USELESS, first=100)} were declared a success."
     yield "habit/chapter", texts(map(percent, counts))
     yield "habit/chapter", str([count / 50 for count in counts])
     yield "habit/chapter", f"rate of {percent(weekly)} (95% interval {interval(weekly)})"

@@ -1,29 +1,7 @@
-import test_tabs { css, open_tab, wait }
-import ./helpers { declare_victory, list_looks, lock, readout }
+import test_tabs { css, open_tab }
+import ./helpers { declare_victory, list_looks, lock }
 
 with test_tabs
-
-test "the opening picture counts the victories that it draws" {
-  tab = open_tab("/")
-  expect tab.texts(css("h1")) == ["Stopping While Ahead"]
-  expect tab.texts(css(".opening figcaption b")) == ["17 were declared a success."]
-  expect tab.count(css(".opening .crowd path")) == 100 and tab.count(css(".opening .win")) == 17
-}
-
-test "skipping to a later chapter and scrolling back leaves the trial unplayed" {
-  tab = open_tab("/")
-  tab.click("Repeat it")
-  wait(100ms)
-  tab.scroll_by(css("#repeat h2"), 0.0, -900.0)
-  wait(100ms)
-  expect readout(tab)[0] == "1 of 40"
-}
-
-test "a shared link opens at the plan" {
-  tab = open_tab("/?plan=20-280_40-198#plan")
-  wait(1s)
-  expect tab.bounding_box(css("#plan")).y.is_near(0.0, 2.0)
-}
 
 test "the page fits a small phone, with everything open" {
   tab = open_tab("/")

@@ -12,6 +12,12 @@ test "a copied link opens the same plan" {
   expect handles(open_tab(query, browser: "a friend's")) == handles(tab)
 }
 
+test "a shared link opens at the plan" {
+  tab = open_tab("/?plan=20-280_40-198#plan")
+  wait(1s)
+  expect tab.bounding_box(css("#plan")).y.is_near(0.0, 2.0)
+}
+
 test "a link with a bad plan, or too many looks, says so and leaves the usual plan" {
   eleven = "1-200_2-200_3-200_4-200_5-200_6-200_7-200_8-200_9-200_10-200_40-200"
   tab = open_tab("/?plan={each("20-280", eleven, "20-280f231_40-198")}")

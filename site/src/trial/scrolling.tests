@@ -80,23 +80,13 @@ test "another trial starts from the top of the track" {
   expect week(tab) == "5 of 40"
 }
 
-test "a double click on Stop doesn't skip the verdict" {
-  tab = open_at_week_two()
-  tab.double_click(declare_victory)
-  expect tab.is_visible("Stopped in week 2")
-}
-
-test "a double click on Run another trial doesn't stop the new one" {
-  tab = open_at_week_two()
-  stop = tab.bounding_box(declare_victory)
-  tab.click(declare_victory)
+test "skipping to a later chapter and scrolling back leaves the trial unplayed" {
+  tab = open_tab("/")
+  tab.click("Repeat it")
   wait(100ms)
-
-  // This brings the button to where Stop will come back.
-  tab.scroll_by(css(".stage"), 0.0, tab.bounding_box("Run another trial").y - stop.y)
+  tab.scroll_by(css("#repeat h2"), 0.0, -900.0)
   wait(100ms)
-  tab.double_click("Run another trial")
-  expect tab.is_visible(declare_victory)
+  expect week(tab) == "1 of 40"
 }
 
 test "reloading in a later chapter doesn't run the first trial" {
@@ -224,6 +214,19 @@ test "Forward doesn't run a new trial, and scrolling can still finish it" {
   expect week(tab) == "40 of 40" and is_pinned(tab)
 }
 
+test "Forward to just past the end of the last trial leaves the new one ready to scroll" {
+  tab = open_tab("/")
+  start_and_scroll_to(tab, 40)
+  scroll_weeks(tab, 2)
+  tab.back()
+  tab.press_in("Run another trial", "enter")
+  wait(100ms)
+  tab.forward()
+  wait(100ms)
+  scroll_weeks(tab, 3)
+  expect week(tab) == "4 of 40" and is_pinned(tab)
+}
+
 const windows: List<(Int, Int)> = [
   (390, 844), (844, 390), (1280, 800), (1024, 640), (320, 568), (1080, 1800), (1280, 500),
 ]
@@ -291,17 +294,4 @@ test "in any window, tabbing into the trial and out of it runs no week" {
   tab.press("tab")
   wait(1s)
   expect week(tab) == "39 of 40"
-}
-
-test "Forward to just past the end of the last trial leaves the new one ready to scroll" {
-  tab = open_tab("/")
-  start_and_scroll_to(tab, 40)
-  scroll_weeks(tab, 2)
-  tab.back()
-  tab.press_in("Run another trial", "enter")
-  wait(100ms)
-  tab.forward()
-  wait(100ms)
-  scroll_weeks(tab, 3)
-  expect week(tab) == "4 of 40" and is_pinned(tab)
 }

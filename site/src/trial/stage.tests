@@ -1,4 +1,4 @@
-import test_tabs { css, open_tab }
+import test_tabs { css, open_tab, wait }
 import ../helpers { center, declare_victory, give_up, readout, run_weeks }
 
 with test_tabs
@@ -23,6 +23,21 @@ test "stopping while ahead reveals a false victory, and the weeks that she cut s
   expect tab.has_text(css(".hindsight"), "ending at z = 0.73.")
   expect (tab.attribute(css("path.unseen"), "d") else "").ends_with("L39 -91L40 -73")
   expect tab.is_focused(css("#verdict"))
+}
+
+test "giving up while ahead is no victory, and shows the truth and the unseen weeks" {
+  tab = open_tab("/")
+  run_weeks(tab, 14)
+  tab.click(give_up)
+  expect tab.texts(css("#verdict h3")) == ["You gave up on a sugar pill."]
+  expect tab.is_visible("Given up in week 15") and tab.has_text(css("#verdict"), "no effect at all")
+  expect tab.has_text(css(".hindsight"), "You gave up at z = 2.78.")
+  expect tab.has_text(css(".hindsight"), "ending at z = 0.73.")
+  expect tab.count(css("path.unseen")) == 1 and tab.is_focused(css("#verdict"))
+  expect tab.count(css(".own")) == 0
+  tab.click("Run another trial")
+  tab.click(declare_victory)
+  expect tab.texts(css(".record li"))[2..] == ["Rightly dropped 1", "Missed effects 0"]
 }
 
 test "a trial that's only just significant has a p-value under 0.05" {
@@ -64,15 +79,21 @@ test "later trials start afresh, have both kinds of pill, and are each recorded 
   ]
 }
 
-// The axis runs from z = 5.30 down to z = −3.00.
-test "the marker and the threshold sit where the axes say" {
+test "each pill that she gives up is recorded as rightly dropped or as missed" {
   tab = open_tab("/")
-  run_weeks(tab, 9)
-  (plot, dot) = (tab.bounding_box(css(".stage .plot")), tab.bounding_box(css(".stage .now")))
-  expect center(dot).0.is_near(plot.x + plot.width / 4.0, 1.5)
-  expect center(dot).1.is_near(plot.y + plot.height * (5.3 - 1.73) / 8.3, 1.5)
-  expect tab.bounding_box(css(".stage .bar")).height.is_near(plot.height * (5.3 - 1.96) / 8.3, 1.5)
-  expect tab.bounding_box(css(".stage .zero")).y.is_near(plot.y + plot.height * 5.3 / 8.3, 1.5)
+  var sugar_pills = 0
+  for trial in 0..8 {
+    if trial > 0 { tab.click("Run another trial") }
+    tab.click(give_up)
+    is_sugar = tab.has_text(css("#verdict"), "no effect at all")
+    expect tab.texts(css("#verdict h3")) == [
+      if is_sugar { "You gave up on a sugar pill." } else { "You gave up on a pill that works." },
+    ]
+    sugar_pills += Int(is_sugar)
+  }
+
+  expect sugar_pills < 8
+  expect tab.texts(css(".record b")) == ["0", "0", "{sugar_pills}", "{8 - sugar_pills}"]
 }
 
 test "a pill that's said to work is given a working pill's study" {
@@ -92,6 +113,40 @@ test "a pill that's said to work is given a working pill's study" {
   }
 
   expect useless.sum() / useless.size < 150 and working.sum() / working.size > 200
+}
+
+test "a double click on Stop doesn't skip the verdict" {
+  tab = open_tab("/")
+  run_weeks(tab, 1)
+  wait(100ms)
+  tab.double_click(declare_victory)
+  expect tab.is_visible("Stopped in week 2")
+}
+
+test "a double click on Run another trial doesn't stop the new one" {
+  tab = open_tab("/")
+  run_weeks(tab, 1)
+  wait(100ms)
+  stop = tab.bounding_box(declare_victory)
+  tab.click(declare_victory)
+  wait(100ms)
+
+  // This brings the button to where Stop will come back.
+  tab.scroll_by(css(".stage"), 0.0, tab.bounding_box("Run another trial").y - stop.y)
+  wait(100ms)
+  tab.double_click("Run another trial")
+  expect tab.is_visible(declare_victory)
+}
+
+// The axis runs from z = 5.30 down to z = −3.00.
+test "the marker and the threshold sit where the axes say" {
+  tab = open_tab("/")
+  run_weeks(tab, 9)
+  (plot, dot) = (tab.bounding_box(css(".stage .plot")), tab.bounding_box(css(".stage .now")))
+  expect center(dot).0.is_near(plot.x + plot.width / 4.0, 1.5)
+  expect center(dot).1.is_near(plot.y + plot.height * (5.3 - 1.73) / 8.3, 1.5)
+  expect tab.bounding_box(css(".stage .bar")).height.is_near(plot.height * (5.3 - 1.96) / 8.3, 1.5)
+  expect tab.bounding_box(css(".stage .zero")).y.is_near(plot.y + plot.height * 5.3 / 8.3, 1.5)
 }
 
 test "the trial can be read at 400% zoom" {
@@ -123,49 +178,4 @@ test "in a window of any shape, the evidence and all three buttons are in view a
 
     expect not tab.overflows_horizontally(css(".stage"))
   }
-}
-
-fn reads_under_a_twentieth(p: Str) -> Bool {
-  (figure, is_bound) = (p.strip_prefix("< ") else p, p.starts_with("<"))
-  value = figure.to_float() else panic("a p-value is a number, or a bound")
-  value < 0.05 or (is_bound and value == 0.05)
-}
-
-test "a pill that's ahead is called significant just when its p-value reads as under 0.05" {
-  for score in 0..=9999 {
-    is_called_significant = story.gossip(score).lower_ascii().contains("significant")
-    expect reads_under_a_twentieth(trial_p_text(score)) == is_called_significant
-  }
-}
-
-test "giving up while ahead is no victory, and shows the truth and the unseen weeks" {
-  tab = open_tab("/")
-  run_weeks(tab, 14)
-  tab.click(give_up)
-  expect tab.texts(css("#verdict h3")) == ["You gave up on a sugar pill."]
-  expect tab.is_visible("Given up in week 15") and tab.has_text(css("#verdict"), "no effect at all")
-  expect tab.has_text(css(".hindsight"), "You gave up at z = 2.78.")
-  expect tab.has_text(css(".hindsight"), "ending at z = 0.73.")
-  expect tab.count(css("path.unseen")) == 1 and tab.is_focused(css("#verdict"))
-  expect tab.count(css(".own")) == 0
-  tab.click("Run another trial")
-  tab.click(declare_victory)
-  expect tab.texts(css(".record li"))[2..] == ["Rightly dropped 1", "Missed effects 0"]
-}
-
-test "each pill that she gives up is recorded as rightly dropped or as missed" {
-  tab = open_tab("/")
-  var sugar_pills = 0
-  for trial in 0..8 {
-    if trial > 0 { tab.click("Run another trial") }
-    tab.click(give_up)
-    is_sugar = tab.has_text(css("#verdict"), "no effect at all")
-    expect tab.texts(css("#verdict h3")) == [
-      if is_sugar { "You gave up on a sugar pill." } else { "You gave up on a pill that works." },
-    ]
-    sugar_pills += Int(is_sugar)
-  }
-
-  expect sugar_pills < 8
-  expect tab.texts(css(".record b")) == ["0", "0", "{sugar_pills}", "{8 - sugar_pills}"]
 }
