@@ -289,11 +289,11 @@ def design_figures():
     for drug, won, lost in [(USELESS, "crowned", "dropped"), (WORKING, "found", "missed")]:
         labels = [f"{won} early", f"{won} at the end", "given up", f"{lost} at the end"]
         for count, label in zip(obeyed_outcomes(NAIVE, {}, drug), labels):
-            yield "design/gauges", f'"{count:,} {label}"'
+            yield "design/outcomes", f'"{count:,} {label}"'
     for preset in [(SINGLE, {}), (OBRIEN_FLEMING, FLOORS)]:
         counts = obeyed_outcomes(*preset, USELESS) + obeyed_outcomes(*preset, WORKING)
-        yield "design/gauges", texts(f"{count:,}" for count in counts)
-    yield "design/gauges", f"Raised the thresholds by {z(shift_needed(NAIVE))}."
+        yield "design/outcomes", texts(f"{count:,}" for count in counts)
+    yield "design/draft", f"Raised the thresholds by {z(shift_needed(NAIVE))}."
     for drug in [USELESS, WORKING]:
         yield "design/schedule", texts(f"{count:,}" for count in wins_by_look(OBRIEN_FLEMING, drug))
         ends = fates(OBRIEN_FLEMING, FLOORS, drug)
@@ -301,8 +301,8 @@ def design_figures():
     for floor in [0, 1]:
         counts = [obeyed_outcomes({20: 280, 40: 198}, {20: floor}, drug)[2] for drug in [USELESS, WORKING]]
         yield "design/schedule", texts(f"{count:,}" for count in counts)
-    yield "design/schedule", f"Lowered the thresholds by {z(-shift_needed({20: 400, 40: 300}))}."
-    yield "design/schedule", overruled_and_obeyed({20: 297, 40: 197}, {20: 247})
+    yield "design/draft", f"Lowered the thresholds by {z(-shift_needed({20: 400, 40: 300}))}."
+    yield "design/draft", overruled_and_obeyed({20: 297, 40: 197}, {20: 247})
     for plan in [NAIVE, POCOCK]:
         yield "design/board", str((wins(plan, USELESS, first=60), wins(plan, WORKING, first=60)))
     for drug, name in [(USELESS, "useless"), (WORKING, "working")]:

@@ -88,26 +88,6 @@ test "looks can be added until there are ten" {
   expect handles(tab).size == 10 and tab.is_visible("A plan here has room for 10 looks.")
 }
 
-test "a preset replaces the plan, and is marked only while it's unchanged" {
-  tab = open_tab("/")
-  tab.click("O’Brien–Fleming")
-  expect handles(tab) == ["4.56 wk 8", "3.23 wk 16", "2.63 wk 24", "2.28 wk 32", "2.04 wk 40"]
-  expect tab.texts(css(".presets [aria-pressed=true]")) == ["O’Brien–Fleming"]
-  tab.press_in("Look 1", "up")
-  expect tab.count(css(".presets [aria-pressed=true]")) == 0
-}
-
-test "a preset is explained only while it's on the board" {
-  about = "Haybittle–Peto: stop early only for p ≈ 0.001, and leave the final look as it was."
-  tab = open_tab("/")
-  tab.click("Haybittle–Peto")
-  expect tab.texts(css(".about")) == [about]
-  tab.press_in("Look 1", "up")
-  expect tab.count(css(".about")) == 0
-  tab.press("down")
-  expect tab.texts(css(".about")) == [about]
-}
-
 test "the sample of studies follows the plan" {
   tab = open_tab("/")
   expect (tab.count(css("#board .useless .won")), tab.count(css("#board .working .won"))) == (6, 59)

@@ -1,8 +1,19 @@
 import random
 import test_tabs { BrowserTab, css, open_tab }
-import ../helpers { handles }
+import ../helpers { handles, list_looks }
 
 with test_tabs
+
+test "tuning meets the goal for false alarms, and tuning again changes nothing" {
+  tab = open_tab("/")
+  tab.click("Tune to 2.5%")
+  expect tab.is_visible("Raised the thresholds by 0.48.") and handles(tab)[0] == "2.44 wk 8"
+  expect tab.texts(css(".gauge .goal"))[0] == "✓ Within 2.5%"
+  tab.click("Tune to 2.5%")
+  expect tab.is_visible("These thresholds are already tuned.")
+  tab.click("Undo")
+  expect handles(tab)[0] == "1.96 wk 8"
+}
 
 test "tuning says so when a threshold can't go the whole way" {
   tab = open_tab("/?plan=8-480_40-150")
@@ -11,6 +22,29 @@ test "tuning says so when a threshold can't go the whole way" {
   expect tab.is_visible("Raised the thresholds by 0.47, or as far as they go.")
   tab.click("Undo")
   expect handles(tab) == ["4.80 wk 8", "1.50 wk 40"]
+}
+
+test "tuning ignores a floor, and pushes it down if it must, in one step to undo" {
+  tab = open_tab("/?plan=20-400f300_40-300")
+  tab.click(list_looks)
+  tab.click("Tune to 2.5%")
+  expect tab.address() == "/?plan=20-297f247_40-197"
+  expect tab.is_visible("Lowered the thresholds by 1.03.")
+  expect tab.has_text(css(".trade"), "overruled: 2.5% (125). They’re 0.2% (12) if every floor")
+  tab.click("Undo")
+  expect tab.address() == "/?plan=20-400f300_40-300"
+}
+
+test "a page that has just been reloaded or opened has nothing to undo" {
+  tuned = [4, 8, 16, 24, 32, 40].map(week => "2.52 wk {week}")
+  tab = open_tab("/")
+  for control in ["Pocock", "Add a look", "Tune to 2.5%"] { tab.click(control) }
+  tab.reload()
+  expect handles(tab) == tuned and tab.is_disabled("Undo")
+  tab.click("No peeking")
+  tab.click("Undo")
+  expect handles(tab) == tuned and tab.is_disabled("Undo")
+  expect open_tab("/?plan=20-280f0_40-198").is_disabled("Undo")
 }
 
 type Step = preset | raise | tune | undo | reload | open_link | go_to_chapter_and_back

@@ -1,5 +1,5 @@
-import test_tabs { css, open_tab, wait }
-import ../helpers { handles, widths }
+import test_tabs { css, open_tab }
+import ../helpers { widths }
 
 with test_tabs
 
@@ -21,53 +21,11 @@ test "raising the thresholds trades false alarms for missed effects and longer t
   expect tab.is_visible("1 of 4 goals met") and tab.is_visible("Estimates from the practice batch")
 }
 
-test "each study is in one outcome, and going back to a plan gives the same counts" {
-  tab = open_tab("/")
-  counts = tab.texts(css(".outcomes li"))
-  expect counts == [
-    "340 crowned early",
-    "31 crowned at the end",
-    "0 given up",
-    "4,629 dropped at the end",
-    "4,391 found early",
-    "302 found at the end",
-    "0 given up",
-    "307 missed at the end",
-  ]
-  tab.click("No peeking")
-  expect tab.texts(css(".outcomes li b")) == ["0", "130", "0", "4,870", "0", "4,581", "0", "419"]
-  tab.click("Five naive peeks")
-  expect tab.texts(css(".outcomes li")) == counts
-}
-
-test "tuning meets the goal for false alarms, and tuning again changes nothing" {
-  tab = open_tab("/")
-  tab.click("Tune to 2.5%")
-  expect tab.is_visible("Raised the thresholds by 0.48.") and handles(tab)[0] == "2.44 wk 8"
-  expect tab.texts(css(".gauge .goal"))[0] == "✓ Within 2.5%"
-  tab.click("Tune to 2.5%")
-  expect tab.is_visible("These thresholds are already tuned.")
-  tab.click("Undo")
-  expect handles(tab)[0] == "1.96 wk 8"
-}
-
-test "the meters and the bars of outcomes are drawn to scale" {
+test "the meters are drawn to scale" {
   tab = open_tab("/")
   expect widths(tab, ".meter .filled", ".meter") == [74, 20, 49, 96]
-  expect widths(tab, ".split-useless .shares span", ".shares") == [7, 1, 0, 93]
-  expect widths(tab, ".split-working .shares span", ".shares") == [88, 6, 0, 6]
   meter = tab.bounding_box(css(".false-alarm .meter"))
   expect tab.bounding_box(css(".false-alarm .limit")).x.is_near(meter.x + meter.width / 4.0, 1.0)
-}
-
-test "studies that are given up are a fourth outcome in both bars" {
-  tab = open_tab("/")
-  tab.click("O’Brien–Fleming with floors")
-  expect tab.texts(css(".outcomes li b"))
-    == ["66", "51", "4,329", "554", "3,828", "649", "211", "312"]
-  wait(1s)
-  expect widths(tab, ".split-useless .shares span", ".shares") == [1, 1, 87, 11]
-  expect widths(tab, ".split-working .shares span", ".shares") == [77, 13, 4, 6]
 }
 
 const obeyed = "False alarms count as if every floor were overruled: 2.5% (125). They’re 2.3% (117) if every floor is obeyed."
@@ -102,19 +60,5 @@ test "the board and all four gauges fit in the window together" {
     and not tab.overflows_horizontally(css(".gauge"))
   for a in boxes {
     for b in boxes { expect a.y + a.height - b.y <= 800.0 }
-  }
-}
-
-test "the board stays still when a plan gains floors" {
-  set_time_limit(120s)
-  tab = open_tab("/")
-  for width in [320, 360, 390, 420, 640, 900, 1280] {
-    tab.resize(width, 800)
-    offsets = ["Five naive peeks", "O’Brien–Fleming with floors"].map(preset => {
-      tab.click(preset)
-      tab.bounding_box(css("#board")).y - tab.bounding_box(css(".workbench")).y
-    })
-
-    expect offsets[0].is_near(offsets[1], 0.1)
   }
 }

@@ -29,6 +29,38 @@ test "the table says how many studies stop at each look" {
   expect column(tab, 7) == ["8", "624", "1,754", "1,457", "695"]
 }
 
+test "the table says how many studies are given up at each look" {
+  tab = open_schedule()
+  tab.click("O’Brien–Fleming with floors")
+  expect [1, 2, 3, 4].map(look => tab.value("Floor of look {look}"))
+    == ["-1.00", "0.00", "0.50", "1.00"]
+  expect tab.count("Floor of look 5") == 0
+  expect column(tab, 9) == ["783", "1,786", "1,098", "662", "0"]
+  expect column(tab, 10) == ["30", "62", "54", "65", "0"]
+}
+
+test "a threshold of 1.96 has a p-value of 0.050" {
+  expect column(open_schedule(), 5) == ["0.050", "0.050", "0.050", "0.050", "0.050"]
+}
+
+test "no column is cut off, in a window of any width" {
+  tab = open_schedule(address: "/?plan=8-456f-100_16-323f0_40-204")
+  for width in [340, 768, 769, 800, 1000, 1152, 1280] {
+    tab.resize(width, 800)
+    for box in tab.bounding_boxes(css(".schedule tbody button, .schedule input")) {
+      expect box.x + box.width <= F64(width - 8)
+    }
+  }
+}
+
+test "every look but the final one can be removed" {
+  tab = open_schedule()
+  tab.click("Remove look 2")
+  expect handles(tab) == ["1.96 wk 8", "1.96 wk 24", "1.96 wk 32", "1.96 wk 40"]
+  for _ in 0..3 { tab.click("Remove look 1") }
+  expect handles(tab) == ["1.96 wk 40"] and tab.count(css(".schedule tbody button")) == 0
+}
+
 test "a plan that's typed in can meet three goals without a floor" {
   tab = open_schedule()
   for i, week in ["14", "20", "26"] { enter(tab, "Week of look {i + 1}", week) }
@@ -36,6 +68,19 @@ test "a plan that's typed in can meet three goals without a floor" {
   expect handles(tab) == ["2.80 wk 14", "2.60 wk 20", "2.45 wk 26", "2.30 wk 32", "2.15 wk 40"]
   expect tab.texts(css(".gauge .figure")) == ["2.4%", "10.7%", "26.4 wk", "39.8 wk"]
   expect tab.is_visible("3 of 4 goals met")
+}
+
+test "published thresholds can be typed with their three decimals" {
+  tab = open_schedule()
+  for i, z in ["4.562", "3.226", "2.634", "2.281", "2.040"] {
+    enter(tab, "Threshold of look {i + 1}", z)
+  }
+
+  expect handles(tab) == ["4.56 wk 8", "3.23 wk 16", "2.63 wk 24", "2.28 wk 32", "2.04 wk 40"]
+  expect [1, 2, 3, 4, 5].map(look => tab.value("Threshold of look {look}"))
+    == ["4.56", "3.23", "2.63", "2.28", "2.04"]
+  expect tab.texts(css(".presets [aria-pressed=true]")) == ["O’Brien–Fleming"]
+  expect column(tab, 6).sum(count => count.to_int() else panic("it's a count")) == 125
 }
 
 test "a number that's out of range goes to the nearest that fits, and nonsense changes nothing" {
@@ -47,28 +92,6 @@ test "a number that's out of range goes to the nearest that fits, and nonsense c
   enter(tab, "Threshold of look 2", "high")
   enter(tab, "Week of look 2", "")
   expect handles(tab)[1] == "1.00 wk 23"
-}
-
-test "every look but the final one can be removed" {
-  tab = open_schedule()
-  tab.click("Remove look 2")
-  expect handles(tab) == ["1.96 wk 8", "1.96 wk 24", "1.96 wk 32", "1.96 wk 40"]
-  for _ in 0..3 { tab.click("Remove look 1") }
-  expect handles(tab) == ["1.96 wk 40"] and tab.count(css(".schedule tbody button")) == 0
-}
-
-test "a threshold of 1.96 has a p-value of 0.050" {
-  expect column(open_schedule(), 5) == ["0.050", "0.050", "0.050", "0.050", "0.050"]
-}
-
-test "the table says how many studies are given up at each look" {
-  tab = open_schedule()
-  tab.click("O’Brien–Fleming with floors")
-  expect [1, 2, 3, 4].map(look => tab.value("Floor of look {look}"))
-    == ["-1.00", "0.00", "0.50", "1.00"]
-  expect tab.count("Floor of look 5") == 0
-  expect column(tab, 9) == ["783", "1,786", "1,098", "662", "0"]
-  expect column(tab, 10) == ["30", "62", "54", "65", "0"]
 }
 
 fn first_given_up(tab: BrowserTab) -> List<Text> { [column(tab, 9)[0], column(tab, 10)[0]] }
@@ -98,39 +121,6 @@ test "a floor is added by typing and removed by clearing, but not by nonsense, a
   expect tab.address() == "/?plan=20-280_40-198"
   tab.click("Undo")
   expect tab.value(floor_1) == "-0.50"
-}
-
-test "tuning ignores a floor, and pushes it down if it must, in one step to undo" {
-  tab = open_schedule(address: "/?plan=20-400f300_40-300")
-  tab.click("Tune to 2.5%")
-  expect tab.address() == "/?plan=20-297f247_40-197"
-  expect tab.is_visible("Lowered the thresholds by 1.03.")
-  expect tab.has_text(css(".trade"), "overruled: 2.5% (125). They’re 0.2% (12) if every floor")
-  tab.click("Undo")
-  expect tab.address() == "/?plan=20-400f300_40-300"
-}
-
-test "no column is cut off, in a window of any width" {
-  tab = open_schedule(address: "/?plan=8-456f-100_16-323f0_40-204")
-  for width in [340, 768, 769, 800, 1000, 1152, 1280] {
-    tab.resize(width, 800)
-    for box in tab.bounding_boxes(css(".schedule tbody button, .schedule input")) {
-      expect box.x + box.width <= F64(width - 8)
-    }
-  }
-}
-
-test "published thresholds can be typed with their three decimals" {
-  tab = open_schedule()
-  for i, z in ["4.562", "3.226", "2.634", "2.281", "2.040"] {
-    enter(tab, "Threshold of look {i + 1}", z)
-  }
-
-  expect handles(tab) == ["4.56 wk 8", "3.23 wk 16", "2.63 wk 24", "2.28 wk 32", "2.04 wk 40"]
-  expect [1, 2, 3, 4, 5].map(look => tab.value("Threshold of look {look}"))
-    == ["4.56", "3.23", "2.63", "2.28", "2.04"]
-  expect tab.texts(css(".presets [aria-pressed=true]")) == ["O’Brien–Fleming"]
-  expect column(tab, 6).sum(count => count.to_int() else panic("it's a count")) == 125
 }
 
 test "in English or German, a point or a comma is the decimal mark, and never marks thousands" {

@@ -73,15 +73,3 @@ test "Back still returns to where she was, after an edit" {
   tab.back()
   expect becomes_true(2s, () => tab.bounding_box(css(".opening")).y == 0.0)
 }
-
-test "a page that has just been reloaded or opened has nothing to undo" {
-  tuned = [4, 8, 16, 24, 32, 40].map(week => "2.52 wk {week}")
-  tab = open_tab("/")
-  for control in ["Pocock", "Add a look", "Tune to 2.5%"] { tab.click(control) }
-  tab.reload()
-  expect handles(tab) == tuned and tab.is_disabled("Undo")
-  tab.click("No peeking")
-  tab.click("Undo")
-  expect handles(tab) == tuned and tab.is_disabled("Undo")
-  expect open_tab("/?plan=20-280f0_40-198").is_disabled("Undo")
-}

@@ -1,6 +1,8 @@
 import random
 import test_tabs { BrowserTab, css, open_tab }
-import ../helpers { handles, judge, judge_three, lock, names, new_batch, open_with_saved, rows, table_key }
+import ../helpers {
+  handles, judge, judge_three, lock, names, new_batch, open_with_saved, rows, table_key,
+}
 
 with test_tabs
 
@@ -83,46 +85,13 @@ test "a link decides what's on the board, and carries no table" {
   }
 }
 
-test "two tabs lock, redraw and remove in one table, and keep their own boards" {
-  (first, second) = (open_tab("/"), open_tab("/"))
-  judge(first, "Pocock")
-  judge(second, "No peeking")
-  expect names(first) == ["1. Pocock", "2. No peeking After a peek"] and rows(second) == rows(first)
-  first.click(new_batch)
-  expect names(second) == ["1. Pocock", "2. No peeking"] and rows(second) == rows(first)
-  second.click("Remove plan 1")
-  expect names(first) == ["1. No peeking"] and rows(second) == rows(first)
-  expect first.is_visible(lock) and handles(first)[0] == "2.41 wk 8"
-  first.click("Remove plan 1")
-  expect rows(second).is_empty() and second.is_visible(lock)
-}
-
-test "a tab that missed another's change doesn't save over it, even if its own save failed" {
-  set_time_limit(120s)
-  (control, expected) = each(
-    (lock, "1. Pocock, 2. No peeking After a peek, 3. Haybittle–Peto After a peek"),
-    (new_batch, "1. Pocock, 2. No peeking"),
-    ("Remove plan 1", "1. Pocock"),
-  )
-  tab = open_tab("/")
-  for preset in ["Pocock", "No peeking"] { judge(tab, preset) }
-  both = tab.stored(:local, table_key)
-  tab.click("Remove plan 1")
-  expect names(tab) == ["1. No peeking After a peek"]
-  if each(false, true) {
-    tab.set_storage_full(true)
-    tab.click(new_batch)
-    tab.set_storage_full(false)
-  }
-
-  before = names(tab)
-  tab.click("Haybittle–Peto")
-  tab.store(:local, table_key, both, is_heard: false)
-  expect names(tab) == before
-  tab.click(control)
-  expect names(tab).join(", ") == expected
+test "if what was saved can't be read, she starts again" {
+  on_practice_batch = `{"batch_number":0,"entries":[{"plan":{"looks":[{"week":40,"threshold":196}]},"is_blind":true}]}`
+  tab = open_with_saved(each("nonsense", `{}`, on_practice_batch))
+  expect tab.count(css(".scoreboard")) == 0
+  tab.click(lock)
   tab.reload()
-  expect names(tab).join(", ") == expected
+  expect ruling_says(tab, "This plan breaks") and names(tab) == ["1. Five naive peeks"]
 }
 
 test "with storage full, plans are judged and removed just the same" {
@@ -148,6 +117,34 @@ test "plans that couldn't be saved stay in the tab, and are saved with the next 
   tab.click("Remove plan 1")
   tab.reload()
   expect names(tab) == ["1. Pocock After a peek", "2. No peeking After a peek"]
+}
+
+test "she's warned that a removal wasn't saved, until it is" {
+  tab = open_tab("/")
+  for preset in ["Pocock", "No peeking"] { judge(tab, preset) }
+  expect not has_warning(tab)
+  tab.set_storage_full(true)
+  tab.click("Remove plan 1")
+  expect names(tab) == ["1. No peeking After a peek"] and has_warning(tab)
+  tab.set_storage_full(false)
+  tab.click(new_batch)
+  expect not has_warning(tab)
+  tab.reload()
+  expect names(tab) == ["1. No peeking"]
+}
+
+test "two tabs lock, redraw and remove in one table, and keep their own boards" {
+  (first, second) = (open_tab("/"), open_tab("/"))
+  judge(first, "Pocock")
+  judge(second, "No peeking")
+  expect names(first) == ["1. Pocock", "2. No peeking After a peek"] and rows(second) == rows(first)
+  first.click(new_batch)
+  expect names(second) == ["1. Pocock", "2. No peeking"] and rows(second) == rows(first)
+  second.click("Remove plan 1")
+  expect names(first) == ["1. No peeking"] and rows(second) == rows(first)
+  expect first.is_visible(lock) and handles(first)[0] == "2.41 wk 8"
+  first.click("Remove plan 1")
+  expect rows(second).is_empty() and second.is_visible(lock)
 }
 
 test "a tab whose save failed takes the table that another saves, and doesn't erase it" {
@@ -177,18 +174,32 @@ test "a tab whose save failed takes the table that another saves, and doesn't er
   }
 }
 
-test "she's warned that a removal wasn't saved, until it is" {
+test "a tab that missed another's change doesn't save over it, even if its own save failed" {
+  set_time_limit(120s)
+  (control, expected) = each(
+    (lock, "1. Pocock, 2. No peeking After a peek, 3. Haybittle–Peto After a peek"),
+    (new_batch, "1. Pocock, 2. No peeking"),
+    ("Remove plan 1", "1. Pocock"),
+  )
   tab = open_tab("/")
   for preset in ["Pocock", "No peeking"] { judge(tab, preset) }
-  expect not has_warning(tab)
-  tab.set_storage_full(true)
+  both = tab.stored(:local, table_key)
   tab.click("Remove plan 1")
-  expect names(tab) == ["1. No peeking After a peek"] and has_warning(tab)
-  tab.set_storage_full(false)
-  tab.click(new_batch)
-  expect not has_warning(tab)
+  expect names(tab) == ["1. No peeking After a peek"]
+  if each(false, true) {
+    tab.set_storage_full(true)
+    tab.click(new_batch)
+    tab.set_storage_full(false)
+  }
+
+  before = names(tab)
+  tab.click("Haybittle–Peto")
+  tab.store(:local, table_key, both, is_heard: false)
+  expect names(tab) == before
+  tab.click(control)
+  expect names(tab).join(", ") == expected
   tab.reload()
-  expect names(tab) == ["1. No peeking"]
+  expect names(tab).join(", ") == expected
 }
 
 test "a tab that wakes to find another's plan locked and removed again drops its own copy" {
@@ -245,22 +256,4 @@ test "whichever saves fail, a tab has the last saved table, or warns of its own 
 
   tabs[0].reload()
   expect table_in(tabs[0]) == saved and not has_warning(tabs[0])
-}
-
-test "if what was saved can't be read, she starts again" {
-  on_practice_batch = `{"batch_number":0,"entries":[{"plan":{"looks":[{"week":40,"threshold":196}]},"is_blind":true}]}`
-  tab = open_with_saved(each("nonsense", `{}`, on_practice_batch))
-  expect tab.count(css(".scoreboard")) == 0
-  tab.click(lock)
-  tab.reload()
-  expect ruling_says(tab, "This plan breaks") and names(tab) == ["1. Five naive peeks"]
-}
-
-test "removing the only row on a long table's last page shows the page before" {
-  entry = `{"plan":{"looks":[{"week":40,"threshold":?}]},"is_blind":true}`
-  entries = List.filled_by(26, i => entry.replace("?", "{200 + i}")).join(",")
-  tab = open_with_saved(`{"batch_number":1,"entries":[?]}`.replace("?", entries))
-  tab.click("Next page")
-  tab.press_in("Remove plan 26", "enter")
-  expect rows(tab).size == 25 and tab.count(css("#judge :focus")) == 1
 }

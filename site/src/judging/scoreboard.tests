@@ -1,5 +1,7 @@
 import test_tabs { css, open_tab, role, wait }
-import ../helpers { center, handles, is_in_window, judge, judge_three, lock, names, new_batch, rows }
+import ../helpers {
+  center, handles, is_in_window, judge, judge_three, lock, names, new_batch, open_with_saved, rows,
+}
 
 with test_tabs
 
@@ -89,6 +91,16 @@ test "every interval is under its rate" {
   }
 }
 
+test "a row that has become a card leaves room for each figure's label" {
+  tab = open_tab("/")
+  tab.click(lock)
+  for width in [390, 767, 768] {
+    tab.resize(width, 800)
+    rate = tab.bounding_boxes(css(".scoreboard b:has(+ .interval)"))[0]
+    expect rate.x > tab.bounding_box(css(".scoreboard")).x + 100.0
+  }
+}
+
 test "each row's buttons are whole and side by side, and nothing scrolls sideways" {
   set_time_limit(120s)
   tab = open_tab("/")
@@ -172,19 +184,18 @@ test "the right plan is removed from a sorted table" {
   expect names(tab) == ["2. O’Brien–Fleming with floors", "1. Pocock"]
 }
 
+test "removing the only row on a long table's last page shows the page before" {
+  entry = `{"plan":{"looks":[{"week":40,"threshold":?}]},"is_blind":true}`
+  entries = List.filled_by(26, i => entry.replace("?", "{200 + i}")).join(",")
+  tab = open_with_saved(`{"batch_number":1,"entries":[?]}`.replace("?", entries))
+  tab.click("Next page")
+  tab.press_in("Remove plan 26", "enter")
+  expect rows(tab).size == 25 and tab.count(css("#judge :focus")) == 1
+}
+
 test "a double click removes one plan" {
   tab = open_tab("/")
   judge_three(tab)
   tab.double_click("Remove plan 1")
   expect names(tab) == ["1. Pocock", "2. O’Brien–Fleming with floors"]
-}
-
-test "a row that has become a card leaves room for each figure's label" {
-  tab = open_tab("/")
-  tab.click(lock)
-  for width in [390, 767, 768] {
-    tab.resize(width, 800)
-    rate = tab.bounding_boxes(css(".scoreboard b:has(+ .interval)"))[0]
-    expect rate.x > tab.bounding_box(css(".scoreboard")).x + 100.0
-  }
 }
