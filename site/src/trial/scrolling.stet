@@ -1,5 +1,5 @@
 // Scrolling runs the trial. The stage stays in view while a tall track slides by behind it, and
-// each week has its place on that track.
+// each week has its place on that track. `follow` says what each kind of move does.
 import page
 import ../rules/study { Week, last_week }
 import ./desk
@@ -9,15 +9,24 @@ const pixels_per_week = 72
 // How far the page is scrolled, in weeks. It's below 1 above the track, and over 40 past its end.
 type Place = Int
 
-// A window of a new size reflows what's above the track. That changes `track_top`, which is how far
-// down the page the track begins, and so changes the place with no scrolling.
-data Position { place: Place, track_top: F64 }
+// `top` and `bottom` are the track's edges, in pixels from the top of the window. `page_above` is
+// the height of all that comes before the track, which only a change of layout alters.
+data Position { place: Place, top: F64, bottom: F64, page_above: F64 }
 
-// Where the page was last seen.
-var position: Position? = none
+// What moved the page, and from where.
+type Move =
+  // The first since the page opened, which may be the browser putting a reloaded page back.
+  | first
+  // A window of a new size has laid the page out again, and so shifted the track.
+  | reflow(from: Place)
+  // Back, Forward or the Tab key.
+  | by_browser(from: Place)
+  // A link, or a search of the page.
+  | jump
+  | scrolling(from: Place)
 
-// Once the track's end is this near the top of the window, the stage is out of sight.
-const least_showing = 80.0
+var last_seen: Position? = none
+var is_browser_moving = false
 
 // A trial that was stopped has no weeks left to scroll through, so its track folds away.
 pub view Track(children: view()) {
@@ -44,43 +53,83 @@ task follow_page {
 }
 
 // Back, Forward and the Tab key move the page by any distance, within a frame of these events.
-task watch_for_moves {
+task watch_browser {
   loop {
     await Window.wait_for(["popstate", "focusin"])
-    wait_out_move()
+    wait_out_browser()
   }
 }
 
-// While this runs, a move is the browser's and not hers.
-action wait_out_move() {
+action wait_out_browser() {
   restart if running
 
+  @is_browser_moving = true
   _ = await Window.next_frame()
   follow()
+  @is_browser_moving = false
 }
 
-// Runs the trial if it was she who moved the page, and otherwise keeps the page in step with it.
+// Only her scrolling runs the trial. Any other move runs no week, and if it leaves her at the trial
+// then the page goes back to the trial's own week.
 fn follow() {
-  track = page.rect("#track") else return
-  body = page.rect("body") else return
-  now = Position { place: place_at(-track.y), track_top: track.y - body.y }
+  now = measure() else return
+  before = replace(edit @last_seen, now)
+  match move_between(before, now, @is_browser_moving, Window.size().1) {
+    // A long scroll may end well past the track, and it counts so long as she can see the result.
+    :scrolling(from) => if not is_past_stage(now) {
+      desk.advance_to(week_reached(desk.trial.week, week_at(from), week_at(now.place)))
+    }
 
-  // The first move may be the browser putting a reloaded page back, so it counts as a jump.
-  before = replace(edit @position, now) else {
-    if is_on_track(now.place) { settle_after_jump(track.y) }
-    return
-  }
+    // She didn't ask to move at all, so she's brought back even if it took her away from the trial.
+    :reflow(from) => if is_at_trial(from) or is_at_trial(now.place) { settle() }
 
-  if (now.track_top - before.track_top).abs() >= 1.0 {
-    if is_at_trial(before.place) or is_at_trial(now.place) { settle() }
-  } else if wait_out_move.running {
-    if now.place != before.place and is_at_trial(now.place) { settle() }
-  } else if is_jump(before.place, now.place, Window.size().1) {
-    if is_on_track(now.place) { settle_after_jump(track.y) }
-  } else if track.y + track.height > least_showing {
-    desk.advance_to(week_reached(desk.trial.week, week_at(before.place), week_at(now.place)))
+    // She may have meant to leave, so only where she lands matters. A click moves the focus too,
+    // and mustn't move a page that was still.
+    :by_browser(from) => if now.place != from and is_at_trial(now.place) { settle() }
+
+    // She may be after something just past the trial, so she's left anywhere but on the track.
+    :first | :jump => if is_on_track(now.place) { settle_if_still(now.top) }
   }
 }
+
+fn measure() -> Position? {
+  (track, body) = (try page.rect("#track"), try page.rect("body"))
+  Position {
+    place: place_at(-track.y),
+    top: track.y,
+    bottom: track.y + track.height,
+    page_above: track.y - body.y,
+  }
+}
+
+// The page isn't told what moved it, so a move is her scrolling if nothing else explains it.
+fn move_between(
+  last: Position?,
+  now: Position,
+  is_browser_moving: Bool,
+  window_height: Int,
+) -> Move {
+  before = last else return :first
+  if (now.page_above - before.page_above).abs() >= 1.0 { return :reflow(before.place) }
+  if is_browser_moving { return :by_browser(before.place) }
+  if is_jump(before.place, now.place, window_height) { :jump } else { :scrolling(before.place) }
+}
+
+// A link or a search of the page can move it down by more than a window at once. So can the
+// scroll bar, but if the stage is pinned at both ends then she's watching the trial.
+fn is_jump(from: Place, to: Place, window_height: Int) -> Bool {
+  (to - from) * pixels_per_week > window_height and not (is_on_track(from) and is_on_track(to))
+}
+
+// The stage is pinned, and the place is one of the trial's weeks.
+fn is_on_track(place: Place) -> Bool { 1 <= place <= last_week }
+
+// She's on the track, or has scrolled a little too far and is still reading the stage.
+fn is_at_trial(place: Place) -> Bool { 1 <= place <= last_week + 3 }
+
+// The stage has all but left the top of the window. This goes by pixels and not by places, since
+// the stage's height depends on the window's.
+fn is_past_stage(position: Position) -> Bool { position.bottom <= 80.0 }
 
 // Gives back the weeks that a move passed over, so that scrolling can still finish the trial. The
 // stage is pinned, so it doesn't move.
@@ -89,7 +138,7 @@ fn settle() {
 }
 
 // A page that's still moving is only passing through.
-action settle_after_jump(landing: F64) {
+action settle_if_still(landing: F64) {
   restart if running
 
   await sleep(200ms)
@@ -103,17 +152,6 @@ fn place_at(offset: F64) -> Place {
 }
 
 fn week_at(place: Place) -> Week { place.clamp(1, last_week) }
-
-fn is_on_track(place: Place) -> Bool { 1 <= place <= last_week }
-
-// Someone who has scrolled a little too far is still reading the stage.
-fn is_at_trial(place: Place) -> Bool { 1 <= place <= last_week + 3 }
-
-// A link or a search of the page can move it down by more than a window at once. So can the
-// scroll bar, but if the stage is in view at both ends then she's watching the trial.
-fn is_jump(from: Place, to: Place, window_height: Int) -> Bool {
-  (to - from) * pixels_per_week > window_height and not (is_on_track(from) and is_on_track(to))
-}
 
 // Only the weeks that were scrolled down through count. Otherwise a reader who had skipped the
 // trial would end it, unseen, by coming back to it from below.

@@ -40,6 +40,27 @@ fn open_at_week_two() -> BrowserTab {
   tab
 }
 
+fn position(place: Place, page_above: F64 = 900.0) -> Position {
+  Position { place, top: 0.0, bottom: 0.0, page_above }
+}
+
+// In a window that's 720 pixels high, ten places make a window.
+test "a move is her scrolling only if nothing else explains it" {
+  for (before, now, by_itself, with_browser) in [
+    (position(5), position(8), Move.scrolling(5), Move.by_browser(5)),
+    (position(5), position(8, page_above: 899.5), Move.scrolling(5), Move.by_browser(5)),
+    (position(5), position(8, page_above: 899.0), Move.reflow(5), Move.reflow(5)),
+    (position(0), position(10), Move.scrolling(0), Move.by_browser(0)),
+    (position(0), position(11), Move.jump, Move.by_browser(0)),
+    (position(1), position(40), Move.scrolling(1), Move.by_browser(1)),
+    (position(1), position(41), Move.jump, Move.by_browser(1)),
+  ] {
+    expect move_between(before, now, false, 720) == by_itself
+    expect move_between(before, now, true, 720) == with_browser
+    expect move_between(none, now, true, 720) == :first
+  }
+}
+
 test "scrolling runs the trial, and scrolling back doesn't rewind it" {
   tab = open_at_week_two()
   scroll_weeks(tab, 10)
