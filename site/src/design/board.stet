@@ -13,6 +13,7 @@ import ../rules/study { Drug, Week, last_week }
 import ../wording { z_text }
 import ./draft
 import ./floor_buttons { FloorButtons }
+import ./knobs
 import ./labels { Label, Leaders }
 import ./mark { Handhold, Mark, marks_of }
 
@@ -24,14 +25,12 @@ const key_step = 5
 // A new floor gives up a pill that's behind the placebo, and fits under any threshold.
 const new_floor = 0
 
-// The knob that a press would take. It comes to the top, and so takes the pointer from another
-// handle, which is why the board clears this and the handles don't.
-var pointed_at: Handhold? = none
-
 pub view Board() {
   // A tap that goes down on one handle and comes up on another is a click on the chart too.
   var was_pressed_on_knob = false
 
+  // The knob that's pointed at comes to the top, and so takes the pointer from another handle.
+  // That's why the board notes that the pointer has left a knob, and the handles don't.
   <Chart
     label="Your looks, over {studies_drawn} studies of each kind of pill"
     id="board"
@@ -39,10 +38,10 @@ pub view Board() {
     on.mousedown={@was_pressed_on_knob = not event.target_is_self}
     on.click={if event.target_is_self and not @was_pressed_on_knob { add_look_at(event) }}
     on.pointermove={
-      if event.target_is_self { @pointed_at = none }
+      if event.target_is_self { knobs.note_pointer(none) }
       drag(event)
     }
-    on.pointerleave={@pointed_at = none}
+    on.pointerleave={knobs.note_pointer(none)}
     on.pointerup={if is_gripping(event) { draft.let_go() }}
     on.pointercancel={if is_gripping(event) { draft.cancel_drag() }}
   >
@@ -89,8 +88,8 @@ view Handle(mark: Mark) {
   <div
     id={hold.id()}
     class="handle {hold.part.name}"
-    class.held={draft.grip?.hold == hold}
-    class.pointed-at={@pointed_at == hold}
+    class.held={knobs.is_held(hold)}
+    class.pointed-at={knobs.pointed_at == hold}
     role="slider"
     tabindex="0"
     aria-label={if is_floor { "Look {hold.index + 1}’s floor" } else { "Look {hold.index + 1}" }}
@@ -107,10 +106,10 @@ view Handle(mark: Mark) {
       }
     }
     on.mousedown={focus_pressed_knob(event, hold)}
-    on.pointermove={@pointed_at = knob_for(event, hold)}
+    on.pointermove={knobs.note_pointer(knob_for(event, hold))}
     on.keydown={if is_floor { press_floor(hold.index, event) } else { press(hold.index, event) }}
-    on.focus={labels.note_focus(hold)}
-    on.blur={labels.note_focus(none)}
+    on.focus={knobs.note_focus(hold)}
+    on.blur={knobs.note_focus(none)}
   >
     <Label mark={mark}/>
   </div>
@@ -119,7 +118,7 @@ view Handle(mark: Mark) {
 // Close knobs' handles overlap, and the browser tells only the one that's on top. Of all those that
 // the pointer is over, it means the one whose center is nearest. A drag keeps to its own knob.
 fn knob_for(event: PointerEvent, on_top: Handhold) -> Handhold {
-  if draft.grip is some(grip) { return grip.hold }
+  if knobs.grip is some(grip) { return grip.hold }
   var in_reach = List<(Handhold, F64)>()
   for mark in marks_of(draft.plan) {
     box = page.rect("#{mark.hold.id()}") else continue
@@ -141,10 +140,10 @@ fn focus_pressed_knob(event: PointerEvent, on_top: Handhold) {
   Window.focus(pressed.id())
 }
 
-fn is_gripping(event: PointerEvent) -> Bool { draft.grip?.pointer == event.id }
+fn is_gripping(event: PointerEvent) -> Bool { knobs.grip?.pointer == event.id }
 
 fn drag(event: PointerEvent) {
-  grip = draft.grip else return
+  grip = knobs.grip else return
   if grip.pointer != event.id { return }
   weeks = weeks_in((event.client_x - grip.x) / event.width)
   draft.drag_by(weeks, hundredths_in((grip.y - event.client_y) / event.height))

@@ -7,16 +7,12 @@ import ../rules/presets { Preset }
 import ../rules/report { Report }
 import ../rules/tuning { shift_needed }
 import ../wording { z_text }
+import ./knobs { Grip }
 import ./mark { Handhold }
-
-// A look or a floor that's being dragged. `x` and `y` are where the pointer went down, in the
-// window.
-pub data Grip { hold: Handhold, pointer: Int, x: F64, y: F64, before: ShortPlan }
 
 pub const first_plan: ShortPlan = Preset.naive.plan()
 
 pub var plan: ShortPlan = first_plan
-pub var grip: Grip? = none
 var history = undo.History<ShortPlan>.new()
 
 pub live report = Report.in_practice(@plan, practice.batch)
@@ -84,15 +80,15 @@ pub fn tune() {
 
 // A second finger is ignored while the first is holding a look.
 pub fn take_hold(hold: Handhold, pointer: Int, x: F64, y: F64) {
-  if @grip is some(held) and held.pointer != pointer { return }
+  if knobs.grip is some(held) and held.pointer != pointer { return }
   let_go()
-  @grip = Grip { hold, pointer, x, y, before: @plan }
+  knobs.grab(Grip { hold, pointer, x, y, before: @plan })
 }
 
 // Both distances are from where she took hold, so a floor that's pushed down on the way comes back.
 // A floor only goes up and down, since moving its look would change the false alarms.
 pub fn drag_by(weeks: Int, hundredths: Int) {
-  held = @grip else return
+  held = knobs.grip else return
   index = held.hold.index
   start = held.before.looks[index]
   var next = held.before
@@ -106,11 +102,11 @@ pub fn drag_by(weeks: Int, hundredths: Int) {
 
 // A whole drag is one step to undo.
 pub fn let_go() {
-  held = @grip.take() else return
+  held = knobs.release() else return
   if held.before != @plan { @history.record(held.before) }
 }
 
 pub fn cancel_drag() {
-  held = @grip.take() else return
+  held = knobs.release() else return
   @plan = held.before
 }

@@ -4,6 +4,7 @@ import ../charts/scale { percent_across, percent_down }
 import ../rules/label_layout { Knob, Plot, label_height, label_width, place_labels }
 import ../wording { z_text }
 import ./draft
+import ./knobs
 import ./mark { Handhold, Mark, marks_of }
 
 const units_per_rem = 16.0
@@ -13,7 +14,6 @@ const margin = 2
 
 // The plot's width and height in the layout's units, once it has been measured.
 var plot: (F64, F64)? = none
-var focused: Handhold? = none
 
 pub live plot_rems: F64? = @plot.map(((width, _)) => width / units_per_rem)
 
@@ -22,17 +22,17 @@ live marks = marks_of(draft.plan).sorted_by(mark => Int(mark.hold.part))
 
 // For each mark, how far the room for its label is to the right of its knob, and below it.
 live offsets: List<(Int, Int)?> = if @plot is some((width, height)) {
-  knobs = @marks.map(mark => Knob {
+  on_plot = @marks.map(mark => Knob {
     x: whole(width * percent_across(mark.look.week) / 100.0),
     y: whole(height * percent_down(mark.score) / 100.0),
-    is_in_use: @focused == mark.hold or draft.grip?.hold == mark.hold,
+    is_in_use: knobs.is_in_use(mark.hold),
     twin_y: mark.twin.map(score => whole(height * percent_down(score) / 100.0)),
   })
 
-  areas = place_labels(knobs, Plot { width: whole(width), height: whole(height) })
+  areas = place_labels(on_plot, Plot { width: whole(width), height: whole(height) })
   List.filled_by(
-    knobs.size,
-    i => areas[i].map(area => (area.left - knobs[i].x, area.top - knobs[i].y)),
+    on_plot.size,
+    i => areas[i].map(area => (area.left - on_plot[i].x, area.top - on_plot[i].y)),
   )
 } else {
   []
@@ -41,8 +41,6 @@ live offsets: List<(Int, Int)?> = if @plot is some((width, height)) {
 fn offset_of(hold: Handhold) -> (Int, Int)? {
   try @offsets.get(try @marks.find_where(mark => mark.hold == hold))
 }
-
-pub fn note_focus(hold: Handhold?) { @focused = hold }
 
 fn whole(length: F64) -> Int {
   length.round().to_int() else panic("a length on the page is finite")

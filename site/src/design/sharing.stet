@@ -5,6 +5,7 @@ import router
 import widgets/toasts
 import ../rules/plan_link
 import ./draft
+import ./knobs
 
 task open_shared_plan {
   text = router.query("plan") else return
@@ -18,7 +19,7 @@ task open_shared_plan {
 // The address follows the board, so that a reload doesn't lose her plan. Back may bring up an older
 // address, which is then brought up to date too.
 task keep_plan_in_address {
-  run while draft.grip is none
+  run while knobs.grip is none
   restart on draft.plan, router.url
 
   after_reload = plan_link.read(router.query("plan") else "") else draft.first_plan
