@@ -6,16 +6,14 @@ import ../charts/chart { Chart }
 import ../charts/crowd { CrowdLines, CrowdWins }
 import ../charts/scale { hundredths_in, percent_across, percent_down, top_score, weeks_in }
 import ../practice
-import ../rules/plan {
-  Look, highest_floor, highest_threshold, lowest_floor, lowest_threshold, nearest_threshold,
-}
+import ../rules/plan { Look, lowest_threshold, nearest_threshold }
 import ../rules/study { Drug, Week, last_week }
 import ../wording { z_text }
 import ./draft
 import ./floor_buttons { FloorButtons }
 import ./knobs
 import ./labels { Label, Leaders }
-import ./mark { Handhold, Mark, marks_of }
+import ./mark { Handhold, Mark, floor_of, marks_of, threshold_of }
 
 pub const studies_drawn = 60
 
@@ -82,22 +80,22 @@ pub view Board() {
 }
 
 view Handle(mark: Mark) {
-  (hold, look, is_floor) = (mark.hold, mark.look, mark.hold.part == :floor)
+  (hold, look, part) = (mark.hold, mark.look, mark.hold.part)
 
   // An element with both of the pointer's handlers keeps the pointer when it strays off the chart.
   <div
     id={hold.id()}
-    class="handle {hold.part.name}"
+    class="handle {part.name}"
     class.held={knobs.is_held(hold)}
     class.pointed-at={knobs.pointed_at == hold}
     role="slider"
     tabindex="0"
-    aria-label={if is_floor { "Look {hold.index + 1}’s floor" } else { "Look {hold.index + 1}" }}
-    aria-describedby={if is_floor { "floor-help" } else { "board-help" }}
-    aria-valuemin="{if is_floor { lowest_floor } else { lowest_threshold }}"
-    aria-valuemax="{if is_floor { highest_floor(look.threshold) } else { highest_threshold }}"
+    aria-label="Look {hold.index + 1}{part.name_suffix}"
+    aria-describedby={part.help_id}
+    aria-valuemin="{mark.lowest}"
+    aria-valuemax="{mark.highest}"
     aria-valuenow="{mark.score}"
-    aria-valuetext="Week {look.week}, {if is_floor { "give up if z is below" } else { "z ≥" }} {z_text(mark.score)}"
+    aria-valuetext="Week {look.week}, {part.meaning} {z_text(mark.score)}"
     style.left="{percent_across(look.week)}%"
     style.top="{percent_down(mark.score)}%"
     on.pointerdown={
@@ -107,7 +105,9 @@ view Handle(mark: Mark) {
     }
     on.mousedown={focus_pressed_knob(event, hold)}
     on.pointermove={knobs.note_pointer(knob_for(event, hold))}
-    on.keydown={if is_floor { press_floor(hold.index, event) } else { press(hold.index, event) }}
+    on.keydown={
+      if part == :floor { press_floor(hold.index, event) } else { press(hold.index, event) }
+    }
     on.focus={knobs.note_focus(hold)}
     on.blur={knobs.note_focus(none)}
   >
@@ -198,10 +198,10 @@ fn add_floor(index: Int) {
   }
 
   draft.set_floor(index, look.floor else new_floor)
-  Window.focus("floor-{index}")
+  Window.focus(floor_of(index).id())
 }
 
 fn remove_floor(index: Int) {
   draft.set_floor(index, none)
-  Window.focus("look-{index}")
+  Window.focus(threshold_of(index).id())
 }

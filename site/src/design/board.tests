@@ -88,6 +88,24 @@ test "looks can be added until there are ten" {
   expect handles(tab).size == 10 and tab.is_visible("A plan here has room for 10 looks.")
 }
 
+test "a screen reader is told each knob's name, limits, value and help" {
+  tab = open_tab("/?plan=20-280f-50_40-198")
+  parts = ["label", "valuemin", "valuemax", "valuenow", "valuetext", "describedby"]
+  (look, floor) = (
+    parts.map(part => tab.attribute(css("#look-0"), "aria-{part}") else ""),
+    parts.map(part => tab.attribute(css("#floor-0"), "aria-{part}") else ""),
+  )
+  expect look == ["Look 1", "100", "500", "280", "Week 20, z ≥ 2.80", "board-help"]
+  expect floor == [
+    "Look 1’s floor",
+    "-200",
+    "230",
+    "-50",
+    "Week 20, give up if z is below −0.50",
+    "floor-help",
+  ]
+}
+
 test "the sample of studies follows the plan" {
   tab = open_tab("/")
   expect (tab.count(css("#board .useless .won")), tab.count(css("#board .working .won"))) == (6, 59)

@@ -3,6 +3,7 @@ import fields
 import extra/data_table
 import ../charts/scale { percent_across, percent_down }
 import ../design/draft
+import ../design/mark { threshold_of }
 import ../rules/estimate { Estimate }
 import ../rules/ledger { Entry }
 import ../rules/plan { Plan, ShortPlan }
@@ -98,7 +99,7 @@ view Buttons(number: Int, plan: ShortPlan, on.remove) {
 
 fn edit_plan(plan: ShortPlan) {
   draft.adopt(plan)
-  Window.focus("look-0")
+  Window.focus(threshold_of(0).id())
 }
 
 view Name(entry: Entry, name: Str) {
