@@ -1,27 +1,21 @@
 // The timeline on which looks and floors are dragged, over a sample of the studies that they act
 // on.
 import page
-import widgets/toasts
 import ../charts/chart { Chart }
 import ../charts/crowd { CrowdLines, CrowdWins }
 import ../charts/scale { hundredths_in, percent_across, percent_down, top_score, weeks_in }
 import ../practice
 import ../rules/plan { Look, lowest_threshold, nearest_threshold }
-import ../rules/study { Drug, Week, last_week }
+import ../rules/study { Drug, Week }
 import ../wording { z_text }
 import ./draft
 import ./floor_buttons { FloorButtons }
+import ./keys
 import ./knobs
 import ./labels { Label, Leaders }
-import ./mark { Handhold, Mark, floor_of, marks_of, threshold_of }
+import ./mark { Handhold, Mark, marks_of }
 
 pub const studies_drawn = 60
-
-// How far an arrow key moves a threshold or a floor, in hundredths.
-const key_step = 5
-
-// A new floor gives up a pill that's behind the placebo, and fits under any threshold.
-const new_floor = 0
 
 pub view Board() {
   // A tap that goes down on one handle and comes up on another is a click on the chart too.
@@ -76,7 +70,7 @@ pub view Board() {
     }
     for mark in marks_of(draft.plan) { <Handle mark={mark}/> }
   </Chart>
-  <FloorButtons on.add={add_floor(value)}/>
+  <FloorButtons/>
 }
 
 view Handle(mark: Mark) {
@@ -105,9 +99,7 @@ view Handle(mark: Mark) {
     }
     on.mousedown={focus_pressed_knob(event, hold)}
     on.pointermove={knobs.note_pointer(knob_for(event, hold))}
-    on.keydown={
-      if part == :floor { press_floor(hold.index, event) } else { press(hold.index, event) }
-    }
+    on.keydown={keys.press(hold, event)}
     on.focus={knobs.note_focus(hold)}
     on.blur={knobs.note_focus(none)}
   >
@@ -156,52 +148,4 @@ fn add_look_at(event: PointerEvent) {
   next = draft.plan.looks.first_where(look => look.week >= week) else return
   threshold = if score < lowest_threshold { next.threshold } else { nearest_threshold(score) }
   draft.add_look(Look { week, threshold })
-}
-
-fn press(index: Int, event: KeyEvent) {
-  if event.ctrl or event.alt or event.meta { return }
-  look = draft.plan.looks.get(index) else return
-  match event.key {
-    "ArrowLeft" => draft.move_look(index, look.week - 1, look.threshold)
-    "ArrowRight" => draft.move_look(index, look.week + 1, look.threshold)
-    "ArrowUp" => draft.move_look(index, look.week, look.threshold + key_step)
-    "ArrowDown" => draft.move_look(index, look.week, look.threshold - key_step)
-    "f" | "F" => add_floor(index)
-    "Delete" | "Backspace" => draft.remove_look(index)
-    "Escape" => draft.cancel_drag()
-    else => return
-  }
-
-  event.prevent_default()
-}
-
-fn press_floor(index: Int, event: KeyEvent) {
-  if event.ctrl or event.alt or event.meta { return }
-  floor = draft.plan.looks.get(index)?.floor else return
-  match event.key {
-    "ArrowUp" | "ArrowRight" => draft.set_floor(index, floor + key_step)
-    "ArrowDown" | "ArrowLeft" => draft.set_floor(index, floor - key_step)
-    "Delete" | "Backspace" => remove_floor(index)
-    "Escape" => draft.cancel_drag()
-    else => return
-  }
-
-  event.prevent_default()
-}
-
-// A look that has a floor keeps it. Either way the focus goes to the floor, ready to move it.
-fn add_floor(index: Int) {
-  look = draft.plan.looks[index]
-  if look.week == last_week {
-    toasts.show("The final look can’t have a floor.")
-    return
-  }
-
-  draft.set_floor(index, look.floor else new_floor)
-  Window.focus(floor_of(index).id())
-}
-
-fn remove_floor(index: Int) {
-  draft.set_floor(index, none)
-  Window.focus(threshold_of(index).id())
 }

@@ -39,6 +39,10 @@ pub fn move_look(index: Int, week: Int, threshold: Int) {
   adopt(next)
 }
 
+pub fn nudge(hold: Handhold, weeks: Int, hundredths: Int) {
+  adopt(with_knob_moved(@plan, hold, weeks, hundredths))
+}
+
 pub fn set_floor(index: Int, floor: Int?) {
   var next = @plan
   next.set_floor(index, floor)
@@ -86,18 +90,9 @@ pub fn take_hold(hold: Handhold, pointer: Int, x: F64, y: F64) {
 }
 
 // Both distances are from where she took hold, so a floor that's pushed down on the way comes back.
-// A floor only goes up and down, since moving its look would change the false alarms.
 pub fn drag_by(weeks: Int, hundredths: Int) {
   held = knobs.grip else return
-  index = held.hold.index
-  start = held.before.looks[index]
-  var next = held.before
-  match held.hold.part {
-    :threshold => next.move_look(index, start.week + weeks, start.threshold + hundredths)
-    :floor => next.set_floor(index, start.floor.map(floor => floor + hundredths))
-  }
-
-  @plan = next
+  @plan = with_knob_moved(held.before, held.hold, weeks, hundredths)
 }
 
 // A whole drag is one step to undo.
@@ -109,4 +104,16 @@ pub fn let_go() {
 pub fn cancel_drag() {
   held = knobs.release() else return
   @plan = held.before
+}
+
+// A floor only goes up and down, since moving its look would change the false alarms.
+fn with_knob_moved(start: ShortPlan, hold: Handhold, weeks: Int, hundredths: Int) -> ShortPlan {
+  look = start.looks[hold.index]
+  var next = start
+  match hold.part {
+    :threshold => next.move_look(hold.index, look.week + weeks, look.threshold + hundredths)
+    :floor => next.set_floor(hold.index, look.floor.map(floor => floor + hundredths))
+  }
+
+  next
 }

@@ -1,13 +1,19 @@
 // A button under each look but the last, which gives it a floor or takes its floor away.
 import icons { Icon }
+import widgets/toasts
 import ../charts/scale { percent_across }
+import ../rules/study { last_week }
 import ./draft
 import ./labels
+import ./mark { floor_of }
 
 // The room that a button takes, in rem.
 const pitch = 1.65
 
-pub view FloorButtons(on.add: Int) {
+// A new floor gives up a pill that's behind the placebo, and fits under any threshold.
+const new_floor = 0
+
+pub view FloorButtons() {
   live looks = draft.plan.looks[..draft.plan.looks.size - 1].list()
   live places = spread_out(
     @looks.map(look => percent_across(look.week)),
@@ -22,12 +28,24 @@ pub view FloorButtons(on.add: Int) {
         aria-label={name}
         title={name}
         style.left="{@places[index]}%"
-        on.click={if look.floor is none { on.add(index) } else { draft.set_floor(index, none) }}
+        on.click={if look.floor is none { add_floor(index) } else { draft.set_floor(index, none) }}
       >
         <Icon name={if look.floor is none { icons.plus } else { icons.x }}/>
       </button>
     }
   </div>
+}
+
+// A look that has a floor keeps it. Either way the focus goes to the floor, ready to move it.
+pub fn add_floor(index: Int) {
+  look = draft.plan.looks[index]
+  if look.week == last_week {
+    toasts.show("The final look can’t have a floor.")
+    return
+  }
+
+  draft.set_floor(index, look.floor else new_floor)
+  Window.focus(floor_of(index).id())
 }
 
 // Close looks' buttons make way for each other, so that each can be pressed. All are percentages.
