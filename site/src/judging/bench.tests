@@ -1,8 +1,6 @@
 import random
 import test_tabs { BrowserTab, css, open_tab }
-import ../helpers {
-  handles, judge, judge_three, lock, names, new_batch, open_with_saved, rows, table_key,
-}
+import ../helpers { handles, judge, judge_three, lock, names, new_batch, open_with_saved, rows, table_key }
 
 with test_tabs
 
