@@ -1,40 +1,37 @@
-// The plans that the reader has sent to be judged, which her browser keeps for all its tabs.
-import browser
-import storage
+// The plans that the reader has sent to be judged, and each way that she can change them.
 import ../design/draft
 import ../rules/batch { practice_number }
 import ../rules/goals { Promise }
-import ../rules/ledger { Entry, Ledger, SavedLedger }
+import ../rules/ledger { Entry, Ledger }
 import ../rules/plan { Plan }
 import ../rules/seal
+import ./shelf { shelf }
 
-const storage_key = "judged-plans"
+live stored = shelf(on.save: show_saved_table())
 
-// A slot whose save has failed stops hearing other tabs. So one slot does the saving, and another,
-// which never saves, always has what the browser holds.
-live saver = storage.slot<SavedLedger?>(storage_key, none, shows_notice: false)
-live stored = storage.slot<SavedLedger?>(storage_key, none, on.outside_change: show_stored())
+// The table that this tab shows. It isn't a live value of the saved one, since that save may fail,
+// and since every change would then judge all the plans again.
+pub var ledger: Ledger? = @stored.table?.reopen()
 
-// This isn't a live value of the slot, since every change would then judge all the plans again.
-pub var ledger: Ledger? = reopened()
-
-pub live has_unsaved_changes = @ledger?.saved() != @stored.value
+// When another tab saves, this is true only until `show_saved_table` has run. So if it lasts, it's
+// this tab's own save that failed.
+pub live differs_from_saved = @ledger?.saved() != @stored.table
 
 // How the plan on the board did, if it has been judged.
 pub live current: Entry? = @ledger?.entry_for(draft.plan)
 pub live verdict: Promise? = @ledger?.verdict_on(draft.plan)
 
-// A slot doesn't report saves that leave the table as it was, as when another tab locks a plan and
-// removes it while this one is asleep.
-task hear_every_save {
-  window.on_storage(event => {
-    if event.key == storage_key {
-      @stored.read_again()
-      show_stored()
-    }
-  })
+// The rule for tabs: when another tab saves, this tab shows that table, and drops any change that
+// it couldn't save. Until then, its unsaved changes stay, and are saved with its next change.
+fn show_saved_table() {
+  if @differs_from_saved { @ledger = @stored.table?.reopen() }
+}
 
-  await sleep(forever)
+fn change_and_save(change: fn()) {
+  // A tab that was asleep may have missed another's save, and mustn't save over it.
+  @stored.catch_up()
+  change()
+  @stored.save(@ledger?.saved())
 }
 
 pub fn judge_draft() {
@@ -56,18 +53,3 @@ pub fn redraw() {
     if edit @ledger is some(open) { open.redraw(seal.draw(open.batch_number())) }
   })
 }
-
-fn change_and_save(change: fn()) {
-  // A tab that was asleep may have missed another's change, and mustn't save over it.
-  @stored.read_again()
-  change()
-  @saver.set(@ledger?.saved())
-  @stored.read_again()
-}
-
-// Whichever tab saved it, the stored table takes the place of any changes that weren't saved.
-fn show_stored() {
-  if @has_unsaved_changes { @ledger = reopened() }
-}
-
-fn reopened() -> Ledger? { @stored.value?.reopen() }

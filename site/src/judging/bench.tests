@@ -1,6 +1,8 @@
 import random
 import test_tabs { BrowserTab, css, open_tab }
-import ../helpers { handles, judge, judge_three, lock, names, new_batch, open_with_saved, rows, table_key }
+import ../helpers {
+  handles, judge, judge_three, lock, names, new_batch, open_with_saved, rows, table_key,
+}
 
 with test_tabs
 
@@ -81,6 +83,16 @@ test "a link decides what's on the board, and carries no table" {
     expect handles(linked) == ["2.80 wk 20", "0.00 wk 20", "1.98 wk 40"]
     expect linked.is_visible(lock) and rows(linked) == expected
   }
+}
+
+test "a table is saved as the text that readers already have, and that text opens" {
+  saved = `{"batch_number":330359801,"entries":[{"plan":{"looks":[{"week":20,"threshold":280,"floor":0},{"week":40,"threshold":198}]},"is_blind":true},{"plan":{"looks":[{"week":40,"threshold":200}]},"is_blind":false}]}`
+  tab = open_with_saved(saved)
+  expect names(tab) == ["1. 2 looks, 1 floor", "2. 1 look After a peek"] and not has_warning(tab)
+  judge(tab, "Pocock")
+  expect tab.stored(:local, table_key) != saved
+  tab.click("Remove plan 3")
+  expect tab.stored(:local, table_key) == saved
 }
 
 test "if what was saved can't be read, she starts again" {

@@ -51,7 +51,7 @@ pub view JudgingChapter() {
         />
       }
     </div>
-    if bench.has_unsaved_changes {
+    if bench.differs_from_saved {
       <p class="alert warning" role="alert">
         "This browser wouldn’t save your latest changes, so a reload or another tab may undo them."
       </p>

@@ -1,5 +1,7 @@
 import test_tabs { css, open_tab, role, wait }
-import ../helpers { center, handles, is_in_window, judge, judge_three, lock, names, new_batch, open_with_saved, rows }
+import ../helpers {
+  center, handles, is_in_window, judge, judge_three, lock, names, new_batch, open_with_saved, rows,
+}
 
 with test_tabs
 
