@@ -10,6 +10,10 @@ import ./scoreboard { Scoreboard }
 const new_batch_label = "Open a new sealed batch"
 
 pub view JudgingChapter() {
+  // There's one button for a new batch. It's under "No verdict yet" while the plan on the board is
+  // waiting for a verdict, and otherwise beside the note on the batch.
+  live is_waiting = bench.current is not none and bench.verdict is none
+
   <section id="judge" class="chapter">
     <header class="prose">
       <p class="kicker">"4 · Judge"</p>
@@ -33,7 +37,7 @@ pub view JudgingChapter() {
             verdict={bench.verdict}
             has_floors={entry.plan.has_floors()}
           >
-            view if_withheld() {
+            if @is_waiting {
               <button class="primary" on.click={judge_afresh()}>{new_batch_label}</button>
             }
           </Ruling>
@@ -47,8 +51,11 @@ pub view JudgingChapter() {
         <Freshness
           batch_number={ledger.batch_number()}
           is_blind={ledger.entries.all(entry => entry.is_blind)}
-          has_button={bench.current is none or bench.verdict is not none}
-        />
+        >
+          if not @is_waiting {
+            <button on.click={bench.redraw()}>{new_batch_label}</button>
+          }
+        </Freshness>
       }
     </div>
     if bench.differs_from_saved {
@@ -80,8 +87,7 @@ fn remove(plan: Plan) {
   if bench.ledger is none or plan == draft.plan { Window.focus("ruling") }
 }
 
-// A plan that's waiting for a verdict has the button beside it, in place of this one.
-view Freshness(batch_number: Int, is_blind: Bool, has_button: Bool) {
+view Freshness(batch_number: Int, is_blind: Bool, children: view()) {
   <div class="freshness" class.stale={not is_blind}>
     <p>
       if is_blind {
@@ -91,8 +97,6 @@ view Freshness(batch_number: Int, is_blind: Bool, has_button: Bool) {
         "You had seen sealed batch {batch_number.with_commas()} before locking a plan, so it may have shaped that plan. A new batch judges them all afresh."
       }
     </p>
-    if has_button {
-      <button on.click={bench.redraw()}>{new_batch_label}</button>
-    }
+    children()
   </div>
 }

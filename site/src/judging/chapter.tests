@@ -139,7 +139,10 @@ test "a new batch can be opened whichever plan is on the board" {
   tab.click(lock)
   tab.click("Pocock")
   tab.click(lock)
-  tab.click(each("Five naive peeks", "Pocock", "No peeking"))
+  (preset, place) =
+    each(("Five naive peeks", ".freshness"), ("Pocock", ".finding"), ("No peeking", ".freshness"))
+  tab.click(preset)
+  expect tab.count(new_batch) == 1 and tab.texts(css("{place} button")) == [new_batch]
   tab.click(new_batch)
   tab.click("Pocock")
   expect heading(tab) == "This plan’s false alarms are consistent with 2.5%."

@@ -4,13 +4,13 @@ import ../rules/goals { Promise }
 import ../rules/report { Report }
 import ../wording { length_text, overruled_text }
 
-// `if_withheld` goes under the words that stand in for a verdict.
+// `children` goes under the verdict, or under the words that stand in for one.
 pub view Ruling(
   practice: Report,
   sealed: Report,
   verdict: Promise?,
   has_floors: Bool,
-  if_withheld: view(),
+  children: view(),
 ) {
   <div class="ruling">
     <div class="finding">
@@ -23,8 +23,8 @@ pub view Ruling(
         }
       } else {
         <h3>"No verdict yet: you had seen this batch before you locked this plan."</h3>
-        if_withheld()
       }
+      children()
     </div>
     if has_floors {
       <p class="on-floors">
