@@ -9,6 +9,9 @@ pub fn z_text(score: Score) -> Text {
   "{sign}{score.abs() / 100}.{(score.abs() % 100).zero_pad(2)}"
 }
 
+// A field has the keyboard's hyphen in place of a minus sign, as if she had typed the score.
+pub fn z_field_text(score: Score) -> Text { z_text(score).replace("−", "-") }
+
 // A small p gets a fourth decimal, so that strict thresholds can be told apart.
 pub fn p_text(score: Score) -> Text {
   p = p_value(score)
@@ -63,6 +66,7 @@ expect plan_text(Plan.regular(15, 230))
   .ends_with("2.30 in week 10, 2.30 in week 25 or 2.30 in week 40.")
 
 expect [z_text(196), z_text(-5), z_text(0)] == ["1.96", "−0.05", "0.00"]
+expect [196, -5, 0].map(z_field_text) == ["1.96", "-0.05", "0.00"]
 expect [p_text(196), p_text(295), p_text(456)] == ["0.050", "0.0032", "< 0.0001"]
 expect [195, 196, 197, -196].map(trial_p_text) == ["0.051", "< 0.05", "0.049", "0.050"]
 

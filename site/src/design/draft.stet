@@ -76,7 +76,10 @@ pub fn tune() {
   }
 
   direction = if shift > 0 { "Raised" } else { "Lowered" }
-  is_cut_short = tuned.raised_by(-shift).without_floors() != @plan.without_floors()
+
+  // A threshold that reached its limit has moved by less than the others.
+  is_cut_short =
+    tuned.looks.map(look => look.threshold) != @plan.looks.map(look => look.threshold + shift)
   caveat = if is_cut_short { ", or as far as they go" } else { "" }
   toasts.show("{direction} the thresholds by {z_text(shift.abs())}{caveat}.")
   adopt(tuned)

@@ -6,7 +6,7 @@ import ../wording { length_text, overruled_text }
 const near_miss = 0.3
 
 // Each gauge's color, and the reading that fills its meter.
-table look_of(goal: Goal) -> (Literal, F64) {
+table tone_and_scale(goal: Goal) -> (Literal, F64) {
   :few_false_alarms => ("false-alarm", 10.0)
   :few_misses       => ("missed", 30.0)
   :short_trials     => ("found", 40.0)
@@ -48,7 +48,7 @@ pub view Gauges(report: Report, has_floors: Bool) {
 }
 
 view Gauge(goal: Goal, report: Report, figure: Str, children: view()) {
-  (tone, full_scale) = look_of(goal)
+  (tone, full_scale) = tone_and_scale(goal)
 
   <div class="gauge {tone}">
     <h3>{goal.title}</h3>

@@ -8,10 +8,8 @@ import ../practice
 import ../rules/stops { Stops, stops_by_look }
 import ../rules/study { last_week, patients_by }
 import ../rules/typed_score
-import ../wording { p_text }
+import ../wording { p_text, z_field_text }
 import ./draft
-
-type Z = Decimal(2)
 
 data Row {
   number: Int,
@@ -111,7 +109,7 @@ view ThresholdField(row: Row) {
   <input
     inputmode="decimal"
     aria-label="Threshold of look {row.number}"
-    value={Z.units(row.threshold).text()}
+    value={z_field_text(row.threshold)}
     on.change={enter_threshold(row, value)}
   />
 }
@@ -129,7 +127,7 @@ view FloorField(row: Row) {
   <input
     aria-label="Floor of look {row.number}"
     placeholder="none"
-    value={row.floor.map(floor => Z.units(floor).text()) else ""}
+    value={row.floor.map(z_field_text) else ""}
     on.change={enter_floor(row, value)}
   />
 }

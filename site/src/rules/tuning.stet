@@ -28,6 +28,8 @@ pub fn shift_needed(plan: Plan, practice: PracticeBatch) -> Int? {
     shift == -widest_shift or not is_safe(plan.raised_by(shift - 1), practice)
   }
 
+  // `is_safe` drops the floors anyway, so this changes no answer. It's for the proof of
+  // `floors_never_change_tuning`: plans that differ only in floors now make the very same search.
   bare = plan.without_floors()
   found = search_by_halves(bare, practice)
   proof floors_never_change_safety(plan, bare, widest_shift, practice)
