@@ -8,9 +8,12 @@ import math
 import sys
 from functools import lru_cache
 from pathlib import Path
+from typing import NamedTuple
 
 WEEKS, STUDIES = 40, 5000
 USELESS, WORKING = 0, 1
+EARLY_WIN, FINAL_WIN, GIVEN_UP, LOST = OUTCOMES = range(4)
+WINS = EARLY_WIN, FINAL_WIN
 MASK = 2**64 - 1
 
 
@@ -56,88 +59,80 @@ def studies(batch, drug):
     return made
 
 
-# A plan maps the week of each look to its threshold.
+class Plan(NamedTuple):
+    """Each part maps the week of a look to a score. A look may have no floor."""
+
+    thresholds: dict
+    floors: dict = {}
+
+
 def every(gap, threshold=196):
-    return {week: threshold for week in range(WEEKS, 0, -gap)}
+    return Plan({week: threshold for week in range(WEEKS, 0, -gap)})
 
 
-def five_looks(*thresholds):
-    return dict(zip([8, 16, 24, 32, 40], thresholds))
+def five_looks(thresholds, floors=()):
+    """Any floors go to the looks in order, from the first."""
+    weeks = [8, 16, 24, 32, 40]
+    return Plan(dict(zip(weeks, thresholds)), dict(zip(weeks, floors)))
 
 
-def stops(plan, drug, batch=0):
-    """The week in which each study wins, or None."""
-    return [
-        min((week for week in plan if study[week] >= plan[week]), default=None)
-        for study in studies(batch, drug)
-    ]
-
-
-def wins(plan, drug, batch=0, first=STUDIES):
-    return first - stops(plan, drug, batch)[:first].count(None)
-
-
-def outcomes(plan, drug, batch=0):
-    """Early wins, final wins, and studies with no win."""
-    weeks = stops(plan, drug, batch)
-    return sum(week in range(1, WEEKS) for week in weeks), weeks.count(WEEKS), weeks.count(None)
-
-
-def wins_by_look(plan, drug):
-    weeks = stops(plan, drug)
-    return [weeks.count(week) for week in sorted(plan)]
-
-
-def time_to_answer(plan, batch=0):
-    return sum(week or WEEKS for week in stops(plan, WORKING, batch)) / STUDIES
-
-
-# Floors are kept apart from the plan, in a second map from weeks to scores.
-def fates(plan, floors, drug, batch=0):
-    """How each study ends if every floor is obeyed, and in which week."""
+def endings(plan, drug, batch=0):
+    """Each study's outcome if every floor is obeyed, and the week in which it ends."""
+    thresholds, floors = plan
     ends = []
-    for study, win in zip(studies(batch, drug), stops(plan, drug, batch)):
+    for study in studies(batch, drug):
+        win = min((week for week in thresholds if study[week] >= thresholds[week]), default=None)
         dip = min((week for week in floors if study[week] < floors[week]), default=None)
         if dip and dip < (win or WEEKS):
-            ends.append(("given up", dip))
+            ends.append((GIVEN_UP, dip))
+        elif win:
+            ends.append((EARLY_WIN if win < WEEKS else FINAL_WIN, win))
         else:
-            ends.append(("lost" if not win else "early" if win < WEEKS else "final", win or WEEKS))
+            ends.append((LOST, WEEKS))
     return ends
 
 
-def obeyed_outcomes(plan, floors, drug, batch=0):
-    kinds = [kind for kind, _ in fates(plan, floors, drug, batch)]
-    return [kinds.count(kind) for kind in ["early", "final", "given up", "lost"]]
+def outcomes(plan, drug, batch=0, first=STUDIES):
+    """How many studies have each of the four outcomes."""
+    ends = [outcome for outcome, _ in endings(plan, drug, batch)[:first]]
+    return [ends.count(outcome) for outcome in OUTCOMES]
 
 
-def obeyed_rates(plan, floors, batch=0):
-    """The counts of false alarms, missed effects and early answers, if every floor is obeyed."""
-    early, _, given_up, lost = obeyed_outcomes(plan, floors, WORKING, batch)
-    return sum(obeyed_outcomes(plan, floors, USELESS, batch)[:2]), given_up + lost, early
+def wins(plan, drug, batch=0, first=STUDIES):
+    counts = outcomes(plan, drug, batch, first)
+    return counts[EARLY_WIN] + counts[FINAL_WIN]
 
 
-def average_weeks(plan, floors, drug, batch=0):
-    return sum(week for _, week in fates(plan, floors, drug, batch)) / STUDIES
+def by_look(plan, drug, counted):
+    """How many studies end at each look with one of the counted outcomes."""
+    weeks = [week for outcome, week in endings(plan, drug) if outcome in counted]
+    return [weeks.count(week) for week in sorted(plan.thresholds)]
 
 
-def goals_met(plan, floors):
-    return [
-        wins(plan, USELESS) <= 125,
-        obeyed_rates(plan, floors)[1] <= 600,
-        average_weeks(plan, floors, WORKING) <= 27,
-        average_weeks(plan, floors, USELESS) <= 25,
-    ]
+def false_alarms(plan, batch=0):
+    """Floors don't bind, so this alone counts as if they were all overruled."""
+    return wins(Plan(plan.thresholds), USELESS, batch)
 
 
 def rates(plan, batch=0):
     """The counts of false alarms, missed effects and early answers."""
-    early, _, missed = outcomes(plan, WORKING, batch)
-    return wins(plan, USELESS, batch), missed, early
+    early, _, given_up, lost = outcomes(plan, WORKING, batch)
+    return false_alarms(plan, batch), given_up + lost, early
+
+
+def average_weeks(plan, drug, batch=0):
+    return sum(week for _, week in endings(plan, drug, batch)) / STUDIES
+
+
+def goals_met(plan):
+    alarms, missed, _ = rates(plan)
+    return [alarms <= 125, missed <= 600, average_weeks(plan, WORKING) <= 27, average_weeks(plan, USELESS) <= 25]
 
 
 def shift_needed(plan):
     """Steps down from a plan that's far too strict, where the page searches by halves."""
-    margins = [max(study[week] - plan[week] for week in plan) for study in studies(0, USELESS)]
+    looks = plan.thresholds.items()
+    margins = [max(study[week] - threshold for week, threshold in looks) for study in studies(0, USELESS)]
     shift = 400
     while sum(margin >= shift - 1 for margin in margins) <= STUDIES / 40:
         shift -= 1
@@ -164,21 +159,23 @@ def interval(count):
     return f"{100 * low:.1f} to {100 * high:.1f}%"
 
 
-def length(plan, batch=0):
-    return f"{time_to_answer(plan, batch):.1f} wk"
-
-
-def lengths(plan, floors, batch=0):
+def lengths(plan, batch=0):
     """The time to an answer, and the time on a useless pill."""
-    return [f"{average_weeks(plan, floors, drug, batch):.1f} wk" for drug in [WORKING, USELESS]]
+    return [f"{average_weeks(plan, drug, batch):.1f} wk" for drug in [WORKING, USELESS]]
 
 
-def gauges(plan, floors):
-    return texts([percent(wins(plan, USELESS)), percent(obeyed_rates(plan, floors)[1]), *lengths(plan, floors)])
+def gauges(plan):
+    alarms, missed, _ = rates(plan)
+    return texts([percent(alarms), percent(missed), *lengths(plan)])
 
 
-def overruled_and_obeyed(plan, floors, batch=0):
-    overruled, obeyed = wins(plan, USELESS, batch), obeyed_rates(plan, floors, batch)[0]
+def table_row(plan, batch):
+    cells = [f"{percent(count)} ({interval(count)})" for count in rates(plan, batch)]
+    return " ".join(cells + lengths(plan, batch))
+
+
+def overruled_and_obeyed(plan, batch=0):
+    overruled, obeyed = false_alarms(plan, batch), wins(plan, USELESS, batch)
     return f"overruled: {percent(overruled)} ({overruled}). They’re {percent(obeyed)} ({obeyed}) if"
 
 
@@ -194,13 +191,17 @@ def texts(items):
     return "[" + ", ".join(f'"{item}"' for item in items) + "]"
 
 
+def counts_text(counts):
+    return texts(f"{count:,}" for count in counts)
+
+
 NAIVE, SINGLE, POCOCK, WEEKLY = every(8), every(40), every(8, 241), every(1)
-OBRIEN_FLEMING = five_looks(456, 323, 263, 228, 204)
-HAYBITTLE_PETO = five_looks(329, 329, 329, 329, 196)
-FLOORS = five_looks(-100, 0, 50, 100)
-PRESETS = [(plan, {}) for plan in [NAIVE, SINGLE, POCOCK, OBRIEN_FLEMING, HAYBITTLE_PETO]]
-PRESETS.append((OBRIEN_FLEMING, FLOORS))
-TYPED = {14: 280, 20: 260, 26: 245, 32: 230, 40: 215}
+OBRIEN_FLEMING = five_looks([456, 323, 263, 228, 204])
+HAYBITTLE_PETO = five_looks([329, 329, 329, 329, 196])
+WITH_FLOORS = five_looks([456, 323, 263, 228, 204], floors=[-100, 0, 50, 100])
+PRESETS = [NAIVE, SINGLE, POCOCK, OBRIEN_FLEMING, HAYBITTLE_PETO, WITH_FLOORS]
+ALL_GOALS_MET = five_looks([301, 271, 251, 231, 216], floors=[-100, 0, 50, 100])
+TYPED = Plan({14: 280, 20: 260, 26: 245, 32: 230, 40: 215})
 TEMPTING = 3061
 
 # A page test gets the same random numbers on every run, so these are the sealed batches that it opens.
@@ -212,18 +213,17 @@ def rule_figures():
     yield "rules/study", str([useless[0][week] for week in range(1, 5)])
     yield "rules/batch", f"== {useless[0][40]} and batch.working[4999].score(40) == {working[-1][40]}"
     yield "rules/batch", str([checksum(batch) for batch in range(3)])
-    yield "rules/stops", str(wins_by_look(NAIVE, USELESS))
+    yield "rules/stops", str(by_look(NAIVE, USELESS, WINS))
     yield "rules/stops", f"wins() == {wins(NAIVE, USELESS)}"
-    yield "rules/presets", str([obeyed_rates(*preset)[0] for preset in PRESETS])
-    for name, count in zip(["false_alarms", "missed_effects", "early_answers"], rates(POCOCK)):
-        yield "rules/report", f"{name}() == Estimate {{ count: {count},"
-    yield "rules/report", f"== {time_to_answer(POCOCK)}"
-    names = ["false_alarms", "false_alarms_if_obeyed", "missed_effects", "early_answers"]
-    for name, count in zip(names, [wins(OBRIEN_FLEMING, USELESS), *obeyed_rates(OBRIEN_FLEMING, FLOORS)]):
-        yield "rules/report", f"{name}() == Estimate {{ count: {count},"
+    yield "rules/presets", str([wins(preset, USELESS) for preset in PRESETS])
+    for plan in [POCOCK, WITH_FLOORS]:
+        for name, count in zip(["false_alarms", "missed_effects", "early_answers"], rates(plan)):
+            yield "rules/report", f"{name}() == Estimate {{ count: {count},"
+    yield "rules/report", f"== {average_weeks(POCOCK, WORKING)}"
+    yield "rules/report", f"false_alarms_if_obeyed() == Estimate {{ count: {wins(WITH_FLOORS, USELESS)},"
     for threshold in [196, 500, 244]:
         yield "rules/tuning", f"{threshold}), practice) == {shift_needed(every(8, threshold))}"
-    yield "rules/goals", ", ".join(str(goals_met(*preset)).lower() for preset in PRESETS)
+    yield "rules/goals", ", ".join(str(goals_met(preset)).lower() for preset in PRESETS)
     for batch, is_blind in [(1, "false"), (2, "true")]:
         first, second = wins(POCOCK, USELESS, batch), wins(OBRIEN_FLEMING, USELESS, batch)
         yield "rules/ledger", f"[({first}, true), ({second}, {is_blind})]"
@@ -246,7 +246,8 @@ def trial_figures():
 
 
 def habit_figures():
-    useless, weeks = studies(0, USELESS), stops(WEEKLY, USELESS)
+    useless = studies(0, USELESS)
+    winning_weeks = [week if outcome in WINS else None for outcome, week in endings(WEEKLY, USELESS)]
     counts = [wins(every(gap), USELESS) for gap in [40, 20, 10, 5, 1]]
     once, often, weekly = counts[0], counts[3], counts[4]
     yield "opening", f"{wins(WEEKLY, USELESS, first=100)} were declared a success."
@@ -254,7 +255,7 @@ def habit_figures():
     yield "habit/chapter", str([count / 50 for count in counts])
     yield "habit/chapter", f"rate of {percent(weekly)} (95% interval {interval(weekly)})"
     yield "habit/chapter", f"(Pace.once, {once}), (Pace.often, {often}), (Pace.weekly, {weekly})"
-    yield "habit/chapter", f'"M0 0{path(useless[15], range(1, weeks[15] + 1))}"'
+    yield "habit/chapter", f'"M0 0{path(useless[15], range(1, winning_weeks[15] + 1))}"'
     for plan in [WEEKLY, SINGLE]:
         yield "habit/chapter", f'path.won")) == {wins(plan, USELESS, first=120)}'
     habit = useless[TEMPTING][14]
@@ -268,51 +269,42 @@ def habit_figures():
         yield "habit/chapter", f"({week}, {wins(every(1, useless[TEMPTING][week]), USELESS)}, "
     yield "habit/wall", f"weekly.size == {weekly}"
     yield "habit/wall", f"once.size == {once}"
-    yield "habit/wall", str(wins_by_look(every(10), USELESS))
+    yield "habit/wall", str(by_look(every(10), USELESS, WINS))
     yield "habit/wall", texts([counts[2]])
     for index in [0, 4, TEMPTING]:
-        yield "habit/wall", f"Study {index + 1:,} was crowned in week {weeks[index]}"
+        yield "habit/wall", f"Study {index + 1:,} was crowned in week {winning_weeks[index]}"
     yield "habit/wall", f"Study 128 ran to the end without a win, at z = {z(useless[127][40])}."
 
 
 def design_figures():
-    for plan in [NAIVE, POCOCK, OBRIEN_FLEMING]:
-        yield "design/gauges", gauges(plan, {})
-    for plan in [OBRIEN_FLEMING, five_looks(301, 271, 251, 231, 216)]:
-        yield "design/gauges", gauges(plan, FLOORS)
-    yield "design/gauges", overruled_and_obeyed(OBRIEN_FLEMING, FLOORS)
-    yield "design/schedule", gauges(TYPED, {})
+    for plan in [NAIVE, POCOCK, OBRIEN_FLEMING, WITH_FLOORS, ALL_GOALS_MET]:
+        yield "design/gauges", gauges(plan)
+    yield "design/gauges", overruled_and_obeyed(WITH_FLOORS)
     alarms, missed, early = rates(NAIVE)
     yield "design/gauges", f"crowned (95% interval {interval(alarms)})"
     yield "design/gauges", f"missed (95% interval {interval(missed)})"
     yield "design/gauges", f"{percent(early)} of those trials"
     for drug, won, lost in [(USELESS, "crowned", "dropped"), (WORKING, "found", "missed")]:
         labels = [f"{won} early", f"{won} at the end", "given up", f"{lost} at the end"]
-        for count, label in zip(obeyed_outcomes(NAIVE, {}, drug), labels):
+        for count, label in zip(outcomes(NAIVE, drug), labels):
             yield "design/outcomes", f'"{count:,} {label}"'
-    for preset in [(SINGLE, {}), (OBRIEN_FLEMING, FLOORS)]:
-        counts = obeyed_outcomes(*preset, USELESS) + obeyed_outcomes(*preset, WORKING)
-        yield "design/outcomes", texts(f"{count:,}" for count in counts)
-    yield "design/draft", f"Raised the thresholds by {z(shift_needed(NAIVE))}."
+    for plan in [SINGLE, WITH_FLOORS]:
+        yield "design/outcomes", counts_text(outcomes(plan, USELESS) + outcomes(plan, WORKING))
+    yield "design/schedule", gauges(TYPED)
     for drug in [USELESS, WORKING]:
-        yield "design/schedule", texts(f"{count:,}" for count in wins_by_look(OBRIEN_FLEMING, drug))
-        ends = fates(OBRIEN_FLEMING, FLOORS, drug)
-        yield "design/schedule", texts(f"{ends.count(('given up', week)):,}" for week in OBRIEN_FLEMING)
+        yield "design/schedule", counts_text(by_look(OBRIEN_FLEMING, drug, WINS))
+        yield "design/schedule", counts_text(by_look(WITH_FLOORS, drug, [GIVEN_UP]))
     for floor in [0, 1]:
-        counts = [obeyed_outcomes({20: 280, 40: 198}, {20: floor}, drug)[2] for drug in [USELESS, WORKING]]
-        yield "design/schedule", texts(f"{count:,}" for count in counts)
-    yield "design/draft", f"Lowered the thresholds by {z(-shift_needed({20: 400, 40: 300}))}."
-    yield "design/draft", overruled_and_obeyed({20: 297, 40: 197}, {20: 247})
+        plan = Plan({20: 280, 40: 198}, floors={20: floor})
+        yield "design/schedule", counts_text(outcomes(plan, drug)[GIVEN_UP] for drug in [USELESS, WORKING])
+    yield "design/draft", f"Raised the thresholds by {z(shift_needed(NAIVE))}."
+    yield "design/draft", f"Lowered the thresholds by {z(-shift_needed(Plan({20: 400, 40: 300})))}."
+    yield "design/draft", overruled_and_obeyed(Plan({20: 297, 40: 197}, floors={20: 247}))
     for plan in [NAIVE, POCOCK]:
         yield "design/board", str((wins(plan, USELESS, first=60), wins(plan, WORKING, first=60)))
     for drug, name in [(USELESS, "useless"), (WORKING, "working")]:
-        given_up = fates({2: 500, 40: 196}, {2: 0}, drug)[:60].count(("given up", 2))
+        given_up = outcomes(Plan({2: 500, 40: 196}, floors={2: 0}), drug, first=60)[GIVEN_UP]
         yield "design/board", f'.{name} path:not([d*=L3])")) == {given_up}'
-
-
-def judged_rates(plan, floors, batch=FIRST_SEALED):
-    """False alarms ignore the floors, and the others obey them."""
-    return wins(plan, USELESS, batch), *obeyed_rates(plan, floors, batch)[1:]
 
 
 def judging_figures():
@@ -322,41 +314,32 @@ def judging_figures():
             f"{percent(sealed)} {sealed:,} of 5,000, with a 95% interval of {interval(sealed)}. "
             f"On the practice batch it was {percent(practice)}."
         )
-    yield "judging/chapter", (
-        f"{length(tuned, FIRST_SEALED)} On average, if the pill works. "
-        f"On the practice batch it was {length(tuned)}."
-    )
-    yield "judging/chapter", (
-        f"{lengths(tuned, {}, FIRST_SEALED)[1]} On average, if the pill does nothing. "
-        f"On the practice batch it was {lengths(tuned, {})[1]}."
-    )
-    leaning = every(8, 225), five_looks(100, 100, 100, 100)
-    for plan in [(NAIVE, {}), leaning]:
-        yield "judging/chapter", texts([*map(percent, judged_rates(*plan)), *lengths(*plan, FIRST_SEALED)])
-    yield "judging/chapter", overruled_and_obeyed(*leaning, FIRST_SEALED)
-    yield "judging/chapter", f"{judged_rates(*leaning)[1]:,} of 5,000"
-    cells = [f"{percent(count)} ({interval(count)})" for count in judged_rates(OBRIEN_FLEMING, FLOORS)]
-    yield "judging/scoreboard", " ".join(cells + lengths(OBRIEN_FLEMING, FLOORS, FIRST_SEALED))
+    for pill, sealed, practice in zip(["works", "does nothing"], lengths(tuned, FIRST_SEALED), lengths(tuned)):
+        yield "judging/chapter", f"{sealed} On average, if the pill {pill}. On the practice batch it was {practice}."
+    leaning = five_looks([225] * 5, floors=[100] * 4)
+    for plan in [NAIVE, leaning]:
+        yield "judging/chapter", texts([*map(percent, rates(plan, FIRST_SEALED)), *lengths(plan, FIRST_SEALED)])
+    yield "judging/chapter", overruled_and_obeyed(leaning, FIRST_SEALED)
+    yield "judging/chapter", f"{rates(leaning, FIRST_SEALED)[1]:,} of 5,000"
     for batch in [FIRST_SEALED, SECOND_SEALED]:
         yield "judging/chapter", f"Sealed batch {batch:,} was opened"
-        yield "judging/chapter", f'figures(tab)[0] == "{percent(wins(POCOCK, USELESS, batch))}"'
+        yield "judging/chapter", f'figures(tab)[0] == "{percent(false_alarms(POCOCK, batch))}"'
     for batch, thresholds in [(FIRST_SEALED, [196, 230, 235, 250]), (SECOND_SEALED, [235, 241])]:
         for threshold in thresholds:
-            yield "judging/chapter", f"shows_false_alarms(tab, {wins(every(8, threshold), USELESS, batch)})"
+            yield "judging/chapter", f"shows_false_alarms(tab, {false_alarms(every(8, threshold), batch)})"
+    for plan in [POCOCK, OBRIEN_FLEMING, WITH_FLOORS]:
+        yield "judging/scoreboard", table_row(plan, FIRST_SEALED)
     for name, plan in [("Pocock", POCOCK), ("O’Brien–Fleming", OBRIEN_FLEMING)]:
-        cells = [f"{percent(count)} ({interval(count)})" for count in rates(plan, FIRST_SEALED)]
-        yield "judging/scoreboard", " ".join(cells + lengths(plan, {}, FIRST_SEALED))
-        yield "judging/scoreboard", f"{name} {percent(wins(plan, USELESS, SECOND_SEALED))} "
+        yield "judging/scoreboard", f"{name} {percent(false_alarms(plan, SECOND_SEALED))} "
 
 
 def kept_figures():
     alarms, missed, _ = rates(NAIVE, FIRST_SEALED)
-    for count in [alarms, missed, *(wins(plan, USELESS, SECOND_SEALED) for plan in [POCOCK, HAYBITTLE_PETO])]:
+    for count in [alarms, missed, *(false_alarms(plan, SECOND_SEALED) for plan in [POCOCK, HAYBITTLE_PETO])]:
         yield "judging/bench", f"estimated {percent(count)} {count} of"
-    for plan in [(NAIVE, {}), (POCOCK, {}), (OBRIEN_FLEMING, FLOORS)]:
-        cells = [f"{percent(count)} ({interval(count)})" for count in judged_rates(*plan, SECOND_SEALED)]
-        yield "judging/bench", " ".join(cells + lengths(*plan, SECOND_SEALED))
-    yield "judging/bench", overruled_and_obeyed(OBRIEN_FLEMING, FLOORS, SECOND_SEALED)
+    for plan in [NAIVE, POCOCK, WITH_FLOORS]:
+        yield "judging/bench", table_row(plan, SECOND_SEALED)
+    yield "judging/bench", overruled_and_obeyed(WITH_FLOORS, SECOND_SEALED)
 
 
 def main():
