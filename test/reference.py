@@ -342,9 +342,19 @@ def kept_figures():
     yield "judging/bench", overruled_and_obeyed(WITH_FLOORS, SECOND_SEALED)
 
 
+def example_figures():
+    """README.md's example, which app.tests follows."""
+    tuned = every(8, 196 + shift_needed(NAIVE))
+    with_floor = Plan(tuned.thresholds, floors={16: 0})
+    for plan in [NAIVE, tuned, with_floor]:
+        yield "app", gauges(plan)
+    yield "app", texts(map(percent, rates(with_floor, FIRST_SEALED)[:2]))
+
+
 def main():
     missing = 0
-    for figures in [rule_figures, trial_figures, habit_figures, design_figures, judging_figures, kept_figures]:
+    chapters = [trial_figures, habit_figures, design_figures, judging_figures, kept_figures]
+    for figures in [rule_figures, *chapters, example_figures]:
         for module, figure in figures():
             source = Path(f"site/src/{module}.tests").read_text(encoding="utf-8")
             is_quoted = figure in " ".join(source.split())
